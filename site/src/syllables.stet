@@ -1,0 +1,92 @@
+// Splits a lyric into syllables, and a syllable into the parts that a key press sings.
+import ./sounds { Sound }
+import ./spelling { Spelling, read_spellings, typed }
+
+// A syllable keeps the spaces and punctuation that follow it, so that nothing typed is lost.
+pub data Syllable { spellings: List<Spelling> = [] }
+
+// The opening is sung as a key goes down, one sound is held, and the closing waits for the release.
+pub data Parts { opening: List<Sound> = [], held: Sound, closing: List<Sound> = [] }
+
+pub const hum = Parts { held: :m }
+
+spec fn joined(syllables: [Syllable]) -> [Spelling] { syllables.flat_map(it => it.spellings) }
+
+pub fn split_syllables(text: Str) -> List<Syllable> {
+  // Joined together, the syllables are the typed text, byte for byte, with the same flags.
+  claim typed(joined(result)) == text.bytes
+  claim joined(result) == read_spellings(text)
+
+  // No vowel goes unsung because it shares a key with another.
+  claim every syllable in result { syllable.vowel_count() <= 1 }
+
+  spellings = read_spellings(text)
+  var syllables = List<Syllable>(), current = Syllable {}
+  for at, spelling in spellings {
+    invariant joined(syllables) + current.spellings == spellings[..at]
+
+    if current.ends_before(spellings[at..]) {
+      syllables.push(current)
+      current = Syllable {}
+    }
+
+    current.spellings.push(spelling)
+  }
+
+  if not current.spellings.is_empty() { syllables.push(current) }
+  syllables
+}
+
+pub fn Syllable.text(self) -> Text { @spellings.map(it => it.text).join("") }
+
+pub fn Syllable.sounds(self) -> List<Sound> { @spellings.filter_map(it => it.sound()) }
+
+fn Syllable.vowel_count(self) -> Int { @spellings.count(it => it.is_vowel()) }
+
+fn Syllable.ends_before(self, rest: [Spelling]) -> Bool {
+  if @vowel_count() > 0 and can_begin_syllable(rest) { return true }
+  @spellings.last()?.meaning == :gap and begins_word(rest) and @has_letters()
+}
+
+pub fn Syllable.has_letters(self) -> Bool { @spellings.any(it => not it.is_punctuation()) }
+
+// An opening quote or bracket goes with the word that follows it.
+fn begins_word(rest: [Spelling]) -> Bool {
+  rest.first_where(it => it.meaning != :mark) is some(first) and first.meaning != :gap
+}
+
+// Singers hold a vowel for as long as they can, so the next syllable takes as many of the
+// consonants between two vowels as could begin a word.
+fn can_begin_syllable(rest: [Spelling]) -> Bool {
+  claim if rest.size > 0 and rest[0].is_vowel() { result }
+
+  nearby = rest[..min(rest.size, 4)]
+  vowel_at = nearby.find_where(it => it.is_vowel()) else return false
+  if vowel_at == 0 { return true }
+  consonants = nearby[..vowel_at].filter_map(it => it.sound())
+  consonants.size == vowel_at and can_begin_word(consonants)
+}
+
+fn can_begin_word(consonants: [Sound]) -> Bool {
+  match consonants {
+    [only] => only != :ng
+    [:b | :f | :g | :k | :p, :l | :r] => true
+    [:d | :t | :th, :r | :w] => true
+    [:k, :w] | [:sh, :r] => true
+    [:s, :k | :l | :m | :n | :p | :t | :w] => true
+    [:s, :k | :p | :t, :r] | [:s, :p, :l] | [:s, :k, :w] => true
+    else => false
+  }
+}
+
+// A word with no vowel is held on a consonant, as in "hmm" or "shh". Failing that, it's hummed.
+pub fn divide(sounds: [Sound]) -> Parts {
+  claim if sounds.any(it => it.is_vowel()) {
+    result.held.is_vowel() and result.opening + [result.held] + result.closing == sounds
+  }
+
+  at = sounds.find_where(it => it.is_vowel())
+    else sounds.find_where(it => it.manner is :nasal | :fricative | :glide)
+    else return Parts { ..hum, opening: sounds }
+  Parts { opening: sounds[..at], held: sounds[at], closing: sounds[at + 1..] }
+}
