@@ -1,0 +1,102 @@
+// Decides what each press and release of a key sings. The voice knows only what these cues tell it,
+// and only a `finish` carries a closing consonant, so it has no way to sound one early.
+import ./sounds { Sound }
+import ./syllables { Parts, hum }
+
+pub const key_count = 18
+
+// Semitones above the keyboard's lowest key.
+pub type Pitch = Int where 0 <= it < key_count
+
+// Whatever is holding a note down. Two fingers may hold the same note.
+pub type Finger = key(code: Text) | pointer(id: Int) | tune(note: Int)
+
+pub data Touch { finger: Finger, pitch: Pitch }
+
+pub type Cue =
+  | begin(opening: List<Sound>, held: Sound, pitch: Pitch)
+  | glide(pitch: Pitch)
+  | finish(closing: List<Sound>)
+
+pub type Singer {
+  pub readonly place: Size = 0,  // How many of the lyric's syllables are behind the singer.
+  pub readonly touches: List<Touch> = [],  // The newest is last, and is the one that's heard.
+  closing: List<Sound> = [],
+}
+
+pub fn Singer.new() -> Singer { Singer {} }
+
+pub fn Singer.is_singing(self) -> Bool { not @touches.is_empty() }
+
+// The syllable that a new press would sing. After the last one, the song starts again.
+pub fn Singer.next(self, syllable_count: Size) -> Size {
+  claim result == if @place < syllable_count { @place } else { 0 }
+
+  if @place >= syllable_count { return 0 }
+  @place
+}
+
+pub fn Singer.press(edit self, finger: Finger, pitch: Pitch, lyric: [Parts]) -> Cue {
+  spec was_singing = old @touches.size > 0
+  spec due = old @next(lyric.size)
+
+  // An overlapping note never advances the lyric, and changes nothing in the sound but its pitch.
+  claim if was_singing { result == :glide(pitch) and @place == old @place }
+  claim if was_singing { @closing == old @closing }
+
+  // Any other press sings the next syllable, and keeps its closing back.
+  claim if not was_singing and lyric.size > 0 {
+    result == :begin(lyric[due].opening, lyric[due].held, pitch)
+      and @closing == lyric[due].closing
+      and @place == due + 1
+  }
+
+  // A press never cuts a word short, and never loses track of a key that's down.
+  claim result is not :finish(_)
+  claim @touches == old @touches.filter(it => it.finger != finger) + [Touch { finger, pitch }]
+
+  is_overlapping = @is_singing()
+  @touches.retain(it => it.finger != finger)
+  @touches.push(Touch { finger, pitch })
+  if is_overlapping { return :glide(pitch) }
+
+  at = @next(lyric.size)
+  parts = lyric.get(at) else hum
+  @place = min(at + 1, lyric.size)
+  @closing = parts.closing
+  :begin(parts.opening, parts.held, pitch)
+}
+
+pub fn Singer.release(edit self, finger: Finger) -> Cue? {
+  spec was_last = old @touches.size > 0 and old @touches.all(it => it.finger == finger)
+
+  // The closing is sung when the last key is released, and at no other time.
+  claim (result is some(:finish(_))) == was_last
+  claim if was_last { result == :finish(old @closing) }
+
+  // While other keys are down, the vowel goes on at the newest one's pitch.
+  claim if @touches.last() is some(newest) { result == :glide(newest.pitch) }
+  claim @touches == old @touches.filter(it => it.finger != finger)
+  claim @place == old @place and @closing == old @closing
+
+  if not @is_singing() { return none }
+  @touches.retain(it => it.finger != finger)
+  if @touches.last() is some(newest) { :glide(newest.pitch) } else { :finish(@closing) }
+}
+
+pub fn Singer.release_all(edit self) -> Cue? {
+  // The voice is never left droning, and no word is closed twice.
+  claim @touches.is_empty() and @place == old @place
+  claim if old @touches.is_empty() { result is none } else { result == :finish(old @closing) }
+
+  if not @is_singing() { return none }
+  @touches.clear()
+  :finish(@closing)
+}
+
+// A syllable that's being held still ends as it would have.
+pub fn Singer.move_to(edit self, place: Size) {
+  claim identical(self, Singer { ..old self, place })
+
+  @place = place
+}
