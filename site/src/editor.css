@@ -1,0 +1,18 @@
+textarea {
+  min-height: 7rem;
+  max-height: 16rem;
+  font: 1.05rem / 1.4 var(--font-heading);
+  background: rgb(0 0 0 / 0.25);
+}
+
+.verdict { color: var(--dim-ink); font-size: 0.85rem }
+.flags { display: grid; gap: 0.25rem; margin: 0; padding: 0; list-style: none; color: var(--flag) }
+
+.flags b {
+  display: inline-block;
+  min-width: 1.5em;
+  border-radius: 0.3em;
+  text-align: center;
+  color: var(--night);
+  background: var(--flag);
+}

@@ -1,0 +1,32 @@
+import test_tabs { css, open_tab }
+import ./steps { write }
+
+with test_tabs
+
+test "typed words are shown as syllables, and counted" {
+  tab = open_tab("/")
+  write(tab, "Sleep, baybee,\nsleep")
+  expect tab.texts(css(".syllable")) == ["Sleep,", "bay", "bee,", "sleep"]
+  expect tab.texts(css(".verdict")) == ["4 syllables, all on the chart."]
+  expect tab.count(css("#lyric br")) == 1
+}
+
+test "unknown spellings are marked where they stand, and explained once each" {
+  tab = open_tab("/")
+  write(tab, "Cozy cat é")
+  expect tab.texts(css(".unknown")) == ["C", "y", "c", "é"]
+  expect tab.texts(css(".flags li")) == [
+    "c isn't on the chart. Try k or s.",
+    "y needs a vowel after it. Try ee or igh.",
+    "é isn't on the chart, so it won't be sung.",
+  ]
+
+  write(tab, "Kohzee kat")
+  expect tab.count(css(".unknown, .flags li")) == 0
+}
+
+test "an empty lyric says what will happen" {
+  tab = open_tab("/")
+  write(tab, each("", " \n"))
+  expect tab.is_visible("There are no words yet, so the moon will hum.")
+}

@@ -1,0 +1,21 @@
+#lyric {
+  display: grid;
+  align-items: center;
+  overflow-y: auto;
+  font: 1.6rem / 1.2 var(--font-heading);
+  text-align: center;
+}
+
+.wordless { color: var(--dim-ink); font-size: 1.2rem; font-style: italic }
+
+.syllable {
+  display: inline-block;
+  margin: 0.12em 0.05em;
+  padding: 0.08em 0.2em;
+  border-radius: 0.3em;
+  background: var(--veil);
+  overflow-wrap: anywhere;
+}
+
+.ends-word { margin-right: 0.5em }
+.unknown { color: var(--flag); text-decoration: underline wavy }
