@@ -84,9 +84,9 @@ fn puff(shape: Shape) -> Gesture {
 
 fn air_of(sound: Sound) -> Air {
   match sound.manner {
-    :vowel => Air { buzz: 1.0, breath: 0.1 }
+    :vowel => Air { buzz: 1.0, breath: 0.05 }
     :glide => Air { buzz: 0.7 }
-    :nasal => Air { buzz: 0.65, muffle: 0.7 }
+    :nasal => Air { buzz: 0.65, muffle: 0.85 }
     :breath => Air { breath: 1.0 }
     :stop | :affricate | :fricative => if is_voiced(sound) {
       Air { buzz: 0.35, hiss: 0.6, muffle: 0.3 }
