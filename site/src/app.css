@@ -35,6 +35,9 @@ h1 { color: var(--moonlight); font-size: 2rem; font-style: italic }
   outline: none;
 }
 
+footer { display: flex; flex-wrap: wrap; align-items: center; color: var(--dim-ink) }
+footer p { flex: 1 1 20rem; font-size: 0.9rem }
+
 @media (max-width: 62rem) {
   main { grid-template: "title" "stage" "desk" / minmax(0, 1fr); padding: 0.75rem }
   header { text-align: center }

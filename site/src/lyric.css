@@ -1,4 +1,5 @@
 #lyric {
+  flex: 1 1 0;
   display: grid;
   align-items: center;
   overflow-y: auto;
@@ -14,7 +15,17 @@
   padding: 0.08em 0.2em;
   border-radius: 0.3em;
   background: var(--veil);
+  font: inherit;
   overflow-wrap: anywhere;
+  transition: background-color 0.4s, color 0.4s;
+}
+
+.syllable.upcoming { box-shadow: inset 0 -3px var(--moonlight) }
+
+.syllable.sounding {
+  color: var(--night);
+  background: var(--moonlight);
+  transition: none;
 }
 
 .ends-word { margin-right: 0.5em }

@@ -1,15 +1,33 @@
 // The words, a syllable at a time.
+import page
+import ./performance
 import ./songbook
 import ./syllables { Syllable }
 
+// Only the lyric's own box is scrolled, so that the piano stays under the player's fingers.
+fn center_on(syllable: Str) {
+  box = page.rect("#lyric") else return
+  verse = page.rect("#lyric p") else return
+  tile = page.rect(syllable) else return
+  top = tile.y - verse.y + (tile.height - box.height) / 2.0
+  Window.scroll("lyric", 0, top.to_int_clamped(low: 0))
+}
+
 pub view Lyric() {
+  task follow_the_singer {
+    restart on performance.upcoming, performance.sounding
+
+    await next_draw()
+    center_on(if performance.sounding is none { ".upcoming" } else { ".sounding" })
+  }
+
   <div id="lyric" role="group" aria-label="Syllables">
     if songbook.words.is_blank() {
       <p class="wordless">"There are no words yet, so the moon will hum."</p>
     } else {
       <p>
         for at, syllable in songbook.syllables key at {
-          <SyllableTile syllable={syllable}/>
+          <SyllableTile at={at} syllable={syllable}/>
           if syllable.text().has('\n') { <br/> }
         }
       </p>
@@ -17,10 +35,17 @@ pub view Lyric() {
   </div>
 }
 
-view SyllableTile(syllable: Syllable) {
-  <span class="syllable" class.ends-word={syllable.text().has(' ')}>
+view SyllableTile(at: Size, syllable: Syllable) {
+  <button
+    class="plain syllable"
+    class.ends-word={syllable.text().has(' ')}
+    class.sounding={performance.sounding == at}
+    class.upcoming={performance.upcoming == at}
+    tabindex="-1"
+    on.click={performance.move_to(at)}
+  >
     for i, spelling in syllable.spellings key i {
       <span class.unknown={spelling.meaning == :unknown}>{spelling.text}</span>
     }
-  </span>
+  </button>
 }

@@ -1,0 +1,46 @@
+// The singer on the page: which keys are down, and how far the song has got.
+import ./singer { Cue, Finger, Pitch, Singer }
+import ./songbook
+import ./speaker
+import ./syllables { divide }
+
+pub var singer = Singer()
+pub var sounding: Int? = none  // The syllable that's being held.
+pub live upcoming = @singer.next(songbook.syllables.size)
+
+live lyric = songbook.syllables.map(it => divide(it.sounds()))
+
+pub fn press(finger: Finger, pitch: Pitch) {
+  if not @singer.is_singing() { @sounding = @upcoming }
+  perform(@singer.press(finger, pitch, @lyric))
+}
+
+pub fn release(finger: Finger) {
+  if @singer.release(finger) is some(cue) { perform(cue) }
+}
+
+pub fn release_all() {
+  if @singer.release_all() is some(cue) { perform(cue) }
+}
+
+pub fn move_to(place: Size) { @singer.move_to(place) }
+
+fn perform(cue: Cue) {
+  if cue is :finish(_) { @sounding = none }
+  speaker.play(cue)
+}
+
+task start_new_words_from_the_top {
+  restart on songbook.words
+
+  move_to(0)
+  @sounding = none
+}
+
+// A key that's let go in another window is never reported.
+task release_on_leaving {
+  loop {
+    await Window.wait_for(["blur"])
+    release_all()
+  }
+}

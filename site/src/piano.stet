@@ -1,0 +1,57 @@
+// The piano, which is played by a pointer, by several fingers or from the computer's keyboard.
+import ./keyboard { keys, pitch_at, pitch_of_code }
+import ./performance
+import ./singer { Pitch }
+
+pub fn key_down(event: KeyEvent) {
+  // A Mac doesn't report the release of any key while Command is down.
+  if event.meta { performance.release_all() }
+  if event.in_text_field or event.ctrl or event.alt or event.meta { return }
+  pitch = pitch_of_code(event.code) else return
+  event.prevent_default()
+  if not event.repeat { performance.press(:key(event.code), pitch) }
+}
+
+pub fn key_up(event: KeyEvent) { performance.release(:key(event.code)) }
+
+fn pitch_under(event: PointerEvent) -> Pitch? {
+  pitch_at(100.0 * event.x / event.width, 100.0 * event.y / event.height)
+}
+
+fn touch(event: PointerEvent) {
+  if event.button != 0 { return }
+  pitch = pitch_under(event) else return
+  performance.press(:pointer(event.id), pitch)
+}
+
+fn slide(event: PointerEvent) {
+  held = performance.singer.touches.first_where(it => it.finger == :pointer(event.id)) else return
+  pitch = pitch_under(event) else return
+  if pitch != held.pitch { performance.press(:pointer(event.id), pitch) }
+}
+
+pub view Piano() {
+  <div
+    class="piano"
+    role="group"
+    aria-label="Piano"
+    on.pointerdown={touch(event)}
+    on.pointermove={slide(event)}
+    on.pointerup={performance.release(:pointer(event.id))}
+    on.pointercancel={performance.release(:pointer(event.id))}
+    on.contextmenu={event.prevent_default()}
+  >
+    for key in keys {
+      <div
+        class={if key.is_black() { "key black" } else { "key white" }}
+        class.down={performance.singer.touches.any(it => it.pitch == key.pitch)}
+        style.left="{key.left()}%"
+        style.width="{key.width()}%"
+        style.height="{key.height()}%"
+      >
+        <b>{key.cap}</b>
+        <small>{key.name}</small>
+      </div>
+    }
+  </div>
+}

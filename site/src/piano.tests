@@ -1,0 +1,102 @@
+import test_tabs { css, open_tab, wait }
+import ./steps { keys_down, open_with, sounding, upcoming, words_field, write }
+
+with test_tabs
+
+test "each press sings the next syllable, and the song goes round" {
+  tab = open_with("hush baybee")
+  for syllable in ["hush", "bay", "bee", "hush"] {
+    expect upcoming(tab) == [syllable] and sounding(tab) == []
+    tab.key_down("g")
+    expect sounding(tab) == [syllable] and keys_down(tab) == ["G"]
+    tab.key_up("g")
+  }
+}
+
+test "overlapping and repeating keys stay on one syllable" {
+  tab = open_with("hush baybee")
+  tab.key_down("a")
+  tab.key_repeat("a")
+  tab.key_down("e")
+  expect keys_down(tab) == ["A", "E"]
+  tab.key_up("a")
+  expect sounding(tab) == ["hush"] and keys_down(tab) == ["E"]
+  tab.key_up("e")
+  expect sounding(tab) == [] and upcoming(tab) == ["bay"]
+}
+
+test "typing and the browser's shortcuts don't play" {
+  tab = open_with("hush baybee")
+  tab.press("ctrl+a")
+  expect upcoming(tab) == ["hush"]
+  tab.focus(words_field)
+  tab.key_down("s")
+  expect keys_down(tab) == []
+}
+
+test "a key that's released in the text field still comes up" {
+  tab = open_with("hush baybee")
+  tab.key_down("a")
+  tab.focus(words_field)
+  tab.key_up("a")
+  expect keys_down(tab) == []
+}
+
+test "leaving the window lets go of the keys" {
+  tab = open_with("hush baybee")
+  tab.key_down("a")
+  tab.hide()
+  tab.show()
+  expect keys_down(tab) == [] and upcoming(tab) == ["bay"]
+}
+
+test "Backspace, Escape, a click and new words each move the place" {
+  tab = open_with("hush now baybee")
+  tab.click(css(".syllable", text: "bee"))
+  expect upcoming(tab) == ["bee"]
+  tab.press("a")
+  tab.press("backspace")
+  expect upcoming(tab) == ["bee"]
+  tab.press("escape")
+  tab.press("backspace")
+  expect upcoming(tab) == ["hush"]
+  tab.press("a")
+  write(tab, "goh too sleep")
+  expect upcoming(tab) == ["goh"]
+}
+
+test "a pointer slides from key to key on one syllable" {
+  tab = open_with("hush baybee")
+  white = tab.bounding_box(css(".piano")).width / 11.0
+  tab.point_at(css(".piano"), white * 0.9, 120.0)
+  expect keys_down(tab) == []
+  tab.pointer_down()
+  expect keys_down(tab) == ["A"]
+  tab.point_at(css(".piano"), white * 0.9, 20.0)
+  expect keys_down(tab) == ["W"] and sounding(tab) == ["hush"]
+  tab.point_at(css(".piano"), white * 0.9, -200.0)
+  tab.pointer_up()
+  expect keys_down(tab) == [] and upcoming(tab) == ["bay"]
+}
+
+test "two fingers and a key hold a syllable until the last lets go" {
+  tab = open_with("hush baybee")
+  tab.finger_down(css(".piano"), 10.0, 120.0)
+  tab.finger_down(css(".piano"), 30.0, 120.0, finger: 2)
+  tab.key_down("d")
+  tab.finger_up()
+  tab.key_up("d")
+  expect keys_down(tab) == ["A"] and sounding(tab) == ["hush"]
+  tab.cancel_touch()
+  expect sounding(tab) == [] and upcoming(tab) == ["bay"]
+}
+
+test "a long lyric scrolls to keep the next syllable in view" {
+  tab = open_tab("/")
+  write(tab, "ah\n".repeat(20))
+  tab.press("escape")
+  for _ in 0..18 { tab.press("a") }
+
+  wait(100ms)
+  expect tab.bounding_box(css(".upcoming")).overlaps(tab.bounding_box(css("#lyric")))
+}
