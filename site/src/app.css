@@ -7,6 +7,7 @@ main {
   padding: 1.25rem 1.5rem;
   color: inherit;
   background: none;
+  overflow-x: clip;
 }
 
 header { grid-area: title }
@@ -34,6 +35,8 @@ h1 { color: var(--moonlight); font-size: 2rem; font-style: italic }
   height: clamp(36rem, 100dvh - 2.5rem, 60rem);
   outline: none;
 }
+
+.sky { display: flex; flex: 1.25 1 0; min-height: 0 }
 
 footer { display: flex; flex-wrap: wrap; align-items: center; color: var(--dim-ink) }
 footer p { flex: 1 1 20rem; font-size: 0.9rem }

@@ -1,9 +1,12 @@
 import widgets/shortcuts
 import ./editor { Editor }
 import ./lyric { Lyric }
+import ./moon { Moon }
 import ./performance
 import ./piano { Piano }
-import ./speaker
+import ./speaker { BrowserSpeaker, Speaker }
+
+with Speaker = BrowserSpeaker {}
 
 type Shortcut = start_over | step_back
 
@@ -40,6 +43,7 @@ view Page() {
       if speaker.is_unavailable {
         <p class="alert warning">"There's no sound here. The voice needs Web Audio, and https."</p>
       }
+      <div class="sky"><Moon/></div>
       <Lyric/>
       <Piano/>
       <Hints/>

@@ -1,7 +1,8 @@
 import test_tabs { css, open_tab }
-import ./steps { write }
+import ./speaker { Speaker }
+import ./steps { SilentSpeaker, write }
 
-with test_tabs
+with test_tabs, Speaker = SilentSpeaker {}
 
 test "typed words are shown as syllables, and counted" {
   tab = open_tab("/")

@@ -16,6 +16,7 @@
   border-radius: 0.3em;
   background: var(--veil);
   font: inherit;
+  outline: none;
   overflow-wrap: anywhere;
   transition: background-color 0.4s, color 0.4s;
 }
@@ -30,3 +31,7 @@
 
 .ends-word { margin-right: 0.5em }
 .unknown { color: var(--flag); text-decoration: underline wavy }
+.sounding .unknown { color: #a3202f }
+
+/* These letters are waiting for the key to come up. */
+.sounding .closing { opacity: 0.4 }

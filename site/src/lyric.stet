@@ -4,6 +4,8 @@ import ./performance
 import ./songbook
 import ./syllables { Syllable }
 
+const syllables_that_always_fit = 3
+
 // Only the lyric's own box is scrolled, so that the piano stays under the player's fingers.
 fn center_on(syllable: Str) {
   box = page.rect("#lyric") else return
@@ -15,6 +17,7 @@ fn center_on(syllable: Str) {
 
 pub view Lyric() {
   task follow_the_singer {
+    run while songbook.syllables.size > syllables_that_always_fit
     restart on performance.upcoming, performance.sounding
 
     await next_draw()
@@ -36,6 +39,8 @@ pub view Lyric() {
 }
 
 view SyllableTile(at: Size, syllable: Syllable) {
+  vowel_at = syllable.spellings.find_where(it => it.is_vowel()) else syllable.spellings.size
+
   <button
     class="plain syllable"
     class.ends-word={syllable.text().has(' ')}
@@ -45,7 +50,9 @@ view SyllableTile(at: Size, syllable: Syllable) {
     on.click={performance.move_to(at)}
   >
     for i, spelling in syllable.spellings key i {
-      <span class.unknown={spelling.meaning == :unknown}>{spelling.text}</span>
+      <span class.unknown={spelling.meaning == :unknown} class.closing={i > vowel_at}>
+        {spelling.text}
+      </span>
     }
   </button>
 }

@@ -1,9 +1,12 @@
 // The singer on the page: which keys are down, and how far the song has got.
+import ./mouth
 import ./singer { Cue, Finger, Pitch, Singer }
 import ./songbook
-import ./speaker
+import ./speaker { Speaker }
 import ./syllables { divide }
+import ./voice { Timbre }
 
+pub var timbre = Timbre.warm
 pub var singer = Singer()
 pub var sounding: Int? = none  // The syllable that's being held.
 pub live upcoming = @singer.next(songbook.syllables.size)
@@ -27,8 +30,12 @@ pub fn move_to(place: Size) { @singer.move_to(place) }
 
 fn perform(cue: Cue) {
   if cue is :finish(_) { @sounding = none }
-  speaker.play(cue)
+  Speaker.play(cue, @timbre)
+  mouth.follow(cue)
 }
+
+// The voice is loaded ahead of time, so that the first note isn't late.
+task warm_up { Speaker.turn_on() }
 
 task start_new_words_from_the_top {
   restart on songbook.words

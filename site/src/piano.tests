@@ -1,7 +1,10 @@
 import test_tabs { css, open_tab, wait }
-import ./steps { keys_down, open_with, sounding, upcoming, words_field, write }
+import ./speaker { Speaker }
+import ./steps {
+  SilentSpeaker, heard, keys_down, open_with, sounding, upcoming, words_field, write,
+}
 
-with test_tabs
+with test_tabs, Speaker = SilentSpeaker {}
 
 test "each press sings the next syllable, and the song goes round" {
   tab = open_with("hush baybee")

@@ -5,17 +5,30 @@ import ./filters { sample_rate }
 import ./singer { Cue }
 import ./voice { Timbre, Voice }
 
-pub var timbre = Timbre.warm
+pub port Speaker {
+  turn_on()
+  play(cue: Cue, timbre: Timbre)
+}
+
 pub var is_unavailable = false
 
+var is_on = false
 var audio: AudioContext? = none
-var unsent: List<Cue> = []
+var unsent: List<(Cue, Timbre)> = []
 
-pub fn set_timbre(timbre: Timbre) { @timbre = timbre }
+pub data BrowserSpeaker {}
 
-pub fn play(cue: Cue) {
+pub BrowserSpeaker is Speaker {
+  fn turn_on(self) { start() }
+
+  fn play(self, cue: Cue, timbre: Timbre) { send(cue, timbre) }
+}
+
+fn start() { @is_on = true }
+
+fn send(cue: Cue, timbre: Timbre) {
   if @is_unavailable { return }
-  @unsent.push(cue)
+  @unsent.push((cue, timbre))
   wake()
 }
 
@@ -27,6 +40,8 @@ action wake() {
 }
 
 task run_voice {
+  run while @is_on
+
   await feed_voice()
   @is_unavailable = true
 }
@@ -40,10 +55,12 @@ fn feed_voice() {
   node.connect(context.destination)
   loop {
     await until not @unsent.is_empty()
-    (cues, chosen) = (replace(edit @unsent, []), @timbre)
+    cues = replace(edit @unsent, [])
     await voice.run((edit it) => {
-      it.set_timbre(chosen)
-      for cue in cues { it.follow(cue) }
+      for (cue, timbre) in cues {
+        it.set_timbre(timbre)
+        it.follow(cue)
+      }
     })
   }
 }

@@ -1,5 +1,28 @@
 // Steps that several files' page tests share.
-import test_tabs { BrowserTab, css, open_tab }
+import test_tabs { BrowserTab, css, open_tab, wait }
+import ./singer { Cue }
+import ./sounds { spell }
+import ./speaker { Speaker }
+import ./voice { Timbre }
+
+pub data SilentSpeaker {}
+
+pub SilentSpeaker is Speaker {
+  fn turn_on(self) {}
+
+  fn play(self, _cue: Cue, _timbre: Timbre) {}
+}
+
+// All that the speaker has been sent. "moo0~7n " is "moon", begun on key 0 and carried to key 7.
+pub fn heard() -> Text {
+  Speaker.play.calls
+    .map(call => match call.args.cue {
+      :begin(opening, held, pitch) => "{spell(opening)}{held.spelling}{pitch}"
+      :glide(pitch) => "~{pitch}"
+      :finish(closing) => "{spell(closing)} "
+    })
+    .join("")
+}
 
 pub const words_field = "Spell the words the way they sound"
 
@@ -18,3 +41,15 @@ pub fn sounding(tab: BrowserTab) -> List<Text> { tab.texts(css(".syllable.soundi
 pub fn upcoming(tab: BrowserTab) -> List<Text> { tab.texts(css(".syllable.upcoming")) }
 
 pub fn keys_down(tab: BrowserTab) -> List<Text> { tab.texts(css(".key.down b")) }
+
+// The shapes that the mouth goes through in the next while.
+pub fn mouth_shapes(tab: BrowserTab, time: Duration = 600ms) -> List<Text> {
+  var seen = List<Text>()
+  for _ in 0..time.ms() / 20 {
+    wait(20ms)
+    shape = tab.attribute(css(".mouth"), "data-shape") else panic("the mouth has a shape")
+    if seen.last() != shape { seen.push(shape) }
+  }
+
+  seen
+}

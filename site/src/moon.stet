@@ -1,0 +1,65 @@
+// The singer's face, among the stars.
+import ./mouth { Mouth }
+import ./performance
+
+// Each star's x, y and size. Each note lights one of them.
+const stars = [
+  (-215.0, -85.0, 1.0), (-160.0, -20.0, 0.5), (-205.0, 60.0, 0.7), (-135.0, 105.0, 0.45),
+  (-120.0, -112.0, 0.6), (140.0, -100.0, 0.8), (205.0, -45.0, 0.45), (165.0, 35.0, 1.1),
+  (200.0, 105.0, 0.55),
+]
+
+pub view Moon() {
+  <svg viewBox="-150 -125 300 250" role="img" aria-label="The moon, whose mouth forms each sound">
+    <radialGradient id="glow">
+      <stop offset="0.5" stop-color="#f6d58a" stop-opacity="0.55"/>
+      <stop offset="0.75" stop-color="#f6d58a" stop-opacity="0.14"/>
+      <stop offset="1" stop-color="#f6d58a" stop-opacity="0"/>
+    </radialGradient>
+    <radialGradient id="moon-skin" cx="0.4" cy="0.35" r="0.7">
+      <stop offset="0" stop-color="#fff7dc"/>
+      <stop offset="1" stop-color="#f0cb7e"/>
+    </radialGradient>
+    for i, (x, y, size) in stars key i {
+      <path
+        class="star"
+        class.lit={performance.singer.touches.any(it => it.pitch % stars.size == i)}
+        d="M 0 -9 Q 1 -1 9 0 Q 1 1 0 9 Q -1 1 -9 0 Q -1 -1 0 -9"
+        transform="translate({x} {y}) scale({size})"
+      />
+    }
+    <Face/>
+  </svg>
+}
+
+// The moon glows as it sings, and tips its head and lifts its brows for the high notes.
+view Face() {
+  live is_singing = mouth.motion.shape() != :rest
+  live lift = if @is_singing { mouth.motion.pitch.round() - 5.0 } else { 0.0 }
+
+  <circle class="glow" class.bright={@is_singing} r="160" fill="url(#glow)"/>
+  <g class="swaying" style.rotate="{-@lift * 0.7}deg">
+    <circle r="104" fill="url(#moon-skin)"/>
+    <g fill="#d9ab5c" opacity="0.3">
+      <circle cx="42" cy="-72" r="13"/>
+      <circle cx="68" cy="-54" r="6"/>
+      <circle cx="-80" cy="-30" r="8"/>
+      <circle cx="-56" cy="68" r="7"/>
+    </g>
+    <g fill="#f2988a" opacity="0.45">
+      <ellipse cx="-64" cy="18" rx="17" ry="12"/>
+      <ellipse cx="64" cy="18" rx="17" ry="12"/>
+    </g>
+    <g fill="none" stroke="#6b4a3f" stroke-width="3.5" stroke-linecap="round">
+      <path d="M -56 -18 q 17 17 34 0 M 22 -18 q 17 17 34 0"/>
+      <path d="M -6 5 q 6 6 12 0" opacity="0.4"/>
+      <path
+        class="swaying"
+        d="M -55 -39 q 13 -10 28 -6 M 55 -39 q -13 -10 -28 -6"
+        opacity="0.4"
+        style.translate="0 {-@lift * 0.8}px"
+      />
+    </g>
+    <Mouth/>
+  </g>
+}
