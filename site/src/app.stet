@@ -1,4 +1,5 @@
 import widgets/shortcuts
+import ./chart { Chart }
 import ./editor { Editor }
 import ./lyric { Lyric }
 import ./moon { Moon }
@@ -50,6 +51,7 @@ view Page() {
     </section>
     <section class="desk" aria-label="Write">
       <Editor/>
+      <Chart/>
     </section>
   </main>
 }

@@ -2,9 +2,12 @@
 import ./mouth
 import ./singer { Cue, Finger, Pitch, Singer }
 import ./songbook
+import ./sounds { Sound }
 import ./speaker { Speaker }
 import ./syllables { divide }
 import ./voice { Timbre }
+
+const demonstration_pitch = 4
 
 pub var timbre = Timbre.warm
 pub var singer = Singer()
@@ -14,6 +17,7 @@ pub live upcoming = @singer.next(songbook.syllables.size)
 live lyric = songbook.syllables.map(it => divide(it.sounds()))
 
 pub fn press(finger: Finger, pitch: Pitch) {
+  demonstrate.stop()
   if not @singer.is_singing() { @sounding = @upcoming }
   perform(@singer.press(finger, pitch, @lyric))
 }
@@ -27,6 +31,19 @@ pub fn release_all() {
 }
 
 pub fn move_to(place: Size) { @singer.move_to(place) }
+
+// Sings one sound from the chart. A consonant is given an "ah" to lean on.
+pub action demonstrate(sound: Sound) {
+  restart if running
+
+  if @singer.is_singing() { return }
+  parts = divide(
+    if sound.is_vowel() { [sound] } else if sound == :ng { [:ah, sound] } else { [sound, :ah] }
+  )
+  perform(:begin(parts.opening, parts.held, demonstration_pitch))
+  await sleep(500ms)
+  perform(:finish(parts.closing))
+}
 
 fn perform(cue: Cue) {
   if cue is :finish(_) { @sounding = none }
