@@ -4,8 +4,6 @@ import ./performance
 import ./songbook
 import ./syllables { Syllable }
 
-const syllables_that_always_fit = 3
-
 // Only the lyric's own box is scrolled, so that the piano stays under the player's fingers.
 fn center_on(syllable: Str) {
   box = page.rect("#lyric") else return
@@ -16,12 +14,18 @@ fn center_on(syllable: Str) {
 }
 
 pub view Lyric() {
-  task follow_the_singer {
-    run while songbook.syllables.size > syllables_that_always_fit
-    restart on performance.upcoming, performance.sounding
+  live current = performance.sounding else performance.upcoming
 
-    await next_draw()
-    center_on(if performance.sounding is none { ".upcoming" } else { ".sounding" })
+  task follow_the_singer {
+    restart on songbook.words
+
+    Window.scroll("lyric", 0, 0)
+    loop {
+      centered = @current
+      await until @current != centered
+      await next_draw()
+      center_on(".syllable:nth-of-type({@current + 1})")
+    }
   }
 
   <div id="lyric" role="group" aria-label="Syllables">
