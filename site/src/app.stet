@@ -1,5 +1,6 @@
 import widgets/shortcuts
 import ./chart { Chart }
+import ./dial { Dial }
 import ./editor { Editor }
 import ./lyric { Lyric }
 import ./moon { Moon }
@@ -44,7 +45,7 @@ view Page() {
       if speaker.is_unavailable {
         <p class="alert warning">"There's no sound here. The voice needs Web Audio, and https."</p>
       }
-      <div class="sky"><Moon/></div>
+      <div class="sky"><Moon/><Dial/></div>
       <Lyric/>
       <Piano/>
       <Hints/>

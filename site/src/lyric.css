@@ -31,6 +31,9 @@
 
 .ends-word { margin-right: 0.5em }
 .unknown { color: var(--flag); text-decoration: underline wavy }
+.drifted { color: var(--drift) }
+.typed { display: block; color: inherit; font-size: 0.8rem; text-align: center; opacity: 0.65 }
+.sounding .drifted { color: #0b6353 }
 .sounding .unknown { color: #a3202f }
 
 /* These letters are waiting for the key to come up. */

@@ -1,5 +1,6 @@
 // The words, a syllable at a time.
 import page
+import ./generations { as_written }
 import ./performance
 import ./songbook
 import ./syllables { Syllable }
@@ -43,8 +44,6 @@ pub view Lyric() {
 }
 
 view SyllableTile(at: Size, syllable: Syllable) {
-  vowel_at = syllable.spellings.find_where(it => it.is_vowel()) else syllable.spellings.size
-
   <button
     class="plain syllable"
     class.ends-word={syllable.text().has(' ')}
@@ -53,10 +52,24 @@ view SyllableTile(at: Size, syllable: Syllable) {
     tabindex="-1"
     on.click={performance.move_to(at)}
   >
+    <SungLetters syllable={syllable}/>
+    if performance.generation > 0 { <small class="typed">{syllable.text()}</small> }
+  </button>
+}
+
+view SungLetters(syllable: Syllable) {
+  vowel_at = syllable.spellings.find_where(it => it.is_vowel()) else syllable.spellings.size
+
+  <span class="sung">
     for i, spelling in syllable.spellings key i {
-      <span class.unknown={spelling.meaning == :unknown} class.closing={i > vowel_at}>
-        {spelling.text}
+      letters = as_written(spelling, performance.generation)
+      <span
+        class.unknown={spelling.meaning == :unknown}
+        class.drifted={letters != spelling.text}
+        class.closing={i > vowel_at}
+      >
+        {letters}
       </span>
     }
-  </button>
+  </span>
 }

@@ -1,4 +1,5 @@
 // The singer on the page: which keys are down, and how far the song has got.
+import ./generations { Generation, as_sung, last_generation }
 import ./mouth
 import ./singer { Cue, Finger, Pitch, Singer }
 import ./songbook
@@ -9,12 +10,15 @@ import ./voice { Timbre }
 
 const demonstration_pitch = 4
 
+pub var generation: Generation = 0
 pub var timbre = Timbre.warm
 pub var singer = Singer()
 pub var sounding: Int? = none  // The syllable that's being held.
 pub live upcoming = @singer.next(songbook.syllables.size)
 
-live lyric = songbook.syllables.map(it => divide(it.sounds()))
+live lyric = songbook.syllables.map(it => as_sung(it, @generation))
+
+pub fn set_generation(generation: Int) { @generation = generation.clamp(0, last_generation) }
 
 pub fn press(finger: Finger, pitch: Pitch) {
   demonstrate.stop()

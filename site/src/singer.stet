@@ -68,6 +68,7 @@ pub fn Singer.press(edit self, finger: Finger, pitch: Pitch, lyric: [Parts]) -> 
 }
 
 pub fn Singer.release(edit self, finger: Finger) -> Cue? {
+  spec was_down = old @touches.any(it => it.finger == finger)
   spec was_last = old @touches.size > 0 and old @touches.all(it => it.finger == finger)
 
   // The closing is sung when the last key is released, and at no other time.
@@ -75,11 +76,12 @@ pub fn Singer.release(edit self, finger: Finger) -> Cue? {
   claim if was_last { result == :finish(old @closing) }
 
   // While other keys are down, the vowel goes on at the newest one's pitch.
-  claim if @touches.last() is some(newest) { result == :glide(newest.pitch) }
+  claim if was_down and @touches.last() is some(newest) { result == :glide(newest.pitch) }
+  claim if not was_down { result is none }
   claim @touches == old @touches.filter(it => it.finger != finger)
   claim @place == old @place and @closing == old @closing
 
-  if not @is_singing() { return none }
+  if not @touches.any(it => it.finger == finger) { return none }
   @touches.retain(it => it.finger != finger)
   if @touches.last() is some(newest) { :glide(newest.pitch) } else { :finish(@closing) }
 }
