@@ -1,7 +1,7 @@
 import widgets/shortcuts
-import ./chart { Chart }
+import widgets/toasts
+import ./desk { Desk }
 import ./dial { Dial }
-import ./editor { Editor }
 import ./lyric { Lyric }
 import ./moon { Moon }
 import ./performance
@@ -50,10 +50,8 @@ view Page() {
       <Piano/>
       <Hints/>
     </section>
-    <section class="desk" aria-label="Write">
-      <Editor/>
-      <Chart/>
-    </section>
+    <section class="desk" aria-label="Write"><Desk/></section>
+    <toasts.ToastList/>
   </main>
 }
 

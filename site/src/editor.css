@@ -16,3 +16,5 @@ textarea {
   color: var(--night);
   background: var(--flag);
 }
+
+.restore { justify-self: start; font-size: 0.85rem }

@@ -1,6 +1,7 @@
 // Where the words are typed, with a note on each unknown spelling.
 import ./flags
 import ./songbook
+import ./songs { original }
 
 pub view Editor() {
   live unknown = flags.unknown_spellings(songbook.syllables)
@@ -27,4 +28,12 @@ pub view Editor() {
       <p>"{songbook.syllables.size.with_noun("syllable", "syllables")}, all on the chart."</p>
     }
   </div>
+  if songbook.title != :own and songbook.song != original(songbook.title) {
+    <button
+      class="link restore"
+      on.click={songbook.replace_song(original(songbook.title), "The original is back.")}
+    >
+      "Restore the original"
+    </button>
+  }
 }

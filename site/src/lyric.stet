@@ -15,17 +15,15 @@ fn center_on(syllable: Str) {
 }
 
 pub view Lyric() {
-  live current = performance.sounding else performance.upcoming
-
   task follow_the_singer {
     restart on songbook.words
 
     Window.scroll("lyric", 0, 0)
     loop {
-      centered = @current
-      await until @current != centered
+      centered = performance.current
+      await until performance.current != centered
       await next_draw()
-      center_on(".syllable:nth-of-type({@current + 1})")
+      center_on(".syllable:nth-of-type({performance.current + 1})")
     }
   }
 

@@ -13,8 +13,9 @@ const demonstration_pitch = 4
 pub var generation: Generation = 0
 pub var timbre = Timbre.warm
 pub var singer = Singer()
-pub var sounding: Int? = none  // The syllable that's being held.
+pub var sounding: Size? = none  // The syllable that's being held.
 pub live upcoming = @singer.next(songbook.syllables.size)
+pub live current = @sounding else @upcoming
 
 live lyric = songbook.syllables.map(it => as_sung(it, @generation))
 
@@ -59,7 +60,7 @@ fn perform(cue: Cue) {
 task warm_up { Speaker.turn_on() }
 
 task start_new_words_from_the_top {
-  restart on songbook.words
+  restart on songbook.title, songbook.words
 
   move_to(0)
   @sounding = none

@@ -33,6 +33,11 @@
   transition: none;
 }
 
+/* A hollow star marks a note that the same vowel is carried to. */
+.due::before, .carried::before { color: #c0750b; font-size: 1.25rem; line-height: 1 }
+.carried::before { content: "☆" }
+.due::before { content: "★" }
+
 /* A phone has no letter keys to point to. */
 @media (hover: none) {
   .key b { display: none }

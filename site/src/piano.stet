@@ -2,6 +2,8 @@
 import ./keyboard { keys, pitch_at, pitch_of_code }
 import ./performance
 import ./singer { Pitch }
+import ./songbook
+import ./tune { phrase_for }
 
 pub fn key_down(event: KeyEvent) {
   // A Mac doesn't report the release of any key while Command is down.
@@ -31,6 +33,8 @@ fn slide(event: PointerEvent) {
 }
 
 pub view Piano() {
+  live due_notes = phrase_for(songbook.song.tune, performance.current)?.notes else []
+
   <div
     class="piano"
     role="group"
@@ -45,6 +49,10 @@ pub view Piano() {
       <div
         class={if key.is_black() { "key black" } else { "key white" }}
         class.down={performance.singer.touches.any(it => it.pitch == key.pitch)}
+        class.due={@due_notes.first()?.pitch == key.pitch}
+        class.carried={
+          @due_notes.find_last_where(it => it.pitch == key.pitch) is some(at) and at > 0
+        }
         style.left="{key.left()}%"
         style.width="{key.width()}%"
         style.height="{key.height()}%"

@@ -1,7 +1,42 @@
-// The song that's open.
-import ./syllables { split_syllables }
+// The song that's open, and the changes to each song, which the browser keeps.
+import json { Json }
+import storage
+import widgets/toasts
+import ./songs { Song, Title, original }
+import ./syllables { Syllable, split_syllables }
 
-pub var words = "Twing-kul, twing-kul, litul star,\nHow igh wunder wut yoo ar."
-pub live syllables = split_syllables(@words)
+data Saved { last_opened: Title = :twinkle, changed: Map<Text, Song> = Map() }
+Saved is Json
 
-pub fn set_words(words: Str) { @words = words }
+live saved = storage.slot("songbook", Saved {})
+
+// This is a var of its own so that another tab can't switch songs under the player.
+pub var title = @saved.value.last_opened
+pub live song = @saved.value.song(@title)
+pub live words = @song.words
+pub live syllables: List<Syllable> = if @words.is_blank() { [] } else { split_syllables(@words) }
+
+fn Saved.song(self, title: Title) -> Song { @changed.get(title.name) else original(title) }
+
+pub fn open(title: Title) {
+  @title = title
+  @saved.change(it => it.last_opened = title)
+}
+
+pub fn set_words(words: Str) { save(@title, Song { ..@song, words }) }
+
+pub action replace_song(song: Song, notice: Text) {
+  restart if running
+
+  (replaced, before) = (@title, @song)
+  save(replaced, song)
+  if await toasts.show_with_button(notice, "Undo") {
+    // Only what was replaced is put back, so undoing a new tune keeps words typed since.
+    var restored = @saved.value.song(replaced)
+    if song.words != before.words { restored.words = before.words }
+    if song.tune != before.tune { restored.tune = before.tune }
+    save(replaced, restored)
+  }
+}
+
+fn save(title: Title, song: Song) { @saved.change(it => it.changed[title.name] = copy song) }

@@ -1,0 +1,42 @@
+// A melody is a list of phrases, one for each syllable.
+import json { Json }
+import ./singer { Pitch }
+
+pub const longest_note = 10_000
+
+pub type Milliseconds = Int where 0 <= it <= longest_note
+
+pub data Note { pitch: Pitch, length: Milliseconds }
+pub Note is Json
+
+// The notes that carry one vowel, and the breath that follows them.
+pub data Phrase { notes: List<Note>, breath: Milliseconds }
+pub Phrase is Json
+
+// A tune that's shorter than the words goes round again, as it would for a second verse.
+pub fn phrase_for(tune: [Phrase], syllable: Size) -> Phrase? {
+  if tune.is_empty() { none } else { tune[syllable % tune.size] }
+}
+
+// Each letter stands at its pitch, and capitals are the upper octave.
+const note_names = "c d ef g a bC D EF"
+
+// A key comes up this long before its beat ends, to leave time for the consonants.
+const written_breath = 130
+
+// Reads a melody that's written in the source. "g" lasts a beat, "g:2" lasts two, and "g~a" is two
+// notes on one syllable.
+pub fn read_tune(score: Str, beat: Milliseconds) -> List<Phrase> {
+  score.words().list().map(phrase => {
+    var notes =
+      phrase.split('~').list().map(note => read_note(note, beat) else panic("{note} isn't a note"))
+    notes[notes.size - 1].length -= written_breath
+    Phrase { notes, breath: written_breath }
+  })
+}
+
+fn read_note(text: Str, beat: Milliseconds) -> Note? {
+  (name, count) = text.cut(':')
+  beats = try (count else "1").to_float()
+  Note { pitch: try note_names.find_bytes(name), length: try (beats * F64(beat)).round().to_int() }
+}
