@@ -1,5 +1,6 @@
 import widgets/shortcuts
 import widgets/toasts
+import ./controls { Controls }
 import ./desk { Desk }
 import ./dial { Dial }
 import ./lyric { Lyric }
@@ -48,6 +49,7 @@ view Page() {
       <div class="sky"><Moon/><Dial/></div>
       <Lyric/>
       <Piano/>
+      <Controls/>
       <Hints/>
     </section>
     <section class="desk" aria-label="Write"><Desk/></section>

@@ -34,7 +34,7 @@ pub view Lyric() {
       <p>
         for at, syllable in songbook.syllables key at {
           <SyllableTile at={at} syllable={syllable}/>
-          if syllable.text().has('\n') { <br/> }
+          if syllable.ends_line() { <br/> }
         }
       </p>
     }

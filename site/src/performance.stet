@@ -1,6 +1,7 @@
 // The singer on the page: which keys are down, and how far the song has got.
 import ./generations { Generation, as_sung, last_generation }
 import ./mouth
+import ./playback
 import ./singer { Cue, Finger, Pitch, Singer }
 import ./songbook
 import ./sounds { Sound }
@@ -21,8 +22,11 @@ live lyric = songbook.syllables.map(it => as_sung(it, @generation))
 
 pub fn set_generation(generation: Int) { @generation = generation.clamp(0, last_generation) }
 
+pub fn set_timbre(timbre: Timbre) { @timbre = timbre }
+
 pub fn press(finger: Finger, pitch: Pitch) {
   demonstrate.stop()
+  if finger is not :tune(_) { playback.stop() }
   if not @singer.is_singing() { @sounding = @upcoming }
   perform(@singer.press(finger, pitch, @lyric))
 }
@@ -35,12 +39,21 @@ pub fn release_all() {
   if @singer.release_all() is some(cue) { perform(cue) }
 }
 
-pub fn move_to(place: Size) { @singer.move_to(place) }
+// Lets go of the person's keys. A tune that's playing goes on.
+pub fn lift_hands() {
+  if playback.playing is none { release_all() }
+}
+
+pub fn move_to(place: Size) {
+  playback.stop()
+  @singer.move_to(place)
+}
 
 // Sings one sound from the chart. A consonant is given an "ah" to lean on.
 pub action demonstrate(sound: Sound) {
   restart if running
 
+  playback.stop()
   if @singer.is_singing() { return }
   parts = divide(
     if sound.is_vowel() { [sound] } else if sound == :ng { [:ah, sound] } else { [sound, :ah] }
@@ -70,6 +83,6 @@ task start_new_words_from_the_top {
 task release_on_leaving {
   loop {
     await Window.wait_for(["blur"])
-    release_all()
+    lift_hands()
   }
 }

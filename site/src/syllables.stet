@@ -39,6 +39,8 @@ pub fn split_syllables(text: Str) -> List<Syllable> {
 
 pub fn Syllable.text(self) -> Text { @spellings.map(it => it.text).join("") }
 
+pub fn Syllable.ends_line(self) -> Bool { @text().has('\n') }
+
 pub fn Syllable.sounds(self) -> List<Sound> { @spellings.filter_map(it => it.sound()) }
 
 fn Syllable.vowel_count(self) -> Int { @spellings.count(it => it.is_vowel()) }
@@ -48,7 +50,7 @@ fn Syllable.ends_before(self, rest: [Spelling]) -> Bool {
   @spellings.last()?.meaning == :gap and begins_word(rest) and @has_letters()
 }
 
-pub fn Syllable.has_letters(self) -> Bool { @spellings.any(it => not it.is_punctuation()) }
+fn Syllable.has_letters(self) -> Bool { @spellings.any(it => not it.is_punctuation()) }
 
 // An opening quote or bracket goes with the word that follows it.
 fn begins_word(rest: [Spelling]) -> Bool {

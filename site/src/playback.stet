@@ -1,0 +1,68 @@
+// Plays a song's tune by pressing the same keys that a person would.
+import ./generations { last_generation }
+import ./performance
+import ./songbook
+import ./tune { Phrase, phrase_for }
+
+pub type Playing = once | through_generations
+
+pub var playing: Playing? = none
+
+pub action start(how: Playing) {
+  restart if running
+
+  performance.release_all()
+  @playing = how
+  match how {
+    :once => await play_to_the_end()
+    :through_generations => await play_through_generations()
+  }
+
+  @playing = none
+}
+
+pub fn stop() {
+  if @playing is none { return }
+  start.stop()
+  @playing = none
+  performance.release_all()
+}
+
+fn play_to_the_end() {
+  count = if songbook.syllables.is_empty() {
+    songbook.song.tune.size
+  } else {
+    songbook.syllables.size
+  }
+
+  for at in performance.upcoming..count {
+    await play(phrase_for(songbook.song.tune, at) else return)
+  }
+}
+
+// Each generation sings one line, and hands the song to the next.
+fn play_through_generations() {
+  first = if performance.generation == last_generation { 0 } else { performance.generation }
+  for generation in first..=last_generation {
+    performance.set_generation(generation)
+    await play_line()
+  }
+}
+
+fn play_line() {
+  for at in performance.upcoming..songbook.syllables.size {
+    await play(phrase_for(songbook.song.tune, at) else return)
+    if songbook.syllables.get(at) is some(sung) and sung.ends_line() { return }
+  }
+}
+
+fn play(take phrase: Phrase) {
+  for at, note in phrase.notes {
+    performance.press(:tune(at), note.pitch)
+    performance.release(:tune(at - 1))
+    await sleep(Duration.from_ms(note.length))
+  }
+
+  performance.release_all()
+  await sleep(Duration.from_ms(phrase.breath))
+}

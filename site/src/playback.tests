@@ -1,0 +1,81 @@
+import test_tabs { css, open_tab, wait }
+import ./speaker { Speaker }
+import ./steps { SilentSpeaker, heard, keys_down, open_with, upcoming, write }
+
+with test_tabs, Speaker = SilentSpeaker {}
+
+test "Listen sings the words to the tune, in time, and stops when they end" {
+  tab = open_with("guud night moon")
+  tab.set_frame_rate(4)
+  tab.click("Listen")
+  wait(1500ms)
+  expect heard() == "guu0d nigh0t moo7" and keys_down(tab) == ["G"]
+  wait(2s)
+  expect heard() == "guu0d nigh0t moo7n " and tab.is_visible("Listen")
+}
+
+test "a slur in the tune stays on one syllable" {
+  tab = open_tab("/")
+  tab.set_frame_rate(4)
+  tab.click("Brahms")
+  tab.click(css(".syllable", text: "dight,"))
+  tab.click("Listen")
+  wait(1800ms)
+  expect heard() == "digh9~7~7t wi2"
+}
+
+test "whatever interrupts the tune closes its word, and ends it" {
+  tab = open_with("guud night moon")
+  tab.set_frame_rate(4)
+  tab.click("Listen")
+  match each("Pause", "Start over", "Brahms", "typing") {
+    "typing" => write(tab, "o")
+    button => tab.click(button)
+  }
+
+  wait(2s)
+  expect heard() == "guu0d " and keys_down(tab) == [] and tab.is_visible("Listen")
+}
+
+test "a player takes over from the tune at the next syllable" {
+  tab = open_with("guud night moon")
+  tab.set_frame_rate(4)
+  tab.click("Listen")
+  tab.key_down("d")
+  wait(2s)
+  expect heard() == "guu0d nigh4" and upcoming(tab) == ["moon"]
+}
+
+test "with no words, the whole tune is hummed" {
+  tab = open_with("")
+  tab.set_frame_rate(4)
+  tab.click("Listen")
+  wait(40s)
+  expect heard().starts_with("m0 m0 m7 ") and heard().count("m") == 42
+}
+
+test "handed down, each generation sings a line" {
+  tab = open_with("tuk\nsleep")
+  tab.set_frame_rate(2)
+  tab.click("Hand it down")
+  wait(10s)
+  expect heard()
+    == "tu0k slee0p do0k slee0p do0k slay0p do0k slay0f do0k shlay0f do0ch shlay0f do0ch "
+  expect tab.is_visible("Your 10× great-grandchild") and tab.is_visible("Hand it down")
+}
+
+test "the chosen voice is the one that sings" {
+  tab = open_with("ah")
+  tab.click("Deep")
+  tab.press("a")
+  expect Speaker.play.calls[0].args.timbre == :deep
+}
+
+test "the tune goes on when the person leaves the window" {
+  tab = open_with("moon")
+  tab.click("Listen")
+  tab.hide()
+  expect heard() == "moo0"
+  wait(1s)
+  expect heard() == "moo0n "
+}
