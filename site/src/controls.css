@@ -2,6 +2,7 @@
 
 /* A button keeps its width when its label changes, so that its neighbors stay put. */
 .controls > button { min-width: 8.75rem }
+.recording { color: var(--night); background: var(--flag) }
 .segmented { margin-left: auto }
 
 @media (max-width: 50rem) {

@@ -2,19 +2,21 @@
 import icons { Icon }
 import ./performance
 import ./playback { Playing }
+import ./recorder
 import ./songbook
 import ./voice { Timbre }
 
 pub view Controls() {
-  has_tune = not songbook.song.tune.is_empty()
+  can_play = not songbook.song.tune.is_empty() and not recorder.is_recording
 
   <div class="controls">
-    <PlayButton how={:once} label="Listen" class="primary" disabled={not has_tune}/>
+    <PlayButton how={:once} label="Listen" class="primary" disabled={not can_play}/>
     <PlayButton
       how={:through_generations}
       label="Hand it down"
-      disabled={not has_tune or songbook.syllables.is_empty()}
+      disabled={not can_play or songbook.syllables.is_empty()}
     />
+    <RecordButton/>
     <Voices/>
   </div>
 }
@@ -27,6 +29,20 @@ view PlayButton(how: Playing, label: Str, ...button) {
       <Icon name={icons.pause}/>"Pause"
     } else {
       <Icon name={if how == :once { icons.play } else { icons.hourglass }}/>{label}
+    }
+  </button>
+}
+
+view RecordButton() {
+  <button
+    class.recording={recorder.is_recording}
+    disabled={songbook.syllables.is_empty()}
+    on.click={if recorder.is_recording { recorder.finish() } else { recorder.start() }}
+  >
+    if recorder.is_recording {
+      <Icon name={icons.square}/>"Done"
+    } else {
+      <Icon name={icons.circle_dot}/>"Record a tune"
     }
   </button>
 }

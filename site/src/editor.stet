@@ -3,6 +3,10 @@ import ./flags
 import ./songbook
 import ./songs { original }
 
+fn restore() {
+  songbook.replace_song(songbook.title, original(songbook.title), "The original is back.")
+}
+
 pub view Editor() {
   live unknown = flags.unknown_spellings(songbook.syllables)
 
@@ -29,11 +33,6 @@ pub view Editor() {
     }
   </div>
   if songbook.title != :own and songbook.song != original(songbook.title) {
-    <button
-      class="link restore"
-      on.click={songbook.replace_song(original(songbook.title), "The original is back.")}
-    >
-      "Restore the original"
-    </button>
+    <button class="link restore" on.click={restore()}>"Restore the original"</button>
   }
 }

@@ -2,6 +2,7 @@
 import ./generations { Generation, as_sung, last_generation }
 import ./mouth
 import ./playback
+import ./recorder
 import ./singer { Cue, Finger, Pitch, Singer }
 import ./songbook
 import ./sounds { Sound }
@@ -46,7 +47,7 @@ pub fn lift_hands() {
 
 pub fn move_to(place: Size) {
   playback.stop()
-  @singer.move_to(place)
+  @singer.move_to(min(place, recorder.furthest_place else place))
 }
 
 // Sings one sound from the chart. A consonant is given an "ah" to lean on.
@@ -64,9 +65,11 @@ pub action demonstrate(sound: Sound) {
 }
 
 fn perform(cue: Cue) {
-  if cue is :finish(_) { @sounding = none }
   Speaker.play(cue, @timbre)
   mouth.follow(cue)
+  syllable = @sounding else return
+  if cue is :finish(_) { @sounding = none }
+  recorder.hear(cue, syllable)
 }
 
 // The voice is loaded ahead of time, so that the first note isn't late.
@@ -75,6 +78,7 @@ task warm_up { Speaker.turn_on() }
 task start_new_words_from_the_top {
   restart on songbook.title, songbook.words
 
+  recorder.finish()
   move_to(0)
   @sounding = none
 }

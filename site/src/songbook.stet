@@ -12,11 +12,11 @@ live saved = storage.slot("songbook", Saved {})
 
 // This is a var of its own so that another tab can't switch songs under the player.
 pub var title = @saved.value.last_opened
-pub live song = @saved.value.song(@title)
+pub live song = find(@title)
 pub live words = @song.words
 pub live syllables: List<Syllable> = if @words.is_blank() { [] } else { split_syllables(@words) }
 
-fn Saved.song(self, title: Title) -> Song { @changed.get(title.name) else original(title) }
+pub fn find(title: Title) -> Song { @saved.value.changed.get(title.name) else original(title) }
 
 pub fn open(title: Title) {
   @title = title
@@ -25,17 +25,17 @@ pub fn open(title: Title) {
 
 pub fn set_words(words: Str) { save(@title, Song { ..@song, words }) }
 
-pub action replace_song(song: Song, notice: Text) {
+pub action replace_song(title: Title, song: Song, notice: Text) {
   restart if running
 
-  (replaced, before) = (@title, @song)
-  save(replaced, song)
+  before = find(title)
+  save(title, song)
   if await toasts.show_with_button(notice, "Undo") {
     // Only what was replaced is put back, so undoing a new tune keeps words typed since.
-    var restored = @saved.value.song(replaced)
+    var restored = find(title)
     if song.words != before.words { restored.words = before.words }
     if song.tune != before.tune { restored.tune = before.tune }
-    save(replaced, restored)
+    save(title, restored)
   }
 }
 

@@ -1,0 +1,72 @@
+import test_tabs { BrowserTab, css, open_tab, wait }
+import ./speaker { Speaker }
+import ./steps { SilentSpeaker, heard, open_with, upcoming, write }
+
+with test_tabs, Speaker = SilentSpeaker {}
+
+fn starred(tab: BrowserTab) -> List<Text> { tab.texts(css(".key.due b")) }
+
+test "a parent types a song, records its tune, and hears it the next night" {
+  tab = open_tab("/")
+  tab.set_frame_rate(4)
+  tab.click("My own")
+  expect tab.is_disabled("Listen") and tab.is_disabled("Record a tune")
+  write(tab, "guud night")
+  tab.click("Record a tune")
+  tab.press("g")
+  tab.key_down("d")
+  tab.key_down("a")
+  tab.key_up("d")
+  wait(2s)
+  tab.key_up("a")
+  expect tab.is_visible("Your tune is recorded.")
+
+  played = "guu7d nigh4~0~0t "
+  expect heard() == played
+  tab.reload()
+  tab.click("Listen")
+  wait(1800ms)
+  expect heard() == played + "guu7d nigh4~0~0"
+  wait(1s)
+  expect heard() == played + played
+}
+
+test "a recording of nothing keeps the old tune" {
+  tab = open_with("guud night")
+  tab.click("Record a tune")
+  tab.click("oo as in moon")
+  tab.click("Done")
+  expect starred(tab) == ["A"]
+}
+
+test "undoing a recording brings back the old tune, and keeps newer words" {
+  tab = open_with("night")
+  tab.click("Record a tune")
+  tab.press("j")
+  expect starred(tab) == ["J"]
+  write(tab, "moon")
+  tab.click("Undo")
+  expect starred(tab) == ["A"] and upcoming(tab) == ["moon"]
+}
+
+test "a wrong note can be taken back, but a syllable can't be skipped" {
+  tab = open_with("guud night moon")
+  tab.click("Record a tune")
+  tab.press("j")
+  tab.press("backspace")
+  tab.press("k")
+  tab.click(css(".syllable", text: "moon"))
+  expect upcoming(tab) == ["night"]
+  tab.click("Done")
+  expect starred(tab) == ["K"]
+}
+
+test "opening another song ends the recording, which stays with its own song" {
+  tab = open_with("guud night")
+  tab.click("Record a tune")
+  tab.key_down("j")
+  tab.click("Brahms")
+  expect starred(tab) == ["D"] and tab.is_visible("Record a tune")
+  tab.click("Twinkle")
+  expect starred(tab) == ["J"]
+}
