@@ -1,10 +1,27 @@
 // The row of buttons under the piano.
+import browser
 import icons { Icon }
+import worker
+import widgets/toasts
 import ./performance
 import ./playback { Playing }
 import ./recorder
 import ./songbook
+import ./sound_file { sing_to_wav }
 import ./voice { Timbre }
+
+action save_sound() {
+  skip if running
+
+  (lyric, tune, timbre) = (performance.lyric, songbook.song.tune, performance.timbre)
+  name = "{songbook.title.label}.wav"
+  match await worker.run(() => sing_to_wav(lyric, tune, timbre)) {
+    some(some(wav)) => Files.download(File([Uint8Array(wav)], name, type: "audio/wav"))
+    some(none) =>
+      toasts.show("This song is over ten minutes, which is too long to save.", kind: :warning)
+    none => toasts.show("The sound couldn't be made. Check your connection.", kind: :error)
+  }
+}
 
 pub view Controls() {
   can_play = not songbook.song.tune.is_empty() and not recorder.is_recording
@@ -17,6 +34,9 @@ pub view Controls() {
       disabled={not can_play or songbook.syllables.is_empty()}
     />
     <RecordButton/>
+    <button disabled={not can_play} aria-busy={save_sound.running} on.click={save_sound()}>
+      <Icon name={icons.download}/>"Save the sound"
+    </button>
     <Voices/>
   </div>
 }

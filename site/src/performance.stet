@@ -18,8 +18,7 @@ pub var singer = Singer()
 pub var sounding: Size? = none  // The syllable that's being held.
 pub live upcoming = @singer.next(songbook.syllables.size)
 pub live current = @sounding else @upcoming
-
-live lyric = songbook.syllables.map(it => as_sung(it, @generation))
+pub live lyric = songbook.syllables.map(it => as_sung(it, @generation))
 
 pub fn set_generation(generation: Int) { @generation = generation.clamp(0, last_generation) }
 

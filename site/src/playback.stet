@@ -2,7 +2,7 @@
 import ./generations { last_generation }
 import ./performance
 import ./songbook
-import ./tune { Phrase, phrase_for }
+import ./tune { Phrase, phrase_count, phrase_for }
 
 pub type Playing = once | through_generations
 
@@ -29,12 +29,7 @@ pub fn stop() {
 }
 
 fn play_to_the_end() {
-  count = if songbook.syllables.is_empty() {
-    songbook.song.tune.size
-  } else {
-    songbook.syllables.size
-  }
-
+  count = phrase_count(songbook.song.tune, songbook.syllables.size)
   for at in performance.upcoming..count {
     await play(phrase_for(songbook.song.tune, at) else return)
   }
