@@ -18,3 +18,5 @@ textarea {
 }
 
 .restore { justify-self: start; font-size: 0.85rem }
+.suggestion { display: flex; align-items: center; gap: 0.5rem }
+.suggestion p { flex: 1; color: var(--drift); font-size: 0.85rem }

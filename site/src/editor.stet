@@ -1,10 +1,18 @@
 // Where the words are typed, with a note on each unknown spelling.
 import ./flags
+import ./respelling
 import ./songbook
-import ./songs { original }
+import ./songs { Song, original }
+
+const suggestions_shown = 3
 
 fn restore() {
   songbook.replace_song(songbook.title, original(songbook.title), "The original is back.")
+}
+
+fn respell() {
+  song = Song { ..songbook.song, words: respelling.respell(songbook.words) }
+  songbook.replace_song(songbook.title, song, "The words are respelled.")
 }
 
 pub view Editor() {
@@ -32,7 +40,24 @@ pub view Editor() {
       <p>"{songbook.syllables.size.with_noun("syllable", "syllables")}, all on the chart."</p>
     }
   </div>
+  <Suggestion/>
   if songbook.title != :own and songbook.song != original(songbook.title) {
     <button class="link restore" on.click={restore()}>"Restore the original"</button>
   }
+}
+
+view Suggestion() {
+  live changes = respelling.suggestions(songbook.words).map(((from, to)) => "{from} → {to}")
+
+  if @changes.is_empty() { return }
+
+  shown = min(@changes.size, suggestions_shown)
+
+  <div class="suggestion">
+    <p>
+      "Sounds better as: {@changes[..shown].join(", ")}"
+      if @changes.size > shown { ", and {@changes.size - shown} more" }
+    </p>
+    <button class="small" on.click={respell()}>"Respell"</button>
+  </div>
 }

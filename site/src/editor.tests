@@ -1,6 +1,6 @@
 import test_tabs { css, open_tab }
 import ./speaker { Speaker }
-import ./steps { SilentSpeaker, write }
+import ./steps { SilentSpeaker, words_field, write }
 
 with test_tabs, Speaker = SilentSpeaker {}
 
@@ -30,4 +30,25 @@ test "an empty lyric says what will happen" {
   tab = open_tab("/")
   write(tab, each("", " \n"))
   expect tab.is_visible("There are no words yet, so the moon will hum.")
+}
+
+test "English words are respelled only when the parent asks" {
+  tab = open_tab("/")
+  write(tab, "I love you, my moon")
+  expect tab.texts(css(".suggestion p"))
+    == ["Sounds better as: i → igh, love → luv, you → yoo, and 1 more"]
+  expect tab.value(words_field) == "I love you, my moon"
+  tab.click("Respell")
+  expect tab.value(words_field) == "Igh luv yoo, migh moon" and not tab.is_visible("Respell")
+  tab.click("Undo")
+  expect tab.value(words_field) == "I love you, my moon"
+}
+
+test "Undo isn't left to erase what's typed after a respelling" {
+  tab = open_tab("/")
+  write(tab, "my")
+  tab.click("Respell")
+  expect tab.is_visible("Undo")
+  write(tab, "migh moon")
+  expect not tab.is_visible("Undo")
 }

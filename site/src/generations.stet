@@ -1,6 +1,6 @@
 // How a song changes as it's handed down. Each generation swaps one more pair of similar sounds.
 import ./sounds { Sound }
-import ./spelling { Spelling }
+import ./spelling { Spelling, match_capital }
 import ./syllables { Parts, Syllable, divide }
 
 pub const last_generation = 12
@@ -44,12 +44,6 @@ pub fn as_written(spelling: Spelling, generation: Generation) -> Text {
   sound = spelling.sound() else return spelling.text
   inherited = inherit(sound, generation)
   if inherited == sound { spelling.text } else { match_capital(inherited.spelling, spelling.text) }
-}
-
-fn match_capital(text: Str, model: Str) -> Text {
-  if model.get(0) is not some('A'..='Z') { return text }
-  initial = text.first_chars(1)
-  initial.upper_ascii() + text[initial.size..]
 }
 
 pub fn descendant(generation: Generation) -> Text {

@@ -16,6 +16,8 @@ pub live song = find(@title)
 pub live words = @song.words
 pub live syllables: List<Syllable> = if @words.is_blank() { [] } else { split_syllables(@words) }
 
+var would_undo_words = false
+
 pub fn find(title: Title) -> Song { @saved.value.changed.get(title.name) else original(title) }
 
 pub fn open(title: Title) {
@@ -23,17 +25,22 @@ pub fn open(title: Title) {
   @saved.change(it => it.last_opened = title)
 }
 
-pub fn set_words(words: Str) { save(@title, Song { ..@song, words }) }
+pub fn set_words(words: Str) {
+  // An Undo that brought back older words would erase these.
+  if @would_undo_words { replace_song.stop() }
+  save(@title, Song { ..@song, words })
+}
 
 pub action replace_song(title: Title, song: Song, notice: Text) {
   restart if running
 
   before = find(title)
+  @would_undo_words = song.words != before.words
   save(title, song)
   if await toasts.show_with_button(notice, "Undo") {
     // Only what was replaced is put back, so undoing a new tune keeps words typed since.
     var restored = find(title)
-    if song.words != before.words { restored.words = before.words }
+    if @would_undo_words { restored.words = before.words }
     if song.tune != before.tune { restored.tune = before.tune }
     save(title, restored)
   }

@@ -81,3 +81,10 @@ fn punctuation(character: Str) -> Meaning {
     else => :unknown
   }
 }
+
+// Gives the text a capital if the model begins with one.
+pub fn match_capital(text: Str, model: Str) -> Text {
+  if model.get(0) is not some('A'..='Z') { return text }
+  initial = text.first_chars(1)
+  initial.upper_ascii() + text[initial.size..]
+}
