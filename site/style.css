@@ -1,6 +1,6 @@
 @import "stet/look";
 
-@palette { color: #f6d58a }
+@palette { color: #f6d58a; gray: cool }
 
 /* It's always night here, whatever the device prefers. */
 :root {
@@ -22,4 +22,16 @@ body {
   background: linear-gradient(var(--night), #1f1f4b 60%, #382a5c);
 }
 
-h1, h2 { font-weight: 500 }
+main {
+  --secondary: #3b3873;
+  --muted: #3b3873;
+  --accent: #48458a;
+  --popover: #2c2a5c;
+  --border: var(--edge);
+  --muted-foreground: var(--dim-ink);
+}
+
+h1, h2 { font-family: var(--font-heading); font-weight: 500 }
+
+/* Toasts keep clear of the piano and its buttons. */
+.toasts { --toasts-inset: auto auto 1rem 1rem }

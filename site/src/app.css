@@ -11,8 +11,8 @@ main {
 }
 
 header { grid-area: title }
-header p { color: var(--dim-ink) }
-h1 { color: var(--moonlight); font-size: 2rem; font-style: italic }
+header p { margin: 0; color: var(--dim-ink) }
+h1 { margin: 0; color: var(--moonlight); font-size: 2rem; font-style: italic }
 
 .desk {
   grid-area: desk;
@@ -31,19 +31,14 @@ h1 { color: var(--moonlight); font-size: 2rem; font-style: italic }
   top: 1.25rem;
   display: flex;
   flex-direction: column;
-  gap: 0.75rem;
+  gap: 0.5rem;
   height: clamp(36rem, 100dvh - 2.5rem, 60rem);
   outline: none;
 }
-
-.sky { display: flex; flex: 1.25 1 0; min-height: 0 }
-
-footer { display: flex; flex-wrap: wrap; align-items: center; color: var(--dim-ink) }
-footer p { flex: 1 1 20rem; font-size: 0.9rem }
 
 @media (max-width: 62rem) {
   main { grid-template: "title" "stage" "desk" / minmax(0, 1fr); padding: 0.75rem }
   header { text-align: center }
   h1 { font-size: 1.6rem }
-  #stage { position: static; height: clamp(36rem, 100svh - 6rem, 48rem) }
+  #stage { position: static; height: clamp(40rem, 100svh - 6rem, 48rem) }
 }

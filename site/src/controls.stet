@@ -8,7 +8,6 @@ import ./playback { Playing }
 import ./recorder
 import ./songbook
 import ./sound_file { sing_to_wav }
-import ./voice { Timbre }
 
 action save_sound() {
   skip if running
@@ -37,7 +36,6 @@ pub view Controls() {
     <button disabled={not can_play} aria-busy={save_sound.running} on.click={save_sound()}>
       <Icon name={icons.download}/>"Save the sound"
     </button>
-    <Voices/>
   </div>
 }
 
@@ -65,14 +63,4 @@ view RecordButton() {
       <Icon name={icons.circle_dot}/>"Record a tune"
     }
   </button>
-}
-
-view Voices() {
-  <div class="segmented" role="group" aria-label="Voice">
-    for timbre in Timbre.all {
-      <button aria-pressed={timbre == performance.timbre} on.click={performance.set_timbre(timbre)}>
-        {timbre.label}
-      </button>
-    }
-  </div>
 }

@@ -29,6 +29,7 @@ pub view Editor() {
       on.input={songbook.set_words(value)}
     ></textarea>
   </label>
+  <small class="way-out wide-only">"Esc to play"</small>
   <div class="verdict" role="status">
     if not @unknown.is_empty() {
       <ul class="flags">

@@ -3,9 +3,12 @@
   display: grid;
   align-items: center;
   overflow-y: auto;
-  font: 1.6rem / 1.2 var(--font-heading);
+  font: clamp(1.15rem, 3.5vw, 1.6rem) / 1.2 var(--font-heading);
   text-align: center;
+  mask-image: linear-gradient(transparent, black 0.75rem, black calc(100% - 1.5rem), transparent);
 }
+
+#lyric p { margin: 0; padding: 0.6rem 0 1.2rem }
 
 .wordless { color: var(--dim-ink); font-size: 1.2rem; font-style: italic }
 

@@ -12,3 +12,8 @@ svg { width: 100%; height: 100%; min-height: 0; overflow: visible; pointer-event
 @media (prefers-reduced-motion: reduce) {
   .swaying { rotate: none !important }
 }
+
+/* On a narrow stage, the stars would fall on the controls beside the moon. */
+@media (max-width: 76rem) {
+  .star { display: none }
+}

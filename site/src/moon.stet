@@ -4,13 +4,13 @@ import ./performance
 
 // Each star's x, y and size. Each note lights one of them.
 const stars = [
-  (-215.0, -85.0, 1.0), (-160.0, -20.0, 0.5), (-205.0, 60.0, 0.7), (-135.0, 105.0, 0.45),
-  (-120.0, -112.0, 0.6), (140.0, -100.0, 0.8), (205.0, -45.0, 0.45), (165.0, 35.0, 1.1),
-  (200.0, 105.0, 0.55),
+  (-200.0, -85.0, 1.0), (-160.0, -20.0, 0.5), (-205.0, 60.0, 0.7), (-135.0, 105.0, 0.45),
+  (-120.0, -112.0, 0.6), (140.0, -100.0, 0.8), (190.0, -45.0, 0.45), (165.0, 35.0, 1.1),
+  (150.0, 105.0, 0.55),
 ]
 
 pub view Moon() {
-  <svg viewBox="-150 -125 300 250" role="img" aria-label="The moon, whose mouth forms each sound">
+  <svg viewBox="-120 -125 240 250" role="img" aria-label="The moon, whose mouth forms each sound">
     <radialGradient id="glow">
       <stop offset="0.5" stop-color="#f6d58a" stop-opacity="0.55"/>
       <stop offset="0.75" stop-color="#f6d58a" stop-opacity="0.14"/>

@@ -44,7 +44,14 @@ pub view Mouth() {
   <g class="mouth" data-shape={@motion.shape().name} transform="translate(0 40)">
     <clipPath id="between-lips"><path d={@outline}/></clipPath>
     <path d={@outline} fill="none" stroke="#d4706f" stroke-width="9" stroke-linejoin="round"/>
-    <path class="opening" d={@outline} fill="#431733"/>
+    <path
+      class="opening"
+      d={@outline}
+      fill="#431733"
+      stroke="#8f3f4f"
+      stroke-width="1.2"
+      stroke-linejoin="round"
+    />
     <g clip-path="url(#between-lips)">
       <ellipse
         cy={bottom + 20.0 - (bottom - top) * (0.12 + pose.tongue * 0.75)}
