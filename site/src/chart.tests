@@ -21,6 +21,7 @@ test "the chart never cuts off a key that's held" {
   tab = open_with("hush now")
   tab.click("oo as in moon")
   tab.key_down("a")
+  wait(1s)
   tab.click("ee as in sleep")
   wait(1s)
   expect heard() == "oo4hu0"

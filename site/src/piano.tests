@@ -103,3 +103,23 @@ test "a long lyric scrolls to keep the next syllable in view" {
   wait(100ms)
   expect tab.bounding_box(css(".upcoming")).overlaps(tab.bounding_box(css("#lyric")))
 }
+
+test "the two rows of letters climb a semitone at a time" {
+  tab = open_with("ah")
+  var expected = ""
+  for pitch, letter in "awsedftgyhujkolp;'".char_list() {
+    tab.press("{letter}")
+    expected += "ah{pitch} "
+  }
+
+  expect heard() == expected
+}
+
+test "Command lets go of a key, and its repeats don't start another syllable" {
+  tab = open_with("hush")
+  tab.key_down("a")
+  tab.key_down("meta")
+  tab.key_up("meta")
+  tab.key_repeat("a")
+  expect heard() == "hu0sh "
+}

@@ -70,3 +70,13 @@ test "opening another song ends the recording, which stays with its own song" {
   tab.click("Twinkle")
   expect starred(tab) == ["J"]
 }
+
+test "a tune that's shorter than the words goes round again" {
+  tab = open_with("guud night moon")
+  tab.click("Record a tune")
+  tab.press("j")
+  tab.press("k")
+  tab.click("Done")
+  tab.click(css(".syllable", text: "moon"))
+  expect starred(tab) == ["J"]
+}
