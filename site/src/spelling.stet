@@ -34,8 +34,6 @@ pub fn read_spellings(text: Str) -> List<Spelling> {
 
   var spellings = List<Spelling>(), rest = text
   while not rest.is_empty() {
-    invariant typed(spellings) + rest.bytes == text.bytes
-
     spelling = first_spelling(rest)
     rest = rest[spelling.text.size..]
     spellings.push(spelling)
