@@ -32,7 +32,7 @@ sound needs https or localhost.
 | Unknown spellings are flagged | Every piece of the text is the chart's spelling of its sound, or punctuation, or flagged. Punctuation is never flagged, and nor is any spelling on the chart but "y". | What counts as punctuation, that the longest spelling wins, when "y" is flagged, and that the flags show. |
 | An overlapping note never advances the lyric | While any key is down, a press only changes the pitch. Any other press begins the next syllable. No release moves the lyric. | Turning keys, pointers, fingers and tunes into presses and releases. |
 | A closing consonant waits for the last key | The cue that closes a syllable is given exactly when its last key is released, and has the closing that was kept back. A syllable's opening, vowel and closing are its sounds in order. | Listing a syllable's sounds, and that the voice and the mouth follow the cues. |
-| The dial swaps sounds gradually | At the first notch nothing changes. Vowels stay vowels, consonants stay consonants, and no two sounds merge. | That each notch changes just two sounds, and that the page sings and shows them. |
+| The dial swaps sounds gradually | With the dial at "You", nothing changes. Vowels stay vowels, consonants stay consonants, and no two sounds merge. | That each notch changes just two sounds, and that the page sings and shows them. |
 
 The synthesizer, the mouth, playback, recording, respelling and saving are only tested. The voice's
 pitch, loudness and spectrum were measured, but nobody has yet judged it by ear.
@@ -54,7 +54,7 @@ pitch, loudness and spectrum were measured, but nobody has yet judged it by ear.
 
 ## The code
 
-It's all in site/src. Only the files in the last two rows have vars or views.
+It's all in site/src. Only the files in the last two rows have page state or views.
 
 | Job | Files |
 |-|-|
