@@ -5,6 +5,11 @@ test "whole words are respelled, and keep their capitals and punctuation" {
   expect respell("theme mé a2") == "theme mé a2"
 }
 
+test "a single quote at the end of a word is no part of it" {
+  expect respell("'my love' ‘don’t cry’") == "'migh luv' ‘dohnt krigh’"
+  expect suggestions("'love' ‘don’t’") == [("love", "luv"), ("don’t", "dohnt")]
+}
+
 test "each word is suggested once" {
   expect suggestions("The moon, the sky") == [("the", "dhu"), ("sky", "skigh")]
 }
