@@ -28,3 +28,24 @@ test "the songs that come with the page need no respelling" {
 test "nothing changes unless something was suggested" (text: Text) {
   expect (respell(text) == text) == suggestions(text).is_empty()
 }
+
+const punctuation: List<Text> = [
+  "'", "’", "‘", "\"", "“", "”", "(", ")", "-", "–", "—", " ", "\n", "\r", "\t", "\u{a0}",
+  ",", ".", ";", ":", "!", "?", "…",
+]
+
+fn pick(choices: [Text], draw: u8) -> Text { choices[Int(draw) % choices.size] }
+
+fn draw_punctuation(draws: [u8]) -> Text { draws.map(it => pick(punctuation, it)).join("") }
+
+test "a known word is found whatever punctuation is around it" (
+  opening: List<u8>,
+  word: u8,
+  closing: List<u8>,
+) {
+  (before, after) = (draw_punctuation(opening), draw_punctuation(closing))
+  english = pick(dictionary.keys(), word)
+  respelled = dictionary[english]
+  expect respell(before + english + after) == before + respelled + after
+  expect suggestions(before + english + after) == suggestions(english)
+}
