@@ -24,6 +24,10 @@ sound needs https or localhost.
 - **Record a tune** keeps the melody that you play, and **Save the sound** downloads a WAV file of
   up to ten minutes. Words and tunes are kept in your browser.
 
+## What Respell changes
+
+A single quote at the end of a word, straight or curly, is no part of the word and stays where it is.
+
 ## The rules that it keeps
 
 | Rule | Proved | Only tested |

@@ -1,6 +1,6 @@
 // Common lullaby words whose English spelling would be sung wrongly. Many use only the chart's
 // letters, so no flag would catch them: "love" would come out as "lo-veh".
-import ./spelling { match_capital, read_spellings }
+import ./spelling { Spelling, match_capital, read_spellings }
 
 const entries = """
   a=u above=ubuv again=ugen all=awl alone=ulohn always=awlwayz angel=aynjul angels=aynjulz are=ar
@@ -41,15 +41,20 @@ fn chart_spelling_of(word: Str) -> Text? {
   match_capital(try dictionary.get(word.lower_ascii().replace("’", "'")), word)
 }
 
+fn is_apostrophe(punctuation: [Spelling]) -> Bool { punctuation.all(it => it.text is "'" | "’") }
+
 // The words of a text, and what lies between them, in order.
 fn pieces(text: Str) -> List<Text> {
+  spellings = read_spellings(text)
+  runs = spellings.chunks_by(it => it.is_punctuation())
   var found = List<Text>(), word = ""
-  for spelling in read_spellings(text) {
-    is_apostrophe = (spelling.text == "'" or spelling.text == "’") and not word.is_empty()
-    if spelling.is_punctuation() and not is_apostrophe {
-      found += [replace(edit word, ""), spelling.text]
+  for at, run in runs {
+    typed = run.map(it => it.text).join("")
+    is_between_letters = 0 < at < runs.size - 1
+    if run[0].is_punctuation() and not (is_between_letters and is_apostrophe(run)) {
+      found += [replace(edit word, ""), typed]
     } else {
-      word += spelling.text
+      word += typed
     }
   }
 
