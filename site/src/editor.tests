@@ -44,6 +44,32 @@ test "English words are respelled only when the parent asks" {
   expect tab.value(words_field) == "I love you, my moon"
 }
 
+test "a songbook's hyphenated words are suggested and respelled whole" {
+  tab = open_tab("/")
+  write(tab, "Hush, lit-tle ba-by, mom-my loves you")
+  expect tab.texts(css(".suggestion p"))
+    == ["Sounds better as: lit-tle → litul, ba-by → baybee, mom-my → momee, and 2 more"]
+  tab.click("Respell")
+  expect tab.value(words_field) == "Hush, litul baybee, momee luvz yoo"
+  expect tab.texts(css(".verdict")) == ["9 syllables, all on the chart."]
+  expect not tab.is_visible("Respell")
+}
+
+test "nothing is suggested for hyphenated words that are spelled by the chart" {
+  tab = open_tab("/")
+  write(tab, "dhu be-ter a-pul")
+  expect tab.count(css(".suggestion")) == 0 and not tab.is_visible("Respell")
+}
+
+test "a hyphenated name is left alone, and Undo brings back the hyphens" {
+  tab = open_tab("/")
+  write(tab, "I-o-na, my ba-by")
+  tab.click("Respell")
+  expect tab.value(words_field) == "I-o-na, migh baybee"
+  tab.click("Undo")
+  expect tab.value(words_field) == "I-o-na, my ba-by"
+}
+
 test "Undo isn't left to erase what's typed after a respelling" {
   tab = open_tab("/")
   write(tab, "my")

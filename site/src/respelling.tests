@@ -10,6 +10,34 @@ test "a single quote at the end of a word is no part of it" {
   expect suggestions("'love' ‘don’t’") == [("love", "luv"), ("don’t", "dohnt")]
 }
 
+test "a hyphenated word that's known without its hyphens is respelled as that word" {
+  expect respell("Twin-kle, lul-la-by to-night") == "Twingkul, lulubigh tunight"
+  expect respell("'ba-by' ‘do-n’t’") == "'baybee' ‘dohnt’"
+  expect suggestions("Ba-by, ba-by, baby") == [("ba-by", "baybee"), ("baby", "baybee")]
+}
+
+test "a hyphenated word whose parts are all known is respelled part by part" {
+  expect respell("Rock-a-bye, hush-a-bye, baby-love") == "Rok-u-bigh, hush-u-bigh, baybee-luv"
+  expect respell("baby-Love “baby”-love 'my'-love") == "baybee-Luv “baybee”-luv 'migh'-luv"
+  expect suggestions("Hush-a-bye") == [("hush-a-bye", "hush-u-bigh")]
+}
+
+test "any other word stays as typed, though a piece of it looks like English" {
+  text = each("dhu be-ter a-pul", "I-o-na", "my-moon", "rock-'n'-roll", "ba-(by)", "Hawai‘i")
+  expect respell(text) == text and suggestions(text).is_empty()
+}
+
+test "hush needs no change, even to its capitals" {
+  expect respell("HUSH, hush-HUSH, my") == "HUSH, hush-HUSH, migh"
+  expect suggestions("HUSH, hush-HUSH, my") == [("my", "migh")]
+}
+
+test "a long dash, or a hyphen with a space beside it, separates two words" {
+  expect respell("moon - my, moon—my") == "moon - migh, moon—migh"
+  dash = each("–", "--", "- ", " -", "-\n")
+  expect respell("moon{dash}my") == "moon{dash}migh"
+}
+
 test "each word is suggested once" {
   expect suggestions("The moon, the sky") == [("the", "dhu"), ("sky", "skigh")]
 }
