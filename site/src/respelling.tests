@@ -77,3 +77,121 @@ test "a known word is found whatever punctuation is around it" (
   expect respell(before + english + after) == before + respelled + after
   expect suggestions(before + english + after) == suggestions(english)
 }
+
+// Lyrics are drawn as words and built into text, so that the test knows where each word begins and
+// ends without reading the text as the code does.
+const known_words = dictionary.keys() + ["hush"]
+const other_parts: List<Text> = ["ba", "ter", "moon", "o", "s", "é", "2", "o'er", "we’ll", "a‘i"]
+
+type Part = known(u8) | other(u8) | hush
+
+// Each bit of `cuts` says whether a hyphen follows that letter.
+type Word = cut_up(known: u8, cuts: u16) | compound(first: Part, rest: List<Part>)
+type Capitals = lower | initial | upper
+data Drawn { word: Word, capitals: Capitals, closing: List<u8>, gap: u8, opening: List<u8> }
+
+const gaps: List<Text> = [" ", "\n", "\u{a0}", ",", "…", "—", "–", "--", " - ", "- ", " -"]
+
+fn Part.letters(self) -> Text {
+  match self {
+    :known(draw) => pick(known_words, draw)
+    :other(draw) => pick(other_parts, draw)
+    :hush => "hush"
+  }
+}
+
+fn hyphenate(word: Str, cuts: Int) -> Text {
+  var text = ""
+  for at in 0..word.size {
+    text += word[at..at + 1]
+    if at < word.size - 1 and ((cuts >> at) & 1) == 1 { text += "-" }
+  }
+
+  text
+}
+
+fn capitalize(word: Str) -> Text {
+  initial = word.first_chars(1)
+  initial.upper_ascii() + word[initial.size..]
+}
+
+fn Drawn.typed(self) -> Text {
+  text = match @word {
+    :cut_up(known, cuts) => hyphenate(pick(known_words, known), cuts)
+    :compound(first, rest) => first.letters() + rest.map(it => "-{it.letters()}").join("")
+  }
+
+  match @capitals {
+    :lower => text
+    :initial => capitalize(text)
+    :upper => text.upper_ascii()
+  }
+}
+
+fn usual_respelling(word: Str) -> Text? {
+  if word.lower_ascii() == "hush" { return word }
+  respelled = try dictionary.get(word.lower_ascii())
+  if word[0] is 'A'..='Z' { capitalize(respelled) } else { respelled }
+}
+
+// README.md's three rules, for one word.
+fn by_the_rules(word: Str) -> Text {
+  parts = word.split_text("-")
+  if usual_respelling(parts.join("")) is some(whole) { return whole }
+  known = parts.filter_map(it => usual_respelling(it))
+  if known.size == parts.size { known.join("-") } else { word }
+}
+
+test "whole words change by the rules, just those are suggested, and the rest stays as typed" (
+  lyric: List<Drawn>,
+) {
+  var text = "", expected = "", changes = List<(Text, Text)>()
+  for drawn in lyric {
+    typed = drawn.typed()
+    respelled = by_the_rules(typed)
+    between =
+      draw_punctuation(drawn.closing) + pick(gaps, drawn.gap) + draw_punctuation(drawn.opening)
+    text += typed + between
+    expected += respelled + between
+    change = (typed.lower_ascii(), respelled.lower_ascii())
+    if respelled != typed and not changes.has(change) { changes.push(change) }
+  }
+
+  expect respell(text) == expected
+  expect suggestions(text) == changes
+  expect suggestions(expected).is_empty()
+}
+
+test "a known word is respelled whole, wherever its hyphens fall" {
+  for word in known_words {
+    for cuts in 0..1 << (word.size - 1) {
+      expect respell(hyphenate(word, cuts)) == usual_respelling(word)
+    }
+  }
+}
+
+// Otherwise a word that was respelled part by part could be suggested again, as a whole.
+test "no known word can be made by joining respellings" {
+  respellings = Set.of(known_words.filter_map(it => usual_respelling(it)))
+  for word in known_words {
+    for cuts in 1..1 << (word.size - 1) {
+      expect not hyphenate(word, cuts).split_text("-").all(it => respellings.has(it))
+    }
+  }
+}
+
+type Scrap = letters(Part) | hyphen | mark(u8)
+
+test "however words and punctuation are jumbled, one Respell does all that was suggested" (
+  scraps: List<Scrap>,
+) {
+  text = scraps
+    .map(scrap => match scrap {
+      :letters(part) => part.letters()
+      :hyphen => "-"
+      :mark(draw) => pick(punctuation, draw)
+    })
+    .join("")
+  expect (respell(text) == text) == suggestions(text).is_empty()
+  expect suggestions(respell(text)).is_empty()
+}
