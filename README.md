@@ -26,7 +26,22 @@ sound needs https or localhost.
 
 ## What Respell changes
 
-A single quote at the end of a word, straight or curly, is no part of the word and stays where it is.
+Respell changes only the words that it suggests, and leaves the rest exactly as typed. It never
+changes a piece of a longer word just because that piece looks like English. Afterwards, nothing is
+left to suggest.
+
+Parts that are joined by hyphens, with no spaces, are one word. The first rule that fits applies:
+
+1. If Respell knows the word without its hyphens, it gets its usual respelling, with no hyphens, and
+   keeps its first capital. "Ba-by" becomes "Baybee".
+2. If Respell knows every part as a word, each is respelled and the hyphens stay. "Hush" counts as a
+   known word that needs no change, so "hush-a-bye" becomes "hush-u-bigh".
+3. Any other hyphenated word, such as "be-ter" or "my-moon", is left to the parent. It stays as
+   typed, and nothing is suggested for it.
+
+A suggestion shows the whole word, as in "ba-by → baybee". A long dash, or a hyphen with a space
+beside it, separates two words. A single quote at the end of a word, straight or curly, is no part of
+the word and stays where it is.
 
 ## The rules that it keeps
 
@@ -38,7 +53,8 @@ A single quote at the end of a word, straight or curly, is no part of the word a
 | A closing consonant waits for the last key | The cue that closes a syllable is given exactly when its last key is released, and has the closing that was kept back. A syllable's opening, vowel and closing are its sounds in order. | Listing a syllable's sounds, and that the voice and the mouth follow the cues. |
 | The dial swaps sounds gradually | With the dial at "You", nothing changes. Vowels stay vowels, consonants stay consonants, and no two sounds merge. | That each notch changes just two sounds, and that the page sings and shows them. |
 
-The synthesizer, the mouth, playback, recording, respelling and saving are only tested. The voice's
+The synthesizer, the mouth, playback, recording, respelling and saving are only tested. Respelling is
+tried on generated lyrics, and on every known word with every placing of hyphens. The voice's
 pitch, loudness and spectrum were measured, but nobody has yet judged it by ear.
 
 ## Choices where the brief is silent
@@ -46,6 +62,10 @@ pitch, loudness and spectrum were measured, but nobody has yet judged it by ear.
 - Capitals don't matter. Spaces and punctuation stay with a neighboring syllable.
 - A flagged spelling is silent. A "y" is flagged unless a vowel follows it, since in "baby" or "sky"
   it could mean either of two vowels.
+- To Respell, "--" is a long dash and a line break is a space. A single quote between letters is part
+  of the word. A double quote or a bracket separates words, but no quote or bracket stops a hyphen
+  from joining them, so "rock-'n'-roll" is one word. "Hush" is known by the first rule too, so
+  "hu-sh" becomes "hush".
 - A word with no vowel still takes one key, and is held on a consonant or hummed, as in "shh" or
   "hmm". With no words at all, the moon hums.
 - The turn at the end of a vowel such as "igh" waits for the release too.

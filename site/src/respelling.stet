@@ -38,40 +38,72 @@ fn read_entries() -> Map<Text, Text> {
 }
 
 fn chart_spelling_of(word: Str) -> Text? {
-  match_capital(try dictionary.get(word.lower_ascii().replace("’", "'")), word)
+  english = word.lower_ascii().replace("’", "'").replace("‘", "'")
+  // It needs no change, but has to be known for "hush-a-bye" to be respelled.
+  if english == "hush" { return word }
+  match_capital(try dictionary.get(english), word)
 }
 
-fn is_apostrophe(punctuation: [Spelling]) -> Bool { punctuation.all(it => it.text is "'" | "’") }
+// A word or a part of one, and the punctuation that follows it.
+data Piece { letters: Text, following: Text }
 
-// The words of a text, and what lies between them, in order.
-fn pieces(text: Str) -> List<Text> {
+fn text_of(run: [Spelling]) -> Text { run.map(it => it.text).join("") }
+
+// Cuts a text at each run of punctuation, unless that `joins` the letters on its two sides.
+fn pieces(text: Str, joins: fn([Spelling]) -> Bool) -> List<Piece> {
   spellings = read_spellings(text)
   runs = spellings.chunks_by(it => it.is_punctuation())
-  var found = List<Text>(), word = ""
+  var found = List<Piece>(), letters = ""
   for at, run in runs {
-    typed = run.map(it => it.text).join("")
     is_between_letters = 0 < at < runs.size - 1
-    if run[0].is_punctuation() and not (is_between_letters and is_apostrophe(run)) {
-      found += [replace(edit word, ""), typed]
+    if run[0].is_punctuation() and not (is_between_letters and joins(run)) {
+      found.push(Piece { letters: replace(edit letters, ""), following: text_of(run) })
     } else {
-      word += typed
+      letters += text_of(run)
     }
   }
 
-  found + [word]
+  found + [Piece { letters, following: "" }]
+}
+
+fn is_apostrophe(run: [Spelling]) -> Bool { run.all(it => it.text is "'" | "’" | "‘") }
+
+// A hyphen may have quotes beside it, as in "rock-'n'-roll". Two in a row are a long dash.
+fn is_hyphen(run: [Spelling]) -> Bool {
+  if run.any(it => it.meaning == :gap and it.text != "-") { return false }
+  typed = text_of(run)
+  typed.has('-') and not typed.contains("--")
+}
+
+fn words_of(text: Str) -> List<Piece> { pieces(text, it => is_apostrophe(it) or is_hyphen(it)) }
+
+fn respell_word(word: Str) -> Text {
+  chart_spelling_of(word.replace("-", "")) else respell_parts(word) else word
+}
+
+// Unless every part is known, one that looks like a word may be just a syllable, as in "be-ter".
+fn respell_parts(word: Str) -> Text? {
+  if not word.has('-') { return none }
+  var respelled = ""
+  for part in pieces(word, is_apostrophe) {
+    respelled += try chart_spelling_of(part.letters)
+    respelled += part.following
+  }
+
+  respelled
 }
 
 // Each word that could be respelled, with its new spelling.
 pub fn suggestions(text: Str) -> List<(Text, Text)> {
-  var found = List<(Text, Text)>()
-  for word in pieces(text.lower_ascii()) {
-    suggestion = (word, chart_spelling_of(word) else continue)
-    if not found.has(suggestion) { found.push(suggestion) }
+  var found = Set<(Text, Text)>()
+  for word in words_of(text.lower_ascii()) {
+    respelled = respell_word(word.letters)
+    if respelled != word.letters { found.add((word.letters, respelled)) }
   }
 
-  found
+  found.into_list()
 }
 
 pub fn respell(text: Str) -> Text {
-  pieces(text).map(it => chart_spelling_of(it) else it).join("")
+  words_of(text).map(it => respell_word(it.letters) + it.following).join("")
 }

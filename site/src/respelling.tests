@@ -13,6 +13,8 @@ test "a single quote at the end of a word is no part of it" {
 test "a hyphenated word that's known without its hyphens is respelled as that word" {
   expect respell("Twin-kle, lul-la-by to-night") == "Twingkul, lulubigh tunight"
   expect respell("'ba-by' ‘do-n’t’") == "'baybee' ‘dohnt’"
+  expect respell("don-'-t I-‘m") == "dohnt Ighm"
+  expect respell("so-me") == "sum"  // Its parts are known too, but this rule comes first.
   expect suggestions("Ba-by, ba-by, baby") == [("ba-by", "baybee"), ("baby", "baybee")]
 }
 
@@ -36,6 +38,10 @@ test "a long dash, or a hyphen with a space beside it, separates two words" {
   expect respell("moon - my, moon—my") == "moon - migh, moon—migh"
   dash = each("–", "--", "- ", " -", "-\n")
   expect respell("moon{dash}my") == "moon{dash}migh"
+}
+
+test "a double quote or a bracket separates two words" {
+  expect respell("my(love) my“love”") == "migh(luv) migh“luv”"
 }
 
 test "each word is suggested once" {
