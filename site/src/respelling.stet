@@ -39,6 +39,7 @@ fn read_entries() -> Map<Text, Text> {
 
 fn chart_spelling_of(word: Str) -> Text? {
   english = word.lower_ascii().replace("’", "'").replace("‘", "'")
+
   // It needs no change, but has to be known for "hush-a-bye" to be respelled.
   if english == "hush" { return word }
   match_capital(try dictionary.get(english), word)
