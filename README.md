@@ -71,8 +71,11 @@ pitch, loudness and spectrum were measured, but nobody has yet judged it by ear.
 - The turn at the end of a vowel such as "igh" waits for the release too.
 - After the last syllable the song starts again, as it does when its words change. A syllable that's
   held while the dial turns ends as it began.
-- Leaving the window releases your keys. Pressing a key while a tune plays stops the tune, and you
-  take over at the next syllable.
+- Leaving the window releases your keys, and so does pressing Command, since the browser wouldn't
+  report their release. Nothing else does. A tune waits until you let go, and a recording starts or
+  ends without cutting your syllable short.
+- Pressing a key while a tune plays stops the tune, which releases its own key first, so you take
+  over at the next syllable.
 - A tune that's shorter than its words repeats. A recording shortens a pause to 1.2 seconds, and a
   note to ten.
 

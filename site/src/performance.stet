@@ -3,7 +3,7 @@ import ./generations { Generation, as_sung, last_generation }
 import ./mouth
 import ./playback
 import ./recorder
-import ./singer { Cue, Finger, Pitch, Singer }
+import ./singer { Cue, Finger, Pitch, Player, Singer }
 import ./songbook
 import ./sounds { Sound }
 import ./speaker { Speaker }
@@ -35,13 +35,8 @@ pub fn release(finger: Finger) {
   if @singer.release(finger) is some(cue) { perform(cue) }
 }
 
-pub fn release_all() {
-  if @singer.release_all() is some(cue) { perform(cue) }
-}
-
-// Lets go of the person's keys. A tune that's playing goes on.
-pub fn lift_hands() {
-  if playback.playing is none { release_all() }
+pub fn release_all(player: Player) {
+  if @singer.release_all(player) is some(cue) { perform(cue) }
 }
 
 pub fn move_to(place: Size) {
@@ -86,6 +81,6 @@ task start_new_words_from_the_top {
 task release_on_leaving {
   loop {
     await Window.wait_for(["blur"])
-    lift_hands()
+    release_all(:person)
   }
 }

@@ -7,7 +7,7 @@ import ./tune { phrase_for }
 
 pub fn key_down(event: KeyEvent) {
   // A Mac doesn't report the release of any key while Command is down.
-  if event.meta { performance.lift_hands() }
+  if event.meta { performance.release_all(:person) }
   if event.in_text_field or event.ctrl or event.alt or event.meta { return }
   pitch = pitch_of_code(event.code) else return
   event.prevent_default()

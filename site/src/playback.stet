@@ -11,8 +11,11 @@ pub var playing: Playing? = none
 pub action start(how: Playing) {
   restart if running
 
-  performance.release_all()
+  performance.release_all(:tune)
   @playing = how
+
+  // The person's syllable isn't over until they let go of it.
+  await until not performance.singer.is_singing()
   match how {
     :once => await play_to_the_end()
     :through_generations => await play_through_generations()
@@ -25,7 +28,7 @@ pub fn stop() {
   if @playing is none { return }
   start.stop()
   @playing = none
-  performance.release_all()
+  performance.release_all(:tune)
 }
 
 fn play_to_the_end() {
@@ -58,6 +61,6 @@ fn play(take phrase: Phrase) {
     await sleep(Duration.from_ms(note.length))
   }
 
-  performance.release_all()
+  performance.release_all(:tune)
   await sleep(Duration.from_ms(phrase.breath))
 }

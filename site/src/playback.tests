@@ -79,3 +79,42 @@ test "the tune goes on when the person leaves the window" {
   wait(1s)
   expect heard() == "moo0n "
 }
+
+test "a tune waits for a held key, and then begins at the next syllable" {
+  tab = open_with("moon sun star")
+  tab.set_frame_rate(4)
+  tab.key_down("a")
+  tab.click(each("Listen", "Hand it down"))
+  wait(2s)
+  expect heard() == "moo0" and keys_down(tab) == ["A"] and tab.is_visible("Pause")
+  tab.key_up("a")
+  expect heard() == "moo0n su0"
+}
+
+test "a waiting tune can be stopped without ending the held syllable" {
+  tab = open_with("moon sun star")
+  tab.set_frame_rate(4)
+  tab.key_down("a")
+  tab.click("Listen")
+  tab.click(each("Pause", "Start over", "Brahms", "oo as in moon"))
+  expect heard() == "moo0" and keys_down(tab) == ["A"]
+  tab.key_up("a")
+  wait(2s)
+  expect heard() == "moo0n "
+}
+
+test "a key that overlaps a held one stops a waiting tune, and carries the vowel" {
+  tab = open_with("moon sun star")
+  tab.key_down("a")
+  tab.click("Listen")
+  tab.key_down("s")
+  expect heard() == "moo0~2" and upcoming(tab) == ["sun"] and tab.is_visible("Listen")
+}
+
+test "leaving the window lets go of the key that a tune is waiting for" {
+  tab = open_with("moon sun star")
+  tab.key_down("a")
+  tab.click("Listen")
+  tab.hide()
+  expect heard() == "moo0n su0"
+}

@@ -80,3 +80,35 @@ test "a tune that's shorter than the words goes round again" {
   tab.click(css(".syllable", text: "moon"))
   expect starred(tab) == ["J"]
 }
+
+test "a syllable that's held when recording starts goes on, and isn't recorded" {
+  tab = open_with("moon sun")
+  tab.click(css(".syllable", text: "sun"))
+  tab.key_down("a")
+  tab.click("Record a tune")
+  tab.key_down("s")
+  tab.key_up("a")
+  expect heard() == "su0~2~2"
+  tab.key_up("s")
+  expect heard() == "su0~2~2n " and upcoming(tab) == ["moon"] and tab.is_visible("Done")
+  tab.press("j")
+  tab.click("Done")
+  expect starred(tab) == ["J"]
+}
+
+test "a syllable that's held when recording ends goes on, and is recorded up to then" {
+  tab = open_with("moon sun")
+  tab.set_frame_rate(4)
+  tab.click("Record a tune")
+  tab.key_down("j")
+  wait(2s)
+  tab.click("Done")
+  wait(2s)
+  expect heard() == "moo11"
+  tab.key_up("j")
+  tab.click("Listen")
+  wait(1800ms)
+  expect heard() == "moo11n moo11"
+  wait(400ms)
+  expect heard() == "moo11n moo11n "
+}

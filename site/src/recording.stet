@@ -34,6 +34,9 @@ pub fn Recording.hear(edit self, cue: Cue, syllable: Size, now: Int) {
   }
 }
 
+// For a key that's still down as the recording ends.
+pub fn Recording.end_note(edit self, now: Int) { @hear(:finish([]), @phrases.size, now) }
+
 fn Recording.lengthen_note(edit self, elapsed: Milliseconds) {
   if edit @phrases.last() is some(phrase) and edit phrase.notes.last() is some(note) {
     note.length = min(note.length + elapsed, longest_note)

@@ -11,6 +11,17 @@ pub type Pitch = Int where 0 <= it < key_count
 // Whatever is holding a note down. Two fingers may hold the same note.
 pub type Finger = key(code: Text) | pointer(id: Int) | tune(note: Int)
 
+pub type Player = person | tune
+
+pub fn Finger.player(self) -> Player {
+  claim (result == :tune) == (self is :tune(_))
+
+  match self {
+    :key(_) | :pointer(_) => :person
+    :tune(_) => :tune
+  }
+}
+
 pub data Touch { finger: Finger, pitch: Pitch }
 
 pub type Cue =
@@ -83,17 +94,29 @@ pub fn Singer.release(edit self, finger: Finger) -> Cue? {
 
   if not @touches.any(it => it.finger == finger) { return none }
   @touches.retain(it => it.finger != finger)
-  if @touches.last() is some(newest) { :glide(newest.pitch) } else { :finish(@closing) }
+  @cue_after_release()
 }
 
-pub fn Singer.release_all(edit self) -> Cue? {
-  // The voice is never left droning, and no word is closed twice.
-  claim @touches.is_empty() and @place == old @place
-  claim if old @touches.is_empty() { result is none } else { result == :finish(old @closing) }
+pub fn Singer.release_all(edit self, player: Player) -> Cue? {
+  spec was_down = old @touches.any(it => it.finger.player() == player)
+  spec was_last = was_down and old @touches.all(it => it.finger.player() == player)
 
-  if not @is_singing() { return none }
-  @touches.clear()
-  :finish(@closing)
+  // The voice is never left droning, no word is closed twice, and the other player's keys stay
+  // down.
+  claim (result is some(:finish(_))) == was_last
+  claim if was_last { result == :finish(old @closing) }
+  claim if was_down and @touches.last() is some(newest) { result == :glide(newest.pitch) }
+  claim if not was_down { result is none }
+  claim @touches == old @touches.filter(it => it.finger.player() != player)
+  claim @place == old @place and @closing == old @closing
+
+  if not @touches.any(it => it.finger.player() == player) { return none }
+  @touches.retain(it => it.finger.player() != player)
+  @cue_after_release()
+}
+
+fn Singer.cue_after_release(self) -> Cue {
+  if @touches.last() is some(newest) { :glide(newest.pitch) } else { :finish(@closing) }
 }
 
 // A syllable that's being held still ends as it would have.

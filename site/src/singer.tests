@@ -36,8 +36,17 @@ test "a finger that slides to another key needs only one release" {
 test "with no words, the singer hums" {
   var singer = Singer()
   expect singer.press(thumb, 5, []) == :begin([], :m, 5)
-  expect singer.release_all() == :finish([])
+  expect singer.release_all(:person) == :finish([])
   expect singer.place == 0
+}
+
+test "letting go of one player's keys leaves the other's down" {
+  var singer = Singer()
+  _ = singer.press(thumb, 0, sleep_tight)
+  expect singer.release_all(:tune) is none
+  _ = singer.press(:tune(0), 7, sleep_tight)
+  expect singer.release_all(:tune) == :glide(0)
+  expect singer.release_all(:person) == :finish([:p])
 }
 
 test "however three fingers play, the lyric comes out in order" (moves: List<(u8, Bool)>) {

@@ -36,7 +36,7 @@ fn timed_cues(lyric: [Parts], tune: [Phrase]) -> List<(Cue, Milliseconds)> {
       cues.push((singer.press(:tune(i), note.pitch, lyric), note.length))
     }
 
-    if singer.release_all() is some(cue) { cues.push((cue, phrase.breath)) }
+    if singer.release_all(:tune) is some(cue) { cues.push((cue, phrase.breath)) }
   }
 
   cues
