@@ -1,0 +1,140 @@
+import random
+import test_tabs { BrowserTab, css, wait }
+import ./steps { SilentSpeaker, heard, keys_down, open_with, write }
+
+with test_tabs, Speaker = SilentSpeaker {}
+
+table Letter | pitch: Int {
+  a          | 0
+  s          | 2
+  g          | 7
+}
+
+// All that a person can do besides playing, and the passing of time.
+type Distraction =
+  | listen
+  | hand_down
+  | record
+  | start_over
+  | step_back
+  | pick_syllable
+  | turn_dial
+  | change_voice
+  | hear_chart
+  | retype
+  | pause
+
+// A letter goes down if it's up, and up if it's down.
+type Step = play(Letter) | distract(Distraction) | leave_window
+
+// A session needs Chromium, which takes seconds to open. So the test draws a few long ones, where
+// generated parameters would give it hundreds of short ones.
+fn draw_session(seed: Int) -> List<Step> {
+  var dice = random.new(u64(seed)), steps = List<Step>()
+  for _ in 0..100 {
+    steps.push(match dice.below(20) {
+      0 => :leave_window
+      1..=5 => :play(:a)
+      6 | 7 => :play(Letter.all[dice.below(Letter.all.size)])
+      else => :distract(Distraction.all[dice.below(Distraction.all.size)])
+    })
+  }
+
+  steps
+}
+
+fn distract(tab: BrowserTab, distraction: Distraction) {
+  match distraction {
+    :listen => click_control(tab, 1)
+    :hand_down => click_control(tab, 2)
+    :record => click_control(tab, 3)
+    :start_over => tab.press("escape")
+    :step_back => tab.press("backspace")
+    :pick_syllable => tab.click(css(".syllable:last-of-type"))
+    :turn_dial => tab.press_in("Generation", "right")
+    :change_voice => tab.click("Deep")
+    :hear_chart => tab.click("ng as in sing")
+    :retype => {
+      // These words have no Letter in them, since typing one would release its key.
+      write(tab, if tab.count(css(".syllable")) == 3 { "wind bluuf" } else { "moon deep tuk" })
+      tab.focus("Generation")
+    }
+    :pause => wait(700ms)
+  }
+}
+
+// A control's label changes with what's going on, so it's found by its place in the row.
+fn click_control(tab: BrowserTab, place: Int) {
+  control = css(".controls button:nth-of-type({place})")
+  if tab.is_enabled(control) { tab.click(control) }
+}
+
+fn heard_during(step: fn()) -> Text {
+  before = heard().size
+  step()
+  heard()[before..]
+}
+
+test "nothing that's done while a key is held ends its syllable, or begins another" {
+  set_time_limit(120s)
+  tab = open_with("moon sleep tight")
+  tab.set_frame_rate(2)
+  if each(false, true) { tab.click("Record a tune") }
+  tab.key_down("a")
+
+  // Going round twice tries each control in both of its states.
+  for distraction in Distraction.all.repeat(2) {
+    distract(tab, distraction)
+    expect heard() == "moo0" and keys_down(tab) == ["A"]
+  }
+
+  tab.key_up("a")
+  expect heard() == "moo0n "
+}
+
+test "amid tunes and controls, a syllable lasts from the first press to the last release" {
+  set_time_limit(120s)
+  tab = open_with("moon sleep tight")
+  tab.set_frame_rate(2)
+  var down = List<Letter>(), owed = ""
+  for step in draw_session(each(0..4)) {
+    match step {
+      :play(letter) if down.is_empty() => {
+        shown = tab.texts(css(".upcoming .sung"))[0]
+        owed = tab.texts(css(".upcoming .closing")).join("")
+
+        // A tune that was playing closes its own word first.
+        sung = heard_during(() => tab.key_down(letter.name)).split_text(" ").last()
+        expect sung == "{shown[..shown.size - owed.size]}{letter.pitch}"
+        down.push(letter)
+      }
+      :play(letter) if not down.has(letter) => {
+        expect heard_during(() => tab.key_down(letter.name)) == "~{letter.pitch}"
+        down.push(letter)
+      }
+      :play(letter) => {
+        down.retain(it => it != letter)
+        sung = heard_during(() => tab.key_up(letter.name))
+        if down.last() is some(newest) {
+          expect sung == "~{newest.pitch}"
+        } else {
+          // A tune that was waiting may begin at once.
+          expect sung.starts_with("{owed} ")
+        }
+      }
+      :distract(distraction) => {
+        sung = heard_during(() => distract(tab, distraction))
+        if not down.is_empty() { expect sung == "" }
+      }
+      :leave_window => {
+        sung = heard_during(() => {
+          tab.hide()
+          tab.show()
+        })
+
+        if not down.is_empty() { expect sung.starts_with("{owed} ") }
+        for letter in replace(edit down, []) { tab.key_up(letter.name) }
+      }
+    }
+  }
+}
