@@ -2,11 +2,38 @@ import site
 import widgets/shortcuts
 import widgets/toasts
 import ./desk { Desk }
+import ./mouth
+import ./performance
 import ./piano
+import ./singer { Cue, Singer }
 import ./speaker { BrowserSpeaker, Speaker }
 import ./stage { Stage }
 
 const config = site.Config { base: "./" }
+
+// These claims cover every handler, action and task, including any that's added later.
+
+// The speaker is given only cues that the singer gave, and the mouth only those same cues.
+claim before Speaker.play(cue, _) { is_from_singer(cue) }
+claim before mouth.follow(cue) { is_from_singer(cue) }
+
+// A person's key is released only when the browser says that it's up, or can no longer say.
+claim never uses Singer.release except [
+  piano.key_up,
+  piano.pointer_up,
+  performance.release_tune_note,
+]
+
+claim before Singer.release_all(_, player) {
+  player == :tune or performance.wait_for_blur returned _ or piano.hides_releases returned true
+}
+
+spec fn is_from_singer(cue: Cue) -> Bool {
+  Singer.press returned cue
+    or Singer.release returned some(cue)
+    or Singer.release_all returned some(cue)
+    or Singer.aside returned some(cue)
+}
 
 with Speaker = BrowserSpeaker {}
 

@@ -25,6 +25,8 @@ pub fn set_generation(generation: Int) { @generation = generation.clamp(0, last_
 pub fn set_timbre(timbre: Timbre) { @timbre = timbre }
 
 pub fn press(finger: Finger, pitch: Pitch) {
+  claim never uses Singer.move_to except [recorder.finish]
+
   demonstrate.stop()
   if finger is not :tune(_) { playback.stop() }
   if not @singer.is_singing() { @sounding = @upcoming }
@@ -32,8 +34,12 @@ pub fn press(finger: Finger, pitch: Pitch) {
 }
 
 pub fn release(finger: Finger) {
+  claim never uses Singer.move_to except [recorder.finish]
+
   if @singer.release(finger) is some(cue) { perform(cue) }
 }
+
+pub fn release_tune_note(note: Int) { release(:tune(note)) }
 
 pub fn release_all(player: Player) {
   if @singer.release_all(player) is some(cue) { perform(cue) }
@@ -49,13 +55,12 @@ pub action demonstrate(sound: Sound) {
   restart if running
 
   playback.stop()
-  if @singer.is_singing() { return }
   parts = divide(
     if sound.is_vowel() { [sound] } else if sound == :ng { [:ah, sound] } else { [sound, :ah] }
   )
-  perform(:begin(parts.opening, parts.held, demonstration_pitch))
+  perform(@singer.aside(:begin(parts.opening, parts.held, demonstration_pitch)) else return)
   await sleep(500ms)
-  perform(:finish(parts.closing))
+  perform(@singer.aside(:finish(parts.closing)) else return)
 }
 
 fn perform(cue: Cue) {
@@ -80,7 +85,9 @@ task start_new_words_from_the_top {
 // A key that's let go in another window is never reported.
 task release_on_leaving {
   loop {
-    await Window.wait_for(["blur"])
+    await wait_for_blur()
     release_all(:person)
   }
 }
+
+fn wait_for_blur() { await Window.wait_for(["blur"]) }

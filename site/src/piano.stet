@@ -6,15 +6,19 @@ import ./songbook
 import ./tune { phrase_for }
 
 pub fn key_down(event: KeyEvent) {
-  // A Mac doesn't report the release of any key while Command is down.
-  if event.meta { performance.release_all(:person) }
+  if hides_releases(event) { performance.release_all(:person) }
   if event.in_text_field or event.ctrl or event.alt or event.meta { return }
   pitch = pitch_of_code(event.code) else return
   event.prevent_default()
   if not event.repeat { performance.press(:key(event.code), pitch) }
 }
 
+// A Mac doesn't report the release of any key while Command is down.
+fn hides_releases(event: KeyEvent) -> Bool { event.meta }
+
 pub fn key_up(event: KeyEvent) { performance.release(:key(event.code)) }
+
+fn pointer_up(event: PointerEvent) { performance.release(:pointer(event.id)) }
 
 fn pitch_under(event: PointerEvent) -> Pitch? {
   pitch_at(100.0 * event.x / event.width, 100.0 * event.y / event.height)
@@ -41,8 +45,8 @@ pub view Piano() {
     aria-label="Piano"
     on.pointerdown={touch(event)}
     on.pointermove={slide(event)}
-    on.pointerup={performance.release(:pointer(event.id))}
-    on.pointercancel={performance.release(:pointer(event.id))}
+    on.pointerup={pointer_up(event)}
+    on.pointercancel={pointer_up(event)}
     on.contextmenu={event.prevent_default()}
   >
     for key in keys {

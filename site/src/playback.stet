@@ -57,7 +57,7 @@ fn play_line() {
 fn play(take phrase: Phrase) {
   for at, note in phrase.notes {
     performance.press(:tune(at), note.pitch)
-    performance.release(:tune(at - 1))
+    performance.release_tune_note(at - 1)
     await sleep(Duration.from_ms(note.length))
   }
 

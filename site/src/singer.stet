@@ -34,6 +34,17 @@ pub type Singer {
   pub readonly touches: List<Touch> = [],  // The newest is last, and is the one that's heard.
   closing: List<Sound> = [],
 }
+  // While a syllable is held, no method loses its closing, only `move_to` moves the lyric, and only
+  // a release lifts a finger.
+  claim every pub method {
+    if old @touches.size > 0 { @closing == old @closing }
+  }
+  claim every pub method except [move_to] {
+    if old @touches.size > 0 { @place == old @place }
+  }
+  claim every pub method except [release, release_all] {
+    every touch in old @touches { @touches.any(it => it.finger == touch.finger) }
+  }
 
 pub fn Singer.new() -> Singer { Singer {} }
 
@@ -117,6 +128,13 @@ pub fn Singer.release_all(edit self, player: Player) -> Cue? {
 
 fn Singer.cue_after_release(self) -> Cue {
   if @touches.last() is some(newest) { :glide(newest.pitch) } else { :finish(@closing) }
+}
+
+// Passes on a cue that's no part of the lyric, unless it would interrupt a syllable.
+pub fn Singer.aside(self, cue: Cue) -> Cue? {
+  claim if @touches.is_empty() { result == cue } else { result is none }
+
+  if @is_singing() { none } else { cue }
 }
 
 // A syllable that's being held still ends as it would have.

@@ -13,7 +13,8 @@ import ./voice { Timbre }
 
 pub type Shortcut = start_over | step_back
 
-pub const commands = [
+// As a constant, this stops the proof of app.stet's claims, which can't follow the check of `keys`.
+pub live commands = [
   shortcuts.Command { id: Shortcut.start_over, label: "Start over", keys: "escape" },
   shortcuts.Command { id: Shortcut.step_back, label: "Back one", keys: "backspace" },
 ]
@@ -42,7 +43,7 @@ pub view Stage() {
   <Lyric/>
   <div class="hints">
     <p>{hint(recorder.is_recording, not songbook.song.tune.is_empty())}</p>
-    for command in commands key command.label {
+    for command in @commands key command.label {
       <button class="ghost small" on.click={run(command.id)}>
         {command.label}
         <span class="wide-only" aria-hidden="true"><shortcuts.KeyCaps keys={command.keys}/></span>
