@@ -1,0 +1,209 @@
+#!/usr/bin/env python3
+"""Plays the built page in Chromium, and listens to what it sends to the loudspeakers.
+
+Stet's page tests can't hear, so they fake the speaker. This is the one test of the real one.
+"""
+import functools
+import http.server
+import json
+import os
+import shutil
+import subprocess
+import sys
+import tempfile
+import threading
+import time
+
+PATIENCE = 30  # Seconds to wait for something that should happen at once, on a busy machine.
+DO, SO, HIGH_DO = 174.61, 261.63, 349.23  # The keys A, G and K in the default voice, in hertz.
+
+# Taps whatever is connected to the loudspeakers. `listen` describes its last eighth of a second.
+MICROPHONE = """
+  const connect = AudioNode.prototype.connect
+  let tap
+  AudioNode.prototype.connect = function (target, ...rest) {
+    if (target instanceof AudioDestinationNode) {
+      tap = new AnalyserNode(this.context, { fftSize: 4096, smoothingTimeConstant: 0 })
+      connect.call(this, tap)
+    }
+    return connect.call(this, target, ...rest)
+  }
+
+  window.listen = () => {
+    if (!tap) return null
+    const wave = new Float32Array(tap.fftSize)
+    const spectrum = new Float32Array(tap.frequencyBinCount)
+    tap.getFloatTimeDomainData(wave)
+    tap.getFloatFrequencyData(spectrum)
+    const loudest = Math.max(...spectrum)
+    const lowestPeak = spectrum.findIndex((it, at) => it > loudest - 20 && it > spectrum[at + 1])
+    return {
+      level: Math.hypot(...wave) / Math.sqrt(wave.length),
+      hertz: lowestPeak * tap.context.sampleRate / tap.fftSize,
+    }
+  }
+"""
+
+
+class Site(http.server.SimpleHTTPRequestHandler):
+    def log_message(self, *_):
+        pass
+
+
+class Browser:
+    """One tab, driven by the DevTools protocol over a pair of pipes."""
+
+    def __init__(self, program, profile, url):
+        self.url = url
+        (its_input, self.requests), (replies, its_output) = os.pipe(), os.pipe()
+
+        # Chromium has no sandbox for root. Anyone else keeps it, unless they've told Stet not to.
+        has_no_sandbox = os.geteuid() == 0 or os.environ.get("STET_NO_BROWSER_SANDBOX") == "1"
+        sandbox = ["--no-sandbox"] if has_no_sandbox else []
+        self.process = subprocess.Popen(
+            ["bash", "-c", f'exec "$@" 3<&{its_input} 4>&{its_output}', "-", program,
+             "--headless", "--remote-debugging-pipe", f"--user-data-dir={profile}", "--mute-audio",
+             "--disable-background-networking", *sandbox],
+            pass_fds=[its_input, its_output], stdout=subprocess.DEVNULL, stderr=subprocess.DEVNULL,
+        )
+        os.close(its_input)
+        os.close(its_output)
+        self.replies, self.unread, self.last_id, self.session = replies, b"", 0, {}
+
+    def call(self, method, **params):
+        self.last_id += 1
+        request = {"id": self.last_id, "method": method, "params": params, **self.session}
+        os.write(self.requests, json.dumps(request).encode() + b"\0")
+        while True:
+            while b"\0" not in self.unread:
+                self.unread += os.read(self.replies, 65536) or sys.exit("Chromium has gone")
+            message, self.unread = self.unread.split(b"\0", 1)
+            reply = json.loads(message)
+            if reply.get("id") == self.last_id:
+                return reply["result"] if "result" in reply else sys.exit(f"{method}: {reply}")
+
+    def open(self, words, setup=""):
+        """Opens the page as for the first time, so that the browser hasn't yet allowed sound."""
+        if self.session:
+            self.call("Page.close")
+        self.session = {}
+        context = self.call("Target.createBrowserContext")
+        tab = self.call("Target.createTarget", url="about:blank", **context)
+        self.session = self.call("Target.attachToTarget", flatten=True, **tab)
+        saved = json.dumps({"last_opened": "own", "changed": {"own": {"words": words, "tune": []}}})
+        self.call("Page.enable")
+        self.call(
+            "Page.addScriptToEvaluateOnNewDocument",
+            source=f"{MICROPHONE}; {setup}; localStorage.songbook = {json.dumps(saved)}",
+        )
+        self.call("Page.navigate", url=self.url)
+        self.expect("the words", "document.querySelector('textarea')?.value", lambda it: it == words)
+
+    def evaluate(self, code):
+        return self.call("Runtime.evaluate", expression=code, returnByValue=True)["result"].get("value")
+
+    def play(self, moves):
+        """In "+a -a", the key A goes down and comes up."""
+        for sign, letter in moves.split():
+            kind = "keyDown" if sign == "+" else "keyUp"
+            self.call("Input.dispatchKeyEvent", type=kind, key=letter, code=f"Key{letter.upper()}")
+
+    def expect(self, what, code, is_right):
+        """Waits for an answer that's right, and stays right, so that one in passing won't do."""
+        deadline, streak = time.monotonic() + PATIENCE, 0
+        while streak < 10:
+            answer = self.evaluate(code)
+            streak = streak + 1 if answer is not None and is_right(answer) else 0
+            if time.monotonic() > deadline:
+                sys.exit(f"expected {what}, and got {answer}")
+            time.sleep(0.05)
+
+    def expect_note(self, hertz):
+        self.expect(
+            f"a note of {hertz} Hz", "listen()",
+            lambda it: it["level"] > 0.08 and abs(it["hertz"] / hertz - 1) < 0.04,
+        )
+
+    def expect_silence(self):
+        self.expect("silence", "listen()", lambda it: it["level"] < 0.0001)
+
+
+def a_vowel_sounds_from_the_first_press_to_the_last_release(browser):
+    browser.open("moon")
+    browser.expect_silence()
+    browser.play("+a")
+    browser.expect_note(DO)
+    browser.play("+g")
+    browser.expect_note(SO)
+    browser.play("-g")
+    browser.expect_note(DO)
+    browser.play("-a")
+    browser.expect_silence()
+
+
+def a_flurry_of_keys_is_sung_in_order(browser):
+    browser.open("moon")
+    browser.expect_silence()
+    browser.play("+a -a " * 10 + "+a +g +k -a")
+    browser.expect_note(HIGH_DO)
+    browser.play("-g -k " + "+a -a " * 10)
+    browser.expect_silence()
+
+
+def keys_played_while_the_voice_loads_are_sung_in_order(browser):
+    browser.open("moon", setup="""
+      const addModule = AudioWorklet.prototype.addModule
+      const loaded = new Promise(resolve => window.finishLoading = resolve)
+      AudioWorklet.prototype.addModule = function (...args) {
+        return loaded.then(() => addModule.apply(this, args))
+      }
+    """)
+    browser.play("+k -k +a +g")
+    assert browser.evaluate("listen()") is None, "the voice shouldn't have loaded yet"
+    browser.evaluate("finishLoading()")
+    browser.expect_note(SO)
+    browser.play("-a -g")
+    browser.expect_silence()
+
+
+def the_chosen_voice_is_heard(browser):
+    browser.open("moon")
+    browser.evaluate("document.querySelector('.voices button:last-of-type').click()")
+    browser.play("+a")
+    browser.expect_note(SO)  # The small voice starts a fifth higher.
+
+
+def a_browser_with_no_sound_says_so_and_still_plays(browser):
+    browser.open("moon", setup="delete window.AudioContext")
+    browser.expect("a warning", "document.body.innerText", lambda it: "There's no sound here" in it)
+    browser.play("+a")
+    browser.expect("moon", "document.querySelector('.sounding')?.textContent", lambda it: it == "moon")
+
+
+def main():
+    names = [os.environ.get("CHROME"), os.environ.get("CHROME_PATH"), "chromium", "google-chrome"]
+    program = next(filter(None, (shutil.which(name) for name in names if name)), None)
+    if not program:
+        sys.exit("this test needs Chromium, as the page tests do")
+
+    site = functools.partial(Site, directory=os.environ["SITE"])
+    server = http.server.ThreadingHTTPServer(("127.0.0.1", 0), site)
+    threading.Thread(target=server.serve_forever, daemon=True).start()
+    with tempfile.TemporaryDirectory(ignore_cleanup_errors=True) as profile:
+        browser = Browser(program, profile, f"http://127.0.0.1:{server.server_port}/")
+        try:
+            for test in [
+                a_vowel_sounds_from_the_first_press_to_the_last_release,
+                a_flurry_of_keys_is_sung_in_order,
+                keys_played_while_the_voice_loads_are_sung_in_order,
+                the_chosen_voice_is_heard,
+                a_browser_with_no_sound_says_so_and_still_plays,
+            ]:
+                print(test.__name__.replace("_", " "), flush=True)
+                test(browser)
+        finally:
+            os.close(browser.requests)  # Chromium quits when its pipe closes.
+            browser.process.wait(PATIENCE)
+
+
+main()
