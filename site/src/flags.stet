@@ -3,6 +3,17 @@ import ./syllables { Syllable }
 
 // Each is listed once, in the order that they were typed.
 pub fn unknown_spellings(syllables: [Syllable]) -> List<Text> {
+  spec spellings = syllables.flat_map(it => it.spellings)
+
+  // Every flagged spelling is explained, and nothing else is.
+  claim every it in spellings {
+    if it.meaning == :unknown { result.has(it.text.lower_ascii()) }
+  }
+
+  claim every letters in result {
+    any it in spellings { it.meaning == :unknown and it.text.lower_ascii() == letters }
+  }
+
   var found = List<Text>()
   for spelling in syllables.flat_map(it => it.spellings) {
     letters = spelling.text.lower_ascii()

@@ -50,6 +50,11 @@ pub table Sound | spelling: Str | example: Str | manner: Manner {
   zh            | "zh"          | "u[s]ual"    | :fricative
 }
 
-pub fn Sound.is_vowel(self) -> Bool { @manner == :vowel }
+pub fn Sound.is_vowel(self) -> Bool {
+  // So a vowel letter is always read as a vowel, which the rules for "y" and "r" rely on.
+  claim result == (@spelling[0] is 'a' | 'e' | 'i' | 'o' | 'u')
+
+  @manner == :vowel
+}
 
 pub fn spell(sounds: [Sound]) -> Text { sounds.map(sound => sound.spelling).join("") }
