@@ -12,18 +12,85 @@ pub const hum = Parts { held: :m }
 
 spec fn joined(syllables: [Syllable]) -> [Spelling] { syllables.flat_map(it => it.spellings) }
 
+spec fn vowels(spellings: [Spelling]) -> Int {
+  spellings.count(it => it.meaning is :sound(sound) and sound.manner == :vowel)
+}
+
+spec fn is_letter(spelling: Spelling) -> Bool { spelling.meaning is :sound(_) | :unknown }
+
+spec fn ends_with_gap(spellings: [Spelling]) -> Bool { spellings.last()?.meaning == :gap }
+
+spec fn may_break(left: [Spelling], right: [Spelling]) -> Bool {
+  ends_with_gap(left) or (vowels(left) > 0 and vowels(right) > 0)
+}
+
+// Whether there's a letter, and somewhere after it a gap.
+spec fn has_word_ending(spellings: [Spelling]) -> Bool {
+  any at in 0..spellings.size {
+    spellings[at].meaning == :gap and any it in spellings[..at] { is_letter(it) }
+  }
+}
+
+spec fn is_within_one_word(spellings: [Spelling]) -> Bool {
+  every at in 0..spellings.size {
+    if is_letter(spellings[at]) { not has_word_ending(spellings[..at]) }
+  }
+}
+
+spec fn leads_to_vowel(rest: [Spelling]) -> Bool {
+  rest.size > 0
+    and rest[0].meaning is :sound(sound)
+    and (sound.manner == :vowel or leads_to_vowel(rest[1..]))
+}
+
 pub fn split_syllables(text: Str) -> List<Syllable> {
   // Joined together, the syllables are the typed text, byte for byte, with the same flags.
   claim typed(joined(result)) == text.bytes
   claim joined(result) == read_spellings(text)
 
   // No vowel goes unsung because it shares a key with another.
-  claim every syllable in result { syllable.vowel_count() <= 1 }
+  claim every syllable in result { vowels(syllable.spellings) <= 1 }
+
+  // Inside a word, a break has a vowel on each side, so no consonant takes a key of its own.
+  claim every at in 1..result.size { may_break(result[at - 1].spellings, result[at].spellings) }
+
+  // Nor does punctuation, unless it's all that was typed. And two words never share a key.
+  claim every syllable in result { syllable.spellings.size > 0 }
+  claim if result.size > 1 {
+    every syllable in result {
+      any it in syllable.spellings { is_letter(it) }
+    }
+  }
+
+  claim every syllable in result { is_within_one_word(syllable.spellings) }
 
   spellings = read_spellings(text)
   var syllables = List<Syllable>(), current = Syllable {}
   for at, spelling in spellings {
     invariant joined(syllables) + current.spellings == spellings[..at]
+    invariant every i in 1..syllables.size {
+      may_break(syllables[i - 1].spellings, syllables[i].spellings)
+    }
+
+    invariant if syllables.last() is some(before)
+        and not may_break(before.spellings, current.spellings) {
+      vowels(before.spellings) > 0
+        and not ends_with_gap(current.spellings)
+        and leads_to_vowel(spellings[at..])
+    }
+
+    invariant every syllable in syllables {
+      any it in syllable.spellings { is_letter(it) }
+    }
+
+    invariant syllables.is_empty()
+      or (any it in current.spellings { is_letter(it) })
+      or any it in spellings[at..] { is_letter(it) }
+    invariant every syllable in syllables { is_within_one_word(syllable.spellings) }
+    invariant is_within_one_word(current.spellings)
+    invariant if has_word_ending(current.spellings) {
+      ends_with_gap(current.spellings) or not begins_word(spellings[at..])
+    }
 
     if current.ends_before(spellings[at..]) {
       syllables.push(current)
@@ -61,6 +128,7 @@ fn begins_word(rest: [Spelling]) -> Bool {
 // consonants between two vowels as could begin a word.
 fn can_begin_syllable(rest: [Spelling]) -> Bool {
   claim if rest.size > 0 and rest[0].is_vowel() { result }
+  claim if result { leads_to_vowel(rest) }
 
   nearby = rest[..min(rest.size, 4)]
   vowel_at = nearby.find_where(it => it.is_vowel()) else return false

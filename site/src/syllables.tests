@@ -11,6 +11,8 @@ test "consonants go with the next vowel if they could begin a word" {
   expect split("usleep") == "u|sleep"
   expect split("wunder") == "wun|der"
   expect split("ekstru") == "ek|stru"
+  expect split("likwid") == "li|kwid"
+  expect split("mushroom") == "mu|shroom"
   expect split("singing") == "sing|ing"
   expect split("littul") == "lit|tul"
 }
