@@ -1,7 +1,7 @@
 // How a song changes as it's handed down. Each generation swaps one more pair of similar sounds.
 import ./sounds { Sound }
 import ./spelling { Spelling, match_capital }
-import ./syllables { Parts, Syllable, divide }
+import ./syllables { Parts, Syllable, divide, is_divided, sounds_in }
 
 pub const last_generation = 12
 
@@ -34,12 +34,76 @@ pub proof fn sounds_stay_distinct(one: Sound, other: Sound, generation: Generati
   if generation > 0 { sounds_stay_distinct(one, other, generation - 1) }
 }
 
+// Each notch exchanges the two sounds that the dial names, and leaves the rest as they were.
+pub proof fn each_notch_swaps_one_pair(sound: Sound, generation: Generation) {
+  require generation > 0
+
+  (one, other) = (swaps[generation - 1].0, swaps[generation - 1].1)
+  claim one != other
+  claim inherit(sound, generation)
+    == if sound == one {
+      other
+    } else if sound == other {
+      one
+    } else {
+      inherit(sound, generation - 1)
+    }
+
+  claim if sound == one or sound == other { inherit(sound, generation - 1) == sound }
+}
+
+spec fn inherited_sounds(spellings: [Spelling], generation: Generation) -> [Sound] {
+  sounds_in(spellings).map(it => inherit(it, generation))
+}
+
 pub fn as_sung(syllable: Syllable, generation: Generation) -> Parts {
+  claim is_divided(inherited_sounds(syllable.spellings, generation), result)
+
+  // No consonant that's typed after the vowel is sung before the release.
+  claim every at, spelling in syllable.spellings {
+    if spelling.is_vowel() {
+      result.closing.ends_with(inherited_sounds(syllable.spellings[at + 1..], generation))
+    }
+  } by {
+    closing_has_the_rest(syllable.spellings, at, generation, result)
+  }
+
   divide(syllable.sounds().map(it => inherit(it, generation)))
+}
+
+proof fn closing_has_the_rest(
+  spellings: [Spelling],
+  at: Int,
+  generation: Generation,
+  parts: Parts,
+) {
+  require 0 <= at < spellings.size and spellings[at].is_vowel()
+  require is_divided(inherited_sounds(spellings, generation), parts)
+  claim parts.closing.ends_with(inherited_sounds(spellings[at + 1..], generation))
+
+  if spellings[at].meaning is :sound(vowel) {
+    sounds = inherited_sounds(spellings, generation)
+    earlier = inherited_sounds(spellings[..at], generation)
+    later = inherited_sounds(spellings[at + 1..], generation)
+    prove spellings == spellings[..at] + [spellings[at]] + spellings[at + 1..]
+    prove sounds_in(spellings)
+      == sounds_in(spellings[..at]) + [vowel] + sounds_in(spellings[at + 1..])
+    prove sounds == earlier + [inherit(vowel, generation)] + later
+    prove sounds[earlier.size].is_vowel()
+    prove sounds == parts.opening + [parts.held] + parts.closing
+    prove parts.opening.size <= earlier.size
+  }
 }
 
 pub fn as_written(spelling: Spelling, generation: Generation) -> Text {
   claim if generation == 0 { result == spelling.text }
+
+  // The letters that are shown spell the sound that's sung.
+  claim match spelling.meaning {
+    :sound(sound) if inherit(sound, generation) != sound =>
+      result.equals_no_case_ascii(inherit(sound, generation).spelling)
+    else => result == spelling.text
+  }
 
   sound = spelling.sound() else return spelling.text
   inherited = inherit(sound, generation)

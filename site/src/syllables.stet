@@ -104,11 +104,23 @@ pub fn split_syllables(text: Str) -> List<Syllable> {
   syllables
 }
 
-pub fn Syllable.text(self) -> Text { @spellings.map(it => it.text).join("") }
+pub fn Syllable.text(self) -> Text {
+  claim result.bytes == typed(@spellings)
+
+  @spellings.map(it => it.text).join("")
+}
 
 pub fn Syllable.ends_line(self) -> Bool { @text().has('\n') }
 
-pub fn Syllable.sounds(self) -> List<Sound> { @spellings.filter_map(it => it.sound()) }
+pub spec fn sounds_in(spellings: [Spelling]) -> [Sound] {
+  spellings.flat_map(it => if it.meaning is :sound(sound) { [sound] } else { [] })
+}
+
+pub fn Syllable.sounds(self) -> List<Sound> {
+  claim result == sounds_in(@spellings)
+
+  @spellings.filter_map(it => it.sound())
+}
 
 fn Syllable.vowel_count(self) -> Int { @spellings.count(it => it.is_vowel()) }
 
@@ -149,11 +161,23 @@ fn can_begin_word(consonants: [Sound]) -> Bool {
   }
 }
 
+spec fn can_be_held(sound: Sound) -> Bool { sound.manner is not :stop | :affricate | :breath }
+
+// Every sound is sung once, in order, and all that follows the held one is kept for the release.
+pub spec fn is_divided(sounds: [Sound], parts: Parts) -> Bool {
+  is_whole = parts.opening + [parts.held] + parts.closing == sounds
+  if sounds.any(it => it.is_vowel()) {
+    is_whole and parts.held.is_vowel() and not parts.opening.any(it => it.is_vowel())
+  } else if sounds.any(can_be_held) {
+    is_whole and can_be_held(parts.held) and not parts.opening.any(can_be_held)
+  } else {
+    parts.opening == sounds and parts.held == :m and parts.closing.is_empty()
+  }
+}
+
 // A word with no vowel is held on a consonant, as in "hmm" or "shh". Failing that, it's hummed.
 pub fn divide(sounds: [Sound]) -> Parts {
-  claim if sounds.any(it => it.is_vowel()) {
-    result.held.is_vowel() and result.opening + [result.held] + result.closing == sounds
-  }
+  claim is_divided(sounds, result)
 
   at = sounds.find_where(it => it.is_vowel())
     else sounds.find_where(it => it.manner is :nasal | :fricative | :glide)
