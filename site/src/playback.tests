@@ -118,3 +118,10 @@ test "leaving the window lets go of the key that a tune is waiting for" {
   tab.hide()
   expect heard() == "moo0n su0"
 }
+
+test "handing it down from the last generation starts again from the first" {
+  tab = open_with("tuk")
+  tab.press_in("Generation", "end")
+  tab.click("Hand it down")
+  expect heard() == "tu0" and tab.is_visible("You")
+}

@@ -13,6 +13,8 @@ const bytes_per_sample = 2
 
 // Gives none if the song would last too long.
 pub fn sing_to_wav(lyric: [Parts], tune: [Phrase], timbre: Timbre) -> List<u8>? {
+  claim (result is none) == (timed_cues(lyric, tune).sum(((_, wait)) => Int(wait)) + tail > 600_000)
+
   cues = timed_cues(lyric, tune)
   length = cues.sum(((_, wait)) => Int(wait)) + tail
   if length > longest_file.ms() { return none }

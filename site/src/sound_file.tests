@@ -1,6 +1,6 @@
 import test_tabs { becomes_true }
 import ./speaker { Speaker }
-import ./steps { SilentSpeaker, open_with }
+import ./steps { SilentSpeaker, open_with, words_field }
 import ./tune { read_tune }
 
 // How often the wave changes sign in 50 ms. A hiss does that far more often than a vowel does.
@@ -23,6 +23,30 @@ test "in the sound itself, the closing s comes only after the last note of a slu
 
 test "a song of over ten minutes is refused" {
   expect sing_to_wav(List.filled(61, Parts { held: :oo }), read_tune("c", 10_000), :deep) is none
+}
+
+test "a file has each syllable once, with a slur on one vowel, and repeats a short tune" {
+  lyric = [
+    Parts { held: :oo, closing: [:n] },
+    Parts { opening: [:s], held: :u },
+    Parts { held: :ar },
+  ]
+  expect timed_cues(lyric, read_tune("c~g d", 500)) == [
+    (:begin([], :oo, 0), 500), (:glide(7), 370), (:finish([:n]), 130),
+    (:begin([:s], :u, 2), 370), (:finish([]), 130),
+    (:begin([], :ar, 0), 500), (:glide(7), 370), (:finish([]), 130),
+  ]
+}
+
+test "the page says when a song is too long to save" with test_tabs, Speaker = SilentSpeaker {} {
+  tab = open_with("")
+  tab.paste(words_field, "lah ".repeat(850))
+  tab.click("Save the sound")
+  expect becomes_true(
+    5s,
+    () => tab.is_visible("This song is over ten minutes, which is too long to save."),
+  )
+  expect tab.downloads().is_empty()
 }
 
 test "the page saves a file as long as the song, as the dial has it"

@@ -1,3 +1,5 @@
+import ./shapes { shape_of }
+
 // The shapes that the tract goes through in the next two seconds.
 fn shapes_after(edit tract: Tract, cue: Cue) -> List<Shape> {
   tract.follow(cue)
@@ -48,4 +50,11 @@ test "the voice keeps up with a flurry of keys" {
 test "a doubled consonant is sung once" {
   expect gestures.close(:e, [:g, :g]) == gestures.close(:e, [:g])
   expect gestures.open([:l, :l], :ah) == gestures.open([:l], :ah)
+}
+
+test "every closing consonant that has a shape of its own is made after the finish" {
+  consonant = each(Sound.all.filter(it => not it.is_vowel() and it != :h))
+  var tract = Tract()
+  _ = shapes_after(edit tract, :begin([], :ah, 0))
+  expect shapes_after(edit tract, :finish([consonant])) == [shape_of(consonant, vowel: :ah), :rest]
 }
