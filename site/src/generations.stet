@@ -82,16 +82,8 @@ proof fn closing_has_the_rest(
   claim parts.closing.ends_with(inherited_sounds(spellings[at + 1..], generation))
 
   if spellings[at].meaning is :sound(vowel) {
-    sounds = inherited_sounds(spellings, generation)
-    earlier = inherited_sounds(spellings[..at], generation)
-    later = inherited_sounds(spellings[at + 1..], generation)
-    prove spellings == spellings[..at] + [spellings[at]] + spellings[at + 1..]
     prove sounds_in(spellings)
       == sounds_in(spellings[..at]) + [vowel] + sounds_in(spellings[at + 1..])
-    prove sounds == earlier + [inherit(vowel, generation)] + later
-    prove sounds[earlier.size].is_vowel()
-    prove sounds == parts.opening + [parts.held] + parts.closing
-    prove parts.opening.size <= earlier.size
   }
 }
 

@@ -72,6 +72,7 @@ pub fn split_syllables(text: Str) -> List<Syllable> {
       may_break(syllables[i - 1].spellings, syllables[i].spellings)
     }
 
+    // A break inside a word was made only because a vowel was on its way.
     invariant if syllables.last() is some(before)
         and not may_break(before.spellings, current.spellings) {
       vowels(before.spellings) > 0
@@ -83,11 +84,14 @@ pub fn split_syllables(text: Str) -> List<Syllable> {
       any it in syllable.spellings { is_letter(it) }
     }
 
+    // After any break a letter is on its way, so the last syllable gets one too.
     invariant syllables.is_empty()
       or (any it in current.spellings { is_letter(it) })
       or any it in spellings[at..] { is_letter(it) }
     invariant every syllable in syllables { is_within_one_word(syllable.spellings) }
     invariant is_within_one_word(current.spellings)
+
+    // Once a word has ended, the next one can only begin just after a gap, where there's a break.
     invariant if has_word_ending(current.spellings) {
       ends_with_gap(current.spellings) or not begins_word(spellings[at..])
     }
