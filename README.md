@@ -9,6 +9,7 @@ sound needs https or localhost.
     stet run --watch    # serves the page
     stet prove          # proves the claims
     stet test           # runs the tests, some of them in Chromium
+    stet test --scripts # also listens to the built page
     stet release        # writes the site to site/dist
 
 ## How to use it
@@ -47,21 +48,39 @@ the word and stays where it is.
 
 | Rule | Proved | Only tested |
 |-|-|-|
-| The syllables reproduce the typed words | For any text, the syllables join up to it byte for byte, and none has two vowels. | Where the breaks fall, and what's drawn. |
-| Unknown spellings are flagged | Every piece of the text is the chart's spelling of its sound, or punctuation, or flagged. Punctuation is never flagged, and nor is any spelling on the chart but "y". | What counts as punctuation, that the longest spelling wins, when "y" is flagged, and that the flags show. |
-| An overlapping note never advances the lyric | While any key is down, a press only changes the pitch. Any other press begins the next syllable. No release moves the lyric. | Turning keys, pointers, fingers and tunes into presses and releases. |
-| A closing consonant waits for the last key | The cue that closes a syllable is given exactly when its last key is released, and has the closing that was kept back. A syllable's opening, vowel and closing are its sounds in order. | Listing a syllable's sounds, and that the voice and the mouth follow the cues. |
-| The dial swaps sounds gradually | With the dial at "You", nothing changes. Vowels stay vowels, consonants stay consonants, and no two sounds merge. | That each notch changes just two sounds, and that the page sings and shows them. |
+| The syllables reproduce the typed words | For any text, the syllables' texts join up to it byte for byte. | That the page draws them. It draws none for blank text. |
+| Each key sings one syllable | No syllable is empty, has two vowels or spans two words. Inside a word, each has a vowel, so no consonant takes a key of its own. Nor does punctuation, unless it's all that was typed. Here a hyphen ends a word. | Which side of a break a consonant or a quote falls on. |
+| Unknown spellings are flagged | At each place in the text, the longest spelling that can be read there is sung, by the rules for "y" and "r" below. Any other character is flagged, unless it's on a fixed list of punctuation, which has no letter or digit. The editor's list has every flagged spelling, and no other. | That the flags show, and their advice. |
+| An overlapping note never advances the lyric | While the singer has a key down, a press only changes the pitch. Any other press begins the next syllable. No release moves the lyric, except that the one which completes a recording goes back to the start. | Turning keys, pointers, fingers and tunes into presses and releases. |
+| A closing consonant waits for the last key | A syllable's opening, held sound and closing are its spellings' sounds in order, as the dial has them, and all that's typed after the vowel is in the closing. A word with no vowel is held on its first consonant that can be held, or else hummed after its sounds. The singer closes a syllable exactly when its last key is released, with the closing that was kept back. | That the page gives the singer the open song's syllables, and that the voice and the mouth follow the cues. |
+| No control gets around those two | In every handler, the speaker and the mouth get only cues that the singer gave, and the chart gets none while a key is down. The singer is told to release your keys only by the handlers for a key or pointer coming up, and by the tests for leaving the window and for Command. | That those run on the right events, that each cue is passed on once and in order, that the singer is never replaced, and that a tune waits for you. |
+| The dial swaps sounds gradually | With the dial at "You", nothing changes. Each notch exchanges just its own pair of sounds. Vowels stay vowels, consonants stay consonants, and no two sounds merge. A changed sound is written in its own spelling, and the rest stay as typed. | That the page sings and shows the notch that it's at. |
 
-The synthesizer, the mouth, playback, recording, respelling and saving are only tested. Respelling is
-tried on generated lyrics, and on every known word with every placing of hyphens. The voice's
-pitch, loudness and spectrum were measured, but nobody has yet judged it by ear.
+The two rules about keys have two exceptions:
+
+- **Leaving the window, or pressing Command, counts as releasing your keys,** even if they're still
+  down. The browser might never report their release, and the voice would drone on.
+- **Pressing a key while a tune plays stops the tune,** which releases its own key first. So you take
+  over at the next syllable, and don't overlap its note.
+
+The proofs about handlers assume Stet's model of a page, which is experimental. No proof says that
+a call won't panic, and no rule is left to a check at run time.
+
+The synthesizer, the speaker, the mouth, playback, recording, respelling and saving are only tested,
+except that a song is proved to be refused as a file just when its cues and tail pass ten minutes.
+Held keys are tried against the stage's controls, the chart and the editor, in long drawn sessions.
+Respelling is tried on generated lyrics, and on every known word with every placing of hyphens.
+
+test/live_speaker.py listens to the built page in Chromium, and checks the pitch and the silences of
+what it sends to the loudspeakers. It needs Python 3, and as root it runs Chromium with no sandbox.
+The voice's pitch, loudness and spectrum were measured, but nobody has yet judged it by ear.
 
 ## Choices where the brief is silent
 
 - Capitals don't matter. Spaces and punctuation stay with a neighboring syllable.
 - A flagged spelling is silent. A "y" is flagged unless a vowel follows it, since in "baby" or "sky"
   it could mean either of two vowels.
+- "Ar", "er" and "or" are each one vowel, unless a vowel follows. In "veree", the "r" is a consonant.
 - To Respell, "--" is a long dash and a line break is a space. A single quote between letters is part
   of the word. A double quote or a bracket separates words, but no quote or bracket stops a hyphen
   from joining them, so "rock-'n'-roll" is one word. "Hush" is known by the first rule too, so
@@ -71,11 +90,9 @@ pitch, loudness and spectrum were measured, but nobody has yet judged it by ear.
 - The turn at the end of a vowel such as "igh" waits for the release too.
 - After the last syllable the song starts again, as it does when its words change. A syllable that's
   held while the dial turns ends as it began.
-- Leaving the window releases your keys, and so does pressing Command, since the browser wouldn't
-  report their release. Nothing else does. A tune waits until you let go, and a recording starts or
-  ends without cutting your syllable short.
-- Pressing a key while a tune plays stops the tune, which releases its own key first, so you take
-  over at the next syllable.
+- No button ends a syllable that you're holding. A tune waits until you let go, and another key stops
+  it waiting. A recording starts with your next syllable, and keeps a held note up to **Done**.
+- A key cuts short a sound from the chart.
 - A tune that's shorter than its words repeats. A recording shortens a pause to 1.2 seconds, and a
   note to ten.
 
@@ -91,6 +108,7 @@ It's all in site/src. Only the files in the last two rows have page state or vie
 | The page's state | songbook, performance, playback, recorder, speaker |
 | Its views | app, stage, moon, mouth, dial, lyric, piano, controls, desk, editor, chart |
 
+app.stet has the claims about every handler.
 keyboard.stet has the piano's layout, and steps.tests has the steps that page tests share.
 
 The page uses Stet's look, tabs, toasts, shortcuts and icons. It leaves extra/data_table, because the
