@@ -57,3 +57,13 @@ test "a star marks the keys for the next syllable" {
   tab.click(css(".syllable", text: "dight,"))
   expect tab.texts(css(".key.due b")) == ["H"] and tab.texts(css(".key.carried b")) == ["G"]
 }
+
+test "Undo doesn't erase a verse that was typed in another tab" {
+  (first, second) = (open_tab("/"), open_tab("/"))
+  write(first, "my moon")
+  first.click("Respell")
+  expect first.is_visible("Undo")
+  write(second, "migh moon, migh star")
+  if first.is_visible("Undo") { first.click("Undo") }
+  expect second.value(words_field) == "migh moon, migh star"
+}
