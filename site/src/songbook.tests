@@ -1,4 +1,4 @@
-import test_tabs { css, open_tab }
+import test_tabs { BrowserTab, css, open_tab }
 import ./speaker { Speaker }
 import ./steps { SilentSpeaker, upcoming, words_field, write }
 
@@ -66,4 +66,70 @@ test "Undo doesn't erase a verse that was typed in another tab" {
   write(second, "migh moon, migh star")
   if first.is_visible("Undo") { first.click("Undo") }
   expect second.value(words_field) == "migh moon, migh star"
+}
+
+// Each way to change a song. All but typing offer an Undo.
+type Change = type_words | respell | restore | record
+
+// Both songs have words and a tune of the parent's own, so that any change has something to lose.
+fn open_two_tabs() -> (BrowserTab, BrowserTab) {
+  (first, second) = (open_tab("/"), open_tab("/"))
+  own = Song { words: "my moon", tune: original(:rock_a_bye).tune[..3] }
+  changed = Map.of([Title.twinkle, Title.brahms], it => (Text(it.name), own))
+  first.store(:local, "songbook", json.encode(Saved { changed }))
+  (first, second)
+}
+
+fn stored_song(tab: BrowserTab, title: Title) -> Song {
+  text = tab.stored(:local, "songbook") else panic("the songbook is saved")
+  json.decode<Saved>(text).changed[title.name]
+}
+
+// A recording is of one note, on this key.
+fn make(tab: BrowserTab, change: Change, key: Str) {
+  match change {
+    :type_words => write(tab, "my star")
+    :respell => if tab.is_visible("Respell") { tab.click("Respell") }
+    :restore => if tab.is_visible("Restore the original") { tab.click("Restore the original") }
+    :record => {
+      tab.click("Record a tune")
+      tab.key_down(key)
+      tab.click("Done")
+      tab.key_up(key)
+    }
+  }
+}
+
+// Twinkle before a change, after it, after a second change, and once the first has been undone.
+data History { before: Song, first: Song, second: Song, undone: Song }
+
+// Tries each pair of changes, with the second in either tab and to either song.
+fn undo_the_first_of_two_changes() -> History {
+  (tab, other_tab) = open_two_tabs()
+  before = stored_song(tab, :twinkle)
+  make(tab, each(Change.respell, Change.restore, Change.record), "j")
+  first = stored_song(tab, :twinkle)
+
+  (change, which) = (each(Change.all), each(Title.twinkle, Title.brahms))
+  later_tab = if each(true, false) { tab } else { other_tab }
+  later_tab.click(which.label)
+  unchanged = stored_song(tab, which)
+  make(later_tab, change, "k")
+  second = stored_song(tab, :twinkle)
+  brahms = stored_song(tab, :brahms)
+
+  has_later_undo =
+    later_tab == tab and change != :type_words and stored_song(tab, which) != unchanged
+  if tab.count(css(".toast")) > Int(has_later_undo) {
+    tab.click(css(".toast:first-of-type button", showing: "Undo"))
+  }
+
+  expect stored_song(tab, :brahms) == brahms
+  History { before, first, second, undone: stored_song(tab, :twinkle) }
+}
+
+test "an Undo never erases words or a tune that came later, from any tab" {
+  History { first, second, undone, .. } = undo_the_first_of_two_changes()
+  if second.words != first.words { expect undone.words == second.words }
+  if second.tune != first.tune { expect undone.tune == second.tune }
 }
