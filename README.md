@@ -93,6 +93,8 @@ The voice's pitch, loudness and spectrum were measured, but nobody has yet judge
 - No button ends a syllable that you're holding. A tune waits until you let go, and another key stops
   it waiting. A recording starts with your next syllable, and keeps a held note up to **Done**.
 - A key cuts short a sound from the chart.
+- Respell, Restore and a recording each offer **Undo** for ten seconds. It puts back only the words or
+  the tune that haven't changed since, in any tab.
 - A tune that's shorter than its words repeats. A recording shortens a pause to 1.2 seconds, and a
   note to ten.
 

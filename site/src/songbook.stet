@@ -37,12 +37,23 @@ pub action replace_song(title: Title, song: Song, notice: Text) {
   before = find(title)
   @would_undo_words = song.words != before.words
   save(title, song)
-  if await toasts.show_with_button(notice, "Undo") {
-    // Only what was replaced is put back, so undoing a new tune keeps words typed since.
-    var restored = find(title)
-    if @would_undo_words { restored.words = before.words }
-    if song.tune != before.tune { restored.tune = before.tune }
-    save(title, restored)
+  is_pressed = await race(
+    () => await toasts.show_with_button(notice, "Undo"),
+    () => {
+      // The offer goes once there's nothing left for it to put back.
+      await until undone(find(title), before, song) == find(title)
+      false
+    },
+  )
+
+  if is_pressed { save(title, undone(find(title), before, song)) }
+}
+
+// Words or a tune that have changed since, in this tab or another, are newer work and are kept.
+fn undone(now: Song, before: Song, after: Song) -> Song {
+  Song {
+    words: if now.words == after.words { before.words } else { now.words },
+    tune: if now.tune == after.tune { before.tune } else { now.tune },
   }
 }
 
