@@ -68,6 +68,27 @@ test "Undo doesn't erase a verse that was typed in another tab" {
   expect second.value(words_field) == "migh moon, migh star"
 }
 
+test "words that Restore replaced can be got back after typing in another song" {
+  tab = open_tab("/")
+  write(tab, "lah lah")
+  tab.click("Restore the original")
+  tab.click("My own")
+  write(tab, "loo")
+  tab.click("Undo")
+  tab.click("Twinkle")
+  expect tab.value(words_field) == "lah lah"
+}
+
+test "Restore during a recording doesn't lose the parent's words" {
+  tab = open_tab("/")
+  write(tab, "lah lah")
+  tab.click("Record a tune")
+  tab.key_down("j")
+  if tab.is_enabled("Restore the original") { tab.click("Restore the original") }
+  if tab.is_visible("Undo") { tab.click("Undo") }
+  expect tab.value(words_field) == "lah lah"
+}
+
 // Each way to change a song. All but typing offer an Undo.
 type Change = type_words | respell | restore | record
 
