@@ -121,36 +121,45 @@ fn make(tab: BrowserTab, change: Change, key: Str) {
   }
 }
 
-// Twinkle before a change, after it, after a second change, and once the first has been undone.
-data History { before: Song, first: Song, second: Song, undone: Song }
+fn undo(tab: BrowserTab, toast: Str) { tab.click(css("{toast} button", showing: "Undo")) }
 
-// Tries each pair of changes, with the second in either tab and to either song.
-fn undo_the_first_of_two_changes() -> History {
+test "Undo puts back what its change replaced, unless that would erase later work" {
   (tab, other_tab) = open_two_tabs()
   before = stored_song(tab, :twinkle)
   make(tab, each(Change.respell, Change.restore, Change.record), "j")
   first = stored_song(tab, :twinkle)
 
+  // A second change follows, of any kind, in either tab and to either song.
   (change, which) = (each(Change.all), each(Title.twinkle, Title.brahms))
   later_tab = if each(true, false) { tab } else { other_tab }
   later_tab.click(which.label)
   unchanged = stored_song(tab, which)
   make(later_tab, change, "k")
-  second = stored_song(tab, :twinkle)
-  brahms = stored_song(tab, :brahms)
+  (second, brahms) = (stored_song(tab, :twinkle), stored_song(tab, :brahms))
 
   has_later_undo =
     later_tab == tab and change != :type_words and stored_song(tab, which) != unchanged
-  if tab.count(css(".toast")) > Int(has_later_undo) {
-    tab.click(css(".toast:first-of-type button", showing: "Undo"))
-  }
+  if tab.count(css(".toast")) > Int(has_later_undo) { undo(tab, ".toast:first-of-type") }
 
+  last = stored_song(tab, :twinkle)
+  expect last.words == if second.words == first.words { before.words } else { second.words }
+  expect last.tune == if second.tune == first.tune { before.tune } else { second.tune }
   expect stored_song(tab, :brahms) == brahms
-  History { before, first, second, undone: stored_song(tab, :twinkle) }
 }
 
-test "an Undo never erases words or a tune that came later, from any tab" {
-  History { first, second, undone, .. } = undo_the_first_of_two_changes()
-  if second.words != first.words { expect undone.words == second.words }
-  if second.tune != first.tune { expect undone.tune == second.tune }
+test "a button that's pressed during a recording can be undone, and so can the recording" {
+  (tab, _) = open_two_tabs()
+  before = stored_song(tab, :twinkle)
+  tab.click("Record a tune")
+  tab.key_down("j")
+  button = each("Respell", "Restore the original", "Brahms", "Done")
+  if tab.is_enabled(button) { tab.click(button) }
+  if tab.is_visible("Done") { tab.click("Done") }
+
+  is_oldest_first = each(true, false)
+  while tab.count(css(".toast")) > 0 {
+    undo(tab, if is_oldest_first { ".toast:first-of-type" } else { ".toast:last-of-type" })
+  }
+
+  expect stored_song(tab, :twinkle) == before
 }
