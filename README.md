@@ -94,7 +94,8 @@ The voice's pitch, loudness and spectrum were measured, but nobody has yet judge
   it waiting. A recording starts with your next syllable, and keeps a held note up to **Done**.
 - A key cuts short a sound from the chart.
 - Respell, Restore and a recording each offer **Undo** for ten seconds. It puts back only the words or
-  the tune that haven't changed since, in any tab.
+  the tune that haven't changed since, in any tab, and goes early only if there are none. Restore
+  can't be pressed during a recording.
 - A tune that's shorter than its words repeats. A recording shortens a pause to 1.2 seconds, and a
   note to ten.
 

@@ -1,5 +1,6 @@
 // Where the words are typed, with a note on each unknown spelling.
 import ./flags
+import ./recorder
 import ./respelling
 import ./songbook
 import ./songs { Song, original }
@@ -43,7 +44,10 @@ pub view Editor() {
   </div>
   <Suggestion/>
   if songbook.title != :own and songbook.song != original(songbook.title) {
-    <button class="link restore" on.click={restore()}>"Restore the original"</button>
+    // A recording would end, and replace the original tune as soon as it was back.
+    <button class="link restore" disabled={recorder.is_recording} on.click={restore()}>
+      "Restore the original"
+    </button>
   }
 }
 

@@ -16,8 +16,6 @@ pub live song = find(@title)
 pub live words = @song.words
 pub live syllables: List<Syllable> = if @words.is_blank() { [] } else { split_syllables(@words) }
 
-var would_undo_words = false
-
 pub fn find(title: Title) -> Song { @saved.value.changed.get(title.name) else original(title) }
 
 pub fn open(title: Title) {
@@ -25,17 +23,13 @@ pub fn open(title: Title) {
   @saved.change(it => it.last_opened = title)
 }
 
-pub fn set_words(words: Str) {
-  // An Undo that brought back older words would erase these.
-  if @would_undo_words { replace_song.stop() }
-  save(@title, Song { ..@song, words })
-}
+pub fn set_words(words: Str) { save(@title, Song { ..@song, words }) }
 
 pub action replace_song(title: Title, song: Song, notice: Text) {
-  restart if running
+  // Each change has its own Undo, which is the only way back to what it replaced.
+  overlap if running
 
   before = find(title)
-  @would_undo_words = song.words != before.words
   save(title, song)
   is_pressed = await race(
     () => await toasts.show_with_button(notice, "Undo"),

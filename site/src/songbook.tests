@@ -121,7 +121,11 @@ fn make(tab: BrowserTab, change: Change, key: Str) {
   }
 }
 
-fn undo(tab: BrowserTab, toast: Str) { tab.click(css("{toast} button", showing: "Undo")) }
+// The newest toast is drawn first.
+fn press_undo(tab: BrowserTab, is_oldest: Bool = true) {
+  place = if is_oldest { "last" } else { "first" }
+  tab.click(css(".toast:{place}-of-type button", showing: "Undo"))
+}
 
 test "Undo puts back what its change replaced, unless that would erase later work" {
   (tab, other_tab) = open_two_tabs()
@@ -139,7 +143,7 @@ test "Undo puts back what its change replaced, unless that would erase later wor
 
   has_later_undo =
     later_tab == tab and change != :type_words and stored_song(tab, which) != unchanged
-  if tab.count(css(".toast")) > Int(has_later_undo) { undo(tab, ".toast:first-of-type") }
+  if tab.count(css(".toast")) > Int(has_later_undo) { press_undo(tab) }
 
   last = stored_song(tab, :twinkle)
   expect last.words == if second.words == first.words { before.words } else { second.words }
@@ -157,9 +161,7 @@ test "a button that's pressed during a recording can be undone, and so can the r
   if tab.is_visible("Done") { tab.click("Done") }
 
   is_oldest_first = each(true, false)
-  while tab.count(css(".toast")) > 0 {
-    undo(tab, if is_oldest_first { ".toast:first-of-type" } else { ".toast:last-of-type" })
-  }
+  while tab.count(css(".toast")) > 0 { press_undo(tab, is_oldest: is_oldest_first) }
 
   expect stored_song(tab, :twinkle) == before
 }
