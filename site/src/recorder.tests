@@ -112,3 +112,15 @@ test "a syllable that's held when recording ends goes on, and is recorded up to 
   wait(400ms)
   expect heard() == "moo11n moo11n "
 }
+
+test "a recording that's left open doesn't replace a tune that's made in another tab" {
+  forgotten = open_with("moon sun")
+  forgotten.click("Record a tune")
+  forgotten.press("j")
+  tab = open_tab("/")
+  tab.click("Record a tune")
+  tab.press("k")
+  tab.press("l")
+  write(tab, "moon star")
+  expect starred(tab) == ["K"]
+}
