@@ -93,8 +93,8 @@ test "Restore during a recording doesn't lose the parent's words" {
 type Change = type_words | respell | restore | record
 
 // Both songs have words and a tune of the parent's own, so that any change has something to lose.
-fn open_two_tabs() -> (BrowserTab, BrowserTab) {
-  (first, second) = (open_tab("/"), open_tab("/"))
+fn open_two_tabs(browser: Str = "laptop") -> (BrowserTab, BrowserTab) {
+  (first, second) = (open_tab("/", browser: browser), open_tab("/", browser: browser))
   own = Song { words: "my moon", tune: original(:rock_a_bye).tune[..3] }
   changed = Map.of([Title.twinkle, Title.brahms], it => (Text(it.name), own))
   first.store(:local, "songbook", json.encode(Saved { changed }))
@@ -164,4 +164,23 @@ test "a button that's pressed during a recording can be undone, and so can the r
   while tab.count(css(".toast")) > 0 { press_undo(tab, is_oldest: is_oldest_first) }
 
   expect stored_song(tab, :twinkle) == before
+}
+
+test "a tab that's left alone saves nothing, whatever it was in the middle of" {
+  (tab, left_alone) = open_two_tabs()
+  match each("Record a tune", "Listen", "Hand it down", "Respell") {
+    "Record a tune" => {
+      left_alone.click("Record a tune")
+      left_alone.key_down("j")
+    }
+    button => left_alone.click(button)
+  }
+
+  // The same change is made to the same songbook in a browser where nothing else is going on.
+  (quiet, _) = open_two_tabs(browser: "phone")
+  quiet.store(:local, "songbook", tab.stored(:local, "songbook"))
+  change = each(Change.all)
+  make(tab, change, "k")
+  make(quiet, change, "k")
+  expect stored_song(tab, :twinkle) == stored_song(quiet, :twinkle)
 }
