@@ -92,6 +92,8 @@ The voice's pitch, loudness and spectrum were measured, but nobody has yet judge
   held while the dial turns ends as it began.
 - No button ends a syllable that you're holding. A tune waits until you let go, and another key stops
   it waiting. A recording starts with your next syllable, and keeps a held note up to **Done**.
+- A recording also ends at the last syllable, or when you change the words or open another song. If
+  another tab changes the words, it stays open, and goes back to the first syllable.
 - A key cuts short a sound from the chart.
 - Respell, Restore and a recording each offer **Undo** for ten seconds. It puts back only the words or
   the tune that haven't changed since, in any tab, and goes early only if there are none. Restore

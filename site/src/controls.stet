@@ -54,7 +54,7 @@ view PlayButton(how: Playing, label: Str, ...button) {
 view RecordButton() {
   <button
     class.recording={recorder.is_recording}
-    disabled={songbook.syllables.is_empty()}
+    disabled={songbook.syllables.is_empty() and not recorder.is_recording}
     on.click={if recorder.is_recording { recorder.finish() } else { recorder.start() }}
   >
     if recorder.is_recording {

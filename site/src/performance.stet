@@ -77,7 +77,6 @@ task warm_up { Speaker.turn_on() }
 task start_new_words_from_the_top {
   restart on songbook.title, songbook.words
 
-  recorder.finish()
   move_to(0)
   @sounding = none
 }

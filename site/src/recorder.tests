@@ -124,3 +124,20 @@ test "a recording that's left open doesn't replace a tune that's made in another
   write(tab, "moon star")
   expect starred(tab) == ["K"]
 }
+
+test "typing ends a recording, and keeps what was played" {
+  tab = open_with("moon sun")
+  tab.click("Record a tune")
+  tab.press("j")
+  write(tab, "moon star")
+  expect tab.is_visible("Your tune is recorded.") and starred(tab) == ["J"]
+}
+
+test "a recording can still be finished after another tab has erased the words" {
+  tab = open_with("moon sun")
+  tab.click("Record a tune")
+  tab.press("j")
+  write(open_tab("/"), "")
+  tab.click("Done")
+  expect starred(tab) == ["J"]
+}

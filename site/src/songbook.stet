@@ -2,6 +2,7 @@
 import json { Json }
 import storage
 import widgets/toasts
+import ./recorder
 import ./songs { Song, Title, original }
 import ./syllables { Syllable, split_syllables }
 
@@ -19,6 +20,7 @@ pub live syllables: List<Syllable> = if @words.is_blank() { [] } else { split_sy
 pub fn find(title: Title) -> Song { @saved.value.changed.get(title.name) else original(title) }
 
 pub fn open(title: Title) {
+  if title != @title { recorder.finish() }
   @title = title
   @saved.change(it => it.last_opened = title)
 }
@@ -51,4 +53,10 @@ fn undone(now: Song, before: Song, after: Song) -> Song {
   }
 }
 
-fn save(title: Title, song: Song) { @saved.change(it => it.changed[title.name] = copy song) }
+// New words end a recording only if they come from this tab. Otherwise one that had been forgotten
+// could replace a tune with nobody there to see it.
+fn save(title: Title, song: Song) {
+  has_new_words = title == @title and song.words != @words
+  @saved.change(it => it.changed[title.name] = copy song)
+  if has_new_words { recorder.finish() }
+}
