@@ -125,3 +125,11 @@ test "handing it down from the last generation starts again from the first" {
   tab.click("Hand it down")
   expect heard() == "tu0" and tab.is_visible("You")
 }
+
+test "a blank line at the top doesn't turn the dial in the middle of the first word" {
+  tab = open_with("\nbubu")
+  tab.set_frame_rate(2)
+  tab.click("Hand it down")
+  wait(1s)
+  expect heard() == "bu0 bu0"
+}
