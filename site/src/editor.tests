@@ -12,6 +12,20 @@ test "typed words are shown as syllables, and counted" {
   expect tab.count(css("#lyric br")) == 1
 }
 
+test "the lyric's lines and spaces fall between the words, just where they were typed" {
+  tab = open_tab("/")
+  for before in ["", " ", "\n", "\t", "\n \n", "…\n", "(\n "] {
+    for between in ["-", ",", " ", "\t", "\u{a0}", "\n", ",\n\n", "”\n"] {
+      write(tab, "{before}baybee{between}moon")
+      starts_line = tab.texts(css("br + .syllable"))
+      expect starts_line == if between.has('\n') { ["moon"] } else { [] }
+      ends_word = tab.texts(css(".ends-word"))
+      expect ends_word
+        == if between is " " | "\t" | "\u{a0}" { tab.texts(css(".syllable"))[1..2] } else { [] }
+    }
+  }
+}
+
 test "unknown spellings are marked where they stand, and explained once each" {
   tab = open_tab("/")
   write(tab, "Cozy cat é")
