@@ -44,7 +44,7 @@ pub view Lyric() {
 view SyllableTile(at: Size, syllable: Syllable) {
   <button
     class="plain syllable"
-    class.ends-word={syllable.text().has(' ')}
+    class.ends-word={syllable.has_space_after()}
     class.sounding={performance.sounding == at}
     class.upcoming={performance.upcoming == at}
     tabindex="-1"

@@ -114,7 +114,17 @@ pub fn Syllable.text(self) -> Text {
   @spellings.map(it => it.text).join("")
 }
 
-pub fn Syllable.ends_line(self) -> Bool { @text().has('\n') }
+pub fn Syllable.ends_line(self) -> Bool { @ending().any(it => it.text == "\n") }
+
+pub fn Syllable.has_space_after(self) -> Bool {
+  @ending().any(it => it.text is " " | "\t" | "\u{a0}")
+}
+
+// What follows the last letter. A song's first syllable may have spaces and lines before it too.
+fn Syllable.ending(self) -> [Spelling] {
+  last_letter = @spellings.find_last_where(it => not it.is_punctuation()) else return @spellings
+  @spellings[last_letter + 1..]
+}
 
 pub spec fn sounds_in(spellings: [Spelling]) -> [Sound] {
   spellings.flat_map(it => if it.meaning is :sound(sound) { [sound] } else { [] })
