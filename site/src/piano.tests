@@ -123,3 +123,13 @@ test "Command lets go of a key, and its repeats don't start another syllable" {
   tab.key_repeat("a")
   expect heard() == "hu0sh "
 }
+
+test "Command doesn't let go of a key that the mouse is holding" {
+  tab = open_with("hush")
+  tab.point_at(css(".piano"), 10.0, 120.0)
+  tab.pointer_down()
+  tab.press("meta")
+  expect heard() == "hu0"
+  tab.pointer_up()
+  expect heard() == "hu0sh "
+}
