@@ -92,6 +92,29 @@ test "nothing that's done while a key is held ends its syllable, or begins anoth
   expect heard() == "moo0n "
 }
 
+test "no control or other key ends a syllable that a finger is holding" {
+  set_time_limit(120s)
+  tab = open_with("moon sleep tight")
+  tab.set_frame_rate(2)
+  tab.finger_down(css(".piano"), 10.0, 120.0)
+  for distraction in Distraction.all {
+    distract(tab, distraction)
+    expect heard() == "moo0"
+  }
+
+  for key in ["shift", "ctrl+b", "alt+b", "meta+b", "tab", "z"] {
+    tab.press(key)
+    expect heard() == "moo0"
+  }
+
+  // Command does let go of a letter, and the vowel goes back to the finger's note.
+  tab.key_down("g")
+  tab.press("meta")
+  expect heard() == "moo0~7~0" and keys_down(tab) == ["A"]
+  tab.finger_up()
+  expect heard() == "moo0~7~0n "
+}
+
 test "amid tunes and controls, a syllable lasts from the first press to the last release" {
   set_time_limit(120s)
   tab = open_with("moon sleep tight")
