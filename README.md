@@ -53,13 +53,14 @@ the word and stays where it is.
 | Unknown spellings are flagged | At each place in the text, the longest spelling that can be read there is sung, by the rules for "y" and "r" below. Any other character is flagged, unless it's on a fixed list of punctuation, which has no letter or digit. The editor's list has every flagged spelling, and no other. | That the flags show, and their advice. |
 | An overlapping note never advances the lyric | While the singer has a key down, a press only changes the pitch. Any other press begins the next syllable. No release moves the lyric. The page's presses and releases move it in no other way, except by ending a recording. | Turning keys, pointers, fingers and tunes into presses and releases, and when a recording ends. |
 | A closing consonant waits for the last key | A syllable's opening, held sound and closing are its spellings' sounds in order, as the dial has them, and all that's typed after the vowel is in the closing. A word with no vowel is held on its first consonant that can be held, or else hummed after its sounds. The singer closes a syllable exactly when its last key is released, with the closing that was kept back. | That the page gives the singer the open song's syllables, and that the voice and the mouth follow the cues. |
-| No control gets around those two | In every handler, the speaker and the mouth get only cues that the singer gave, and the singer lets the chart sound only when no key is down. The singer is told to release your keys only by the handlers for a key or pointer coming up, and after the window is left or Command is seen. | That those run on the right events, that each cue is passed on once and in order, that the singer is never replaced, and that a tune waits for you. |
+| No control gets around those two | In every handler, the speaker and the mouth get only cues that the singer gave, and the singer lets the chart sound only when no key is down. The singer is told to release your keys only by the handlers for a key or pointer coming up, after the window is left, and for the computer's keys alone, after Command is seen. | That those run on the right events, that each cue is passed on once and in order, that the singer is never replaced, and that a tune waits for you. |
 | The dial swaps sounds gradually | With the dial at "You", nothing changes. Each notch exchanges just its own pair of sounds. Vowels stay vowels, consonants stay consonants, and no two sounds merge. A changed sound is written in its own spelling, and the rest stay as typed. | That the page sings and shows the notch that it's at. |
 
 The two rules about keys have two exceptions:
 
-- **Leaving the window, or pressing Command, counts as releasing your keys,** even if they're still
-  down. The browser might never report their release, and the voice would drone on.
+- **Leaving the window counts as releasing your keys,** even if they're still down. The browser might
+  never report their release, and the voice would drone on. Command does the same to the computer's
+  keys, but not to the mouse or a finger.
 - **Pressing a key while a tune plays stops the tune,** which releases its own key first. So you take
   over at the next syllable, and don't overlap its note.
 

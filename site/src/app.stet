@@ -24,8 +24,10 @@ claim never uses Singer.release except [
   performance.release_tune_note,
 ]
 
-claim before Singer.release_all(_, player) {
-  player == :tune or performance.wait_for_blur returned _ or piano.hides_releases returned true
+claim before Singer.release_all(_, group) {
+  group == :tune
+    or performance.wait_for_blur returned _
+    or (group == :keyboard and piano.hides_releases returned true)
 }
 
 spec fn is_from_singer(cue: Cue) -> Bool {

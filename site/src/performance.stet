@@ -3,7 +3,7 @@ import ./generations { Generation, as_sung, last_generation }
 import ./mouth
 import ./playback
 import ./recorder
-import ./singer { Cue, Finger, Pitch, Player, Singer }
+import ./singer { Cue, Finger, Group, Pitch, Singer }
 import ./songbook
 import ./sounds { Sound }
 import ./speaker { Speaker }
@@ -41,8 +41,8 @@ pub fn release(finger: Finger) {
 
 pub fn release_tune_note(note: Int) { release(:tune(note)) }
 
-pub fn release_all(player: Player) {
-  if @singer.release_all(player) is some(cue) { perform(cue) }
+pub fn release_all(group: Group) {
+  if @singer.release_all(group) is some(cue) { perform(cue) }
 }
 
 pub fn move_to(place: Size) {

@@ -6,7 +6,7 @@ import ./songbook
 import ./tune { phrase_for }
 
 pub fn key_down(event: KeyEvent) {
-  if hides_releases(event) { performance.release_all(:person) }
+  if hides_releases(event) { performance.release_all(:keyboard) }
   if event.in_text_field or event.ctrl or event.alt or event.meta { return }
   pitch = pitch_of_code(event.code) else return
   event.prevent_default()

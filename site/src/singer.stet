@@ -11,14 +11,17 @@ pub type Pitch = Int where 0 <= it < key_count
 // Whatever is holding a note down. Two fingers may hold the same note.
 pub type Finger = key(code: Text) | pointer(id: Int) | tune(note: Int)
 
-pub type Player = person | tune
+// Fingers that can be lifted together. A person has the computer's keyboard, and the pointers too.
+pub type Group = keyboard | person | tune
 
-pub fn Finger.player(self) -> Player {
-  claim (result == :tune) == (self is :tune(_))
+pub fn Finger.is_in(self, group: Group) -> Bool {
+  claim if group == :keyboard { result == (self is :key(_)) }
+  claim if group != :keyboard { result == ((group == :tune) == (self is :tune(_))) }
 
   match self {
-    :key(_) | :pointer(_) => :person
-    :tune(_) => :tune
+    :key(_) => group is :keyboard | :person
+    :pointer(_) => group == :person
+    :tune(_) => group == :tune
   }
 }
 
@@ -108,21 +111,20 @@ pub fn Singer.release(edit self, finger: Finger) -> Cue? {
   @cue_after_release()
 }
 
-pub fn Singer.release_all(edit self, player: Player) -> Cue? {
-  spec was_down = old @touches.any(it => it.finger.player() == player)
-  spec was_last = was_down and old @touches.all(it => it.finger.player() == player)
+pub fn Singer.release_all(edit self, group: Group) -> Cue? {
+  spec was_down = old @touches.any(it => it.finger.is_in(group))
+  spec was_last = was_down and old @touches.all(it => it.finger.is_in(group))
 
-  // The voice is never left droning, no word is closed twice, and the other player's keys stay
-  // down.
+  // The voice is never left droning, no word is closed twice, and all other keys stay down.
   claim (result is some(:finish(_))) == was_last
   claim if was_last { result == :finish(old @closing) }
   claim if was_down and @touches.last() is some(newest) { result == :glide(newest.pitch) }
   claim if not was_down { result is none }
-  claim @touches == old @touches.filter(it => it.finger.player() != player)
+  claim @touches == old @touches.filter(it => not it.finger.is_in(group))
   claim @place == old @place and @closing == old @closing
 
-  if not @touches.any(it => it.finger.player() == player) { return none }
-  @touches.retain(it => it.finger.player() != player)
+  if not @touches.any(it => it.finger.is_in(group)) { return none }
+  @touches.retain(it => not it.finger.is_in(group))
   @cue_after_release()
 }
 
