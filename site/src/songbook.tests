@@ -1,6 +1,6 @@
 import test_tabs { BrowserTab, css, open_tab }
 import ./speaker { Speaker }
-import ./steps { SilentSpeaker, upcoming, words_field, write }
+import ./steps { SilentSpeaker, open_with, upcoming, words_field, write }
 
 with test_tabs, Speaker = SilentSpeaker {}
 
@@ -56,6 +56,13 @@ test "a star marks the keys for the next syllable" {
   tab.click("Brahms")
   tab.click(css(".syllable", text: "dight,"))
   expect tab.texts(css(".key.due b")) == ["H"] and tab.texts(css(".key.carried b")) == ["G"]
+}
+
+test "the star moves on when the tune is hummed with no words" {
+  tab = open_with("")
+  tab.press("a")
+  tab.press("a")
+  expect tab.texts(css(".key.due b")) == ["G"]
 }
 
 test "Undo doesn't erase a verse that was typed in another tab" {
