@@ -54,6 +54,18 @@ test "with no words, the whole tune is hummed" {
   expect heard().starts_with("m0 m0 m7 ") and heard().count("m") == 42
 }
 
+test "following the star, and then Listen from there, plays the tune, however many words it has" {
+  (words, pitches) =
+    each(("", "0 0 7 7 9 "), ("m", "0 0 0 0 "), ("m m", "0 0 0 0 "), ("m m m m", "0 0 7 7 "))
+  tab = open_with(words)
+  tab.set_frame_rate(4)
+  for _ in 0..3 { tab.press(tab.texts(css(".key.due b"))[0].lower_ascii()) }
+
+  tab.click("Listen")
+  wait(1200ms)
+  expect heard().replace("m", "") == pitches
+}
+
 test "handed down, each generation sings a line" {
   tab = open_with("tuk\nsleep")
   tab.set_frame_rate(2)
