@@ -7,7 +7,7 @@ import ./singer { Cue, Finger, Group, Pitch, Singer }
 import ./songbook
 import ./sounds { Sound }
 import ./speaker { Speaker }
-import ./syllables { divide }
+import ./syllables { divide, hum }
 import ./voice { Timbre }
 
 const demonstration_pitch = 4
@@ -16,9 +16,15 @@ pub var generation: Generation = 0
 pub var timbre = Timbre.warm
 pub var singer = Singer()
 pub var sounding: Size? = none  // The syllable that's being held.
-pub live upcoming = @singer.next(songbook.syllables.size)
+pub live upcoming = @singer.next(@lyric.size)
 pub live current = @sounding else @upcoming
-pub live lyric = songbook.syllables.map(it => as_sung(it, @generation))
+
+// With no words, each of the tune's phrases is hummed.
+pub live lyric = if songbook.syllables.is_empty() {
+  List.filled(songbook.song.tune.size, hum)
+} else {
+  songbook.syllables.map(it => as_sung(it, @generation))
+}
 
 pub fn set_generation(generation: Int) { @generation = generation.clamp(0, last_generation) }
 

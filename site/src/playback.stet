@@ -2,7 +2,7 @@
 import ./generations { last_generation }
 import ./performance
 import ./songbook
-import ./tune { Phrase, phrase_count, phrase_for }
+import ./tune { Phrase, phrase_for }
 
 pub type Playing = once | through_generations
 
@@ -32,8 +32,7 @@ pub fn stop() {
 }
 
 fn play_to_the_end() {
-  count = phrase_count(songbook.song.tune, songbook.syllables.size)
-  for at in performance.upcoming..count {
+  for at in performance.upcoming..performance.lyric.size {
     await play(phrase_for(songbook.song.tune, at) else return)
   }
 }

@@ -2,7 +2,7 @@
 import ./filters { sample_rate }
 import ./singer { Cue, Singer }
 import ./syllables { Parts }
-import ./tune { Milliseconds, Phrase, phrase_count, phrase_for }
+import ./tune { Milliseconds, Phrase, phrase_for }
 import ./voice { Timbre, Voice }
 
 const longest_file = 10m
@@ -32,7 +32,7 @@ pub fn sing_to_wav(lyric: [Parts], tune: [Phrase], timbre: Timbre) -> List<u8>? 
 // Each cue, and the time until the next.
 fn timed_cues(lyric: [Parts], tune: [Phrase]) -> List<(Cue, Milliseconds)> {
   var singer = Singer(), cues = List<(Cue, Milliseconds)>()
-  for at in 0..phrase_count(tune, lyric.size) {
+  for at in 0..lyric.size {
     phrase = phrase_for(tune, at) else break
     for i, note in phrase.notes {
       cues.push((singer.press(:tune(i), note.pitch, lyric), note.length))

@@ -65,3 +65,12 @@ test "the page saves a file as long as the song, as the dial has it"
   expect wav.starts_with("RIFF") and wav.le32(24) == 32_000 and wav.le32(40) == 145_920
   expect files[1].body.size == wav.size and files[1].body != wav
 }
+
+test "with no words, the page saves the whole tune" with test_tabs, Speaker = SilentSpeaker {} {
+  tab = open_with("")
+  tab.click("Save the sound")
+  expect becomes_true(5s, () => tab.downloads().size == 1)
+
+  // Twinkle has 49 beats of 640 ms, and the tail is a second.
+  expect tab.downloads()[0].body.size == 44 + 32_360 * 64
+}

@@ -18,11 +18,6 @@ pub fn phrase_for(tune: [Phrase], syllable: Size) -> Phrase? {
   if tune.is_empty() { none } else { tune[syllable % tune.size] }
 }
 
-// A song lasts as long as its words. With no words, the whole tune is hummed.
-pub fn phrase_count(tune: [Phrase], syllable_count: Size) -> Size {
-  if syllable_count == 0 { tune.size } else { syllable_count }
-}
-
 // Each letter stands at its pitch, and capitals are the upper octave.
 const note_names = "c d ef g a bC D EF"
 
