@@ -40,6 +40,14 @@ test "unknown spellings are marked where they stand, and explained once each" {
   expect tab.count(css(".unknown, .flags li")) == 0
 }
 
+test "a flag takes up room in the lyric, even on a character that's drawn as nothing" {
+  tab = open_tab("/")
+
+  // A zero-width space, a soft hyphen, a word joiner, an accent and a mark of direction.
+  write(tab, "moo\u{200b}n bay\u{ad}bee su\u{2060}n bebe\u{301} star\u{200e}")
+  expect tab.bounding_boxes(css(".unknown")).count(it => it.width >= 4.0) == 5
+}
+
 test "an empty lyric says what will happen" {
   tab = open_tab("/")
   write(tab, each("", " \n"))
