@@ -33,7 +33,16 @@
 }
 
 .ends-word { margin-right: 0.5em }
-.unknown { color: var(--flag); text-decoration: underline wavy }
+
+/* The patch shows where a flagged character is, even if it has no width or ink. */
+.unknown {
+  padding: 0 0.12em;
+  border-radius: 0.15em;
+  color: var(--flag);
+  background: rgb(255 110 110 / 0.3);
+  text-decoration: underline wavy;
+}
+
 .drifted { color: var(--drift) }
 .typed { display: block; color: inherit; font-size: 0.8rem; text-align: center; opacity: 0.65 }
 .sounding .drifted { color: #0b6353 }
