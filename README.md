@@ -51,7 +51,7 @@ the word and stays where it is.
 | The syllables reproduce the typed words | For any text, the syllables' texts join up to it byte for byte. | That the page draws them. It draws none for blank text. |
 | Each key sings one syllable | No syllable is empty, has two vowels or spans two words. Inside a word, each has a vowel, so no consonant takes a key of its own. Nor does punctuation, unless it's all that was typed. Here a hyphen ends a word. | Which side of a break a consonant or a quote falls on. |
 | Unknown spellings are flagged | At each place in the text, the longest spelling that can be read there is sung, by the rules for "y" and "r" below. Any other character is flagged, unless it's on a fixed list of punctuation, which has no letter or digit. The editor's list has every flagged spelling, and no other. | That the flags show, and their advice. |
-| An overlapping note never advances the lyric | While the singer has a key down, a press only changes the pitch. Any other press begins the next syllable. No release moves the lyric. The page's presses and releases move it in no other way, except by ending a recording. | Turning keys, pointers, fingers and tunes into presses and releases, and when a recording ends. |
+| An overlapping note never advances the lyric | While the singer has a key down, a press only changes the pitch. Any other press begins the next syllable. No release moves the lyric. Nothing else can move it but Escape, Backspace, their buttons, a click on a syllable, new words, or a recording's start or end. | Turning keys, pointers, fingers and tunes into presses and releases, and when a recording ends. |
 | A closing consonant waits for the last key | A syllable's opening, held sound and closing are its spellings' sounds in order, as the dial has them, and all that's typed after the vowel is in the closing. A word with no vowel is held on its first consonant that can be held, or else hummed after its sounds. The singer closes a syllable exactly when its last key is released, with the closing that was kept back. | That the page gives the singer the open song's syllables, and that the voice and the mouth follow the cues. |
 | No control gets around those two | In every handler, the speaker and the mouth get only cues that the singer gave, and the singer lets the chart sound only when no key is down. The singer is told to release your keys only by the handlers for a key or pointer coming up, after the window is left, and for the computer's keys alone, after Command is seen. | That those run on the right events, that each cue is passed on once and in order, that the singer is never replaced, and that a tune waits for you. |
 | The dial swaps sounds gradually | With the dial at "You", nothing changes. Each notch exchanges just its own pair of sounds. Vowels stay vowels, consonants stay consonants, and no two sounds merge. A changed sound is written in its own spelling, and the rest stay as typed. | That the page sings and shows the notch that it's at. |

@@ -2,9 +2,11 @@ import site
 import widgets/shortcuts
 import widgets/toasts
 import ./desk { Desk }
+import ./lyric
 import ./mouth
 import ./performance
 import ./piano
+import ./recorder
 import ./singer { Cue, Singer }
 import ./speaker { BrowserSpeaker, Speaker }
 import ./stage { Stage }
@@ -29,6 +31,15 @@ claim before Singer.release_all(_, group) {
     or performance.wait_for_blur returned _
     or (group == :keyboard and piano.hides_releases returned true)
 }
+
+// The lyric jumps only for Escape, Backspace, a click on a syllable, a recording or new words.
+claim never uses Singer.move_to except [
+  stage.run,
+  lyric.SyllableTile,
+  recorder.start,
+  recorder.finish,
+  performance.start_new_words_from_the_top,
+]
 
 spec fn is_from_singer(cue: Cue) -> Bool {
   Singer.press returned cue
