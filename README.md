@@ -12,6 +12,18 @@ sound needs https or localhost.
     stet test --scripts # also listens to the built page
     stet release        # writes the site to site/dist
 
+## Questions for the owner
+
+- **Are the two exceptions to the key rules acceptable?** They're under "The rules that it keeps".
+  Without the first, the voice could drone on. In place of the second, a key could just bend the
+  tune's note.
+- **Is ten seconds of Undo enough?** After that, or a reload, words that Restore replaced are gone,
+  and so is a tune that was recorded over, even by one note. The page could ask first, or keep the
+  last version.
+- **Should an unfinished recording outlast a reload?** Today it's dropped, and the old tune stays.
+- **Should Backspace erase a recorded note?** Today it's erased only when its syllable is played again,
+  so Backspace and then Done keeps it.
+
 ## How to use it
 
 - **Listen** sings the open song. Three lullabies are included, and **My own** is blank.
@@ -51,9 +63,9 @@ the word and stays where it is.
 | The syllables reproduce the typed words | For any text, the syllables' texts join up to it byte for byte. | That the page draws them. It draws none for blank text. |
 | Each key sings one syllable | No syllable is empty, has two vowels or spans two words. Inside a word, each has a vowel, so no consonant takes a key of its own. Nor does punctuation, unless it's all that was typed. Here a hyphen ends a word. | Which side of a break a consonant or a quote falls on. |
 | Unknown spellings are flagged | At each place in the text, the longest spelling that can be read there is sung, by the rules for "y" and "r" below. Any other character is flagged, unless it's on a fixed list of punctuation, which has no letter or digit. The editor's list has every flagged spelling, and no other. | That the flags show, and their advice. |
-| An overlapping note never advances the lyric | While the singer has a key down, a press only changes the pitch. Any other press begins the next syllable. No release moves the lyric. Nothing else can move it but Escape, Backspace, their buttons, a click on a syllable, new words, or a recording's start or end. | Turning keys, pointers, fingers and tunes into presses and releases, and when a recording ends. |
+| An overlapping note never advances the lyric | While the singer has a key down, a press only changes the pitch. Any other press begins the next syllable. No release moves the lyric. It's made to jump only by Start over, Back one, a syllable's tile, new words, or a recording's start or end. | Turning keys, pointers, fingers and tunes into presses and releases, and that each jump happens at the right time. |
 | A closing consonant waits for the last key | A syllable's opening, held sound and closing are its spellings' sounds in order, as the dial has them, and all that's typed after the vowel is in the closing. A word with no vowel is held on its first consonant that can be held, or else hummed after its sounds. The singer closes a syllable exactly when its last key is released, with the closing that was kept back. | That the page gives the singer the open song's syllables, and that the voice and the mouth follow the cues. |
-| No control gets around those two | In every handler, the speaker and the mouth get only cues that the singer gave, and the singer lets the chart sound only when no key is down. The singer is told to release your keys only by the handlers for a key or pointer coming up, after the window is left, and for the computer's keys alone, after Command is seen. | That those run on the right events, that each cue is passed on once and in order, that the singer is never replaced, and that a tune waits for you. |
+| No control gets around those two | In every handler, the speaker and the mouth get only cues that the singer gave, and the singer lets the chart sound only when no key is down. A single key is released only by the handlers for a key or pointer coming up, and by a tune. Your keys are released together only by the first exception below. | That those run on the right events, that each cue is passed on once and in order, that there's only ever one singer on the stage, and that a tune waits for you and releases only its own keys. |
 | The dial swaps sounds gradually | With the dial at "You", nothing changes. Each notch exchanges just its own pair of sounds. Vowels stay vowels, consonants stay consonants, and no two sounds merge. A changed sound is written in its own spelling, and the rest stay as typed. | That the page sings and shows the notch that it's at. |
 
 The two rules about keys have two exceptions:
@@ -70,6 +82,7 @@ a call won't panic, and none of these rules is left to a check at run time.
 The synthesizer, the speaker, the mouth, playback, recording, respelling and saving are only tested,
 except that a song is proved to be refused as a file just when its cues and tail pass ten minutes.
 Held keys are tried against the stage's controls, the chart and the editor, in long drawn sessions.
+Undo is tried on every pair of changes, in one tab and in two.
 Respelling is tried on generated lyrics, and on every known word with every placing of hyphens.
 
 test/live_speaker.py listens to the built page in Chromium, and checks the pitch and the silences of
