@@ -1,6 +1,8 @@
-import test_tabs { BrowserTab, css, open_tab }
+import test_tabs { BrowserTab, css, open_tab, wait }
 import ./speaker { Speaker }
-import ./steps { SilentSpeaker, open_with, upcoming, words_field, write }
+import ./steps {
+  SilentSpeaker, listen, open_my_song, open_with, record, upcoming, words_field, write,
+}
 
 with test_tabs, Speaker = SilentSpeaker {}
 
@@ -190,4 +192,67 @@ test "a tab that's left alone saves nothing, whatever it was in the middle of" {
   make(tab, change, "k")
   make(quiet, change, "k")
   expect stored_song(tab, :twinkle) == stored_song(quiet, :twinkle)
+}
+
+const words_button = "Bring back earlier words"
+const tune_button = "Bring back earlier tune"
+
+fn offered(tab: BrowserTab) -> List<Text> {
+  [Text(words_button), Text(tune_button)].filter(it => tab.is_visible(it))
+}
+
+test "a tune that was recorded over can be brought back after a reload, and swapped again" {
+  tab = open_my_song()
+  expect offered(tab) == []
+  record(tab, "k")
+  tab.click("Done")
+  wait(11s)
+  tab.reload()
+  expect listen(tab) == "KKKK"
+  expect offered(tab) == [tune_button]
+  for tune in ["ASDF", "KKKK"] {
+    tab.click(tune_button)
+    expect listen(tab) == tune and tab.value(words_field) == "guud night migh moon"
+  }
+}
+
+test "the words and the tune that Restore replaced come back one at a time" {
+  tab = open_with("lah loo")
+  tab.set_frame_rate(2)
+  record(tab, "jk")
+  tab.click("Restore the original")
+  tab.reload()
+  expect offered(tab) == [words_button, tune_button]
+  tab.click("Brahms")
+  expect offered(tab) == []
+  tab.click("Twinkle")
+  tab.click(words_button)
+  expect tab.value(words_field) == "lah loo" and listen(tab) == "AA"
+  tab.click(tune_button)
+  expect tab.value(words_field) == "lah loo" and listen(tab) == "JK"
+}
+
+test "bringing back earlier words keeps the ones that were typed since" {
+  tab = open_with("lah loo")
+  tab.click("Restore the original")
+  expect offered(tab) == [words_button]
+  write(tab, "star")
+  for words in ["lah loo", "star"] {
+    tab.click(words_button)
+    expect tab.value(words_field) == words
+  }
+}
+
+test "a songbook from before earlier versions were kept opens as it was" {
+  tab = open_tab("/")
+  tab.set_frame_rate(2)
+  text = `{"last_opened":"own","changed":{"own":{"words":"guud night migh moon","tune":[`
+    + `{"notes":[{"pitch":0,"length":300}],"breath":100},`
+    + `{"notes":[{"pitch":2,"length":300}],"breath":100},`
+    + `{"notes":[{"pitch":4,"length":300}],"breath":100},`
+    + `{"notes":[{"pitch":5,"length":300}],"breath":400}]}}}`
+  tab.store(:local, "songbook", text)
+  tab.reload()
+  expect tab.value(words_field) == "guud night migh moon" and listen(tab) == "ASDF"
+  expect offered(tab) == []
 }

@@ -1,5 +1,6 @@
 // Steps that several files' page tests share.
-import test_tabs { BrowserTab, css, open_tab, wait }
+import test_tabs { BrowserTab, becomes_true, css, open_tab, wait }
+import ./keyboard
 import ./singer { Cue }
 import ./sounds { spell }
 import ./speaker { Speaker }
@@ -34,6 +35,37 @@ pub fn open_with(words: Str) -> BrowserTab {
   write(tab, words)
   tab.press("escape")
   tab
+}
+
+// Starts a recording, and plays these letters' keys.
+pub fn record(tab: BrowserTab, letters: Str) {
+  tab.click("Record a tune")
+  for letter in letters.chars { tab.press("{letter}") }
+}
+
+// Opens My own, whose first tune has just been recorded, once that can't be undone.
+pub fn open_my_song() -> BrowserTab {
+  tab = open_tab("/")
+  tab.set_frame_rate(2)
+  tab.click("My own")
+  write(tab, "guud night migh moon")
+  record(tab, "asdf")
+  tab.click("Dismiss")
+  tab
+}
+
+// Presses Listen, and gives the keys of all the notes that it sings.
+pub fn listen(tab: BrowserTab) -> Text {
+  earlier = Speaker.play.calls.size
+  tab.click("Listen")
+  expect becomes_true(10s, () => tab.is_visible("Listen"))
+  Speaker.play.calls[earlier..]
+    .map(call => match call.args.cue {
+      :begin(_, _, pitch) => keyboard.keys[pitch].cap
+      :glide(pitch) => "~{keyboard.keys[pitch].cap}"
+      :finish(_) => ""
+    })
+    .join("")
 }
 
 pub fn sounding(tab: BrowserTab) -> List<Text> { tab.texts(css(".syllable.sounding")) }
