@@ -1,8 +1,10 @@
+import random
 import test_tabs { BrowserTab, css, open_tab, wait }
 import ./speaker { Speaker }
 import ./steps {
   SilentSpeaker, listen, open_my_song, open_with, record, upcoming, words_field, write,
 }
+import ./tune { Phrase }
 
 with test_tabs, Speaker = SilentSpeaker {}
 
@@ -255,4 +257,122 @@ test "a songbook from before earlier versions were kept opens as it was" {
   tab.reload()
   expect tab.value(words_field) == "guud night migh moon" and listen(tab) == "ASDF"
   expect offered(tab) == []
+}
+
+// A song as README.md describes it, without any of the code that keeps its earlier versions.
+data Model {
+  words: Text,
+  tune: List<Phrase>,
+  kept_words: Text? = none,
+  kept_tune: List<Phrase>? = none,
+}
+
+fn Model.replace(edit self, words: Text, tune: List<Phrase>) {
+  if words != @words and not @words.is_blank() { @kept_words = @words }
+  if tune != @tune and not @tune.is_empty() { @kept_tune = @tune }
+  @words = words
+  @tune = tune
+}
+
+fn Model.offered(self) -> List<Text> {
+  var labels = List<Text>()
+  if @kept_words is some(words) and words != @words { labels.push(words_button) }
+  if @kept_tune is some(tune) and tune != @tune { labels.push(tune_button) }
+  labels
+}
+
+type Step = write(Text) | respell | restore | record | bring_back_words | bring_back_tune | reload
+
+const drawn_steps: List<Step> = [
+  :write("my star"),
+  :write("my moon"),
+  :write(" "),
+  :respell,
+  :restore,
+  :restore,
+  :record,
+  :record,
+  :bring_back_words,
+  :bring_back_words,
+  :bring_back_tune,
+  :bring_back_tune,
+  :reload,
+]
+
+// Takes a step on the page and in the model, if the page allows it.
+fn take_step(tab: BrowserTab, title: Title, step: Step, key: Str, edit model: Model) {
+  match step {
+    :write(words) => {
+      write(tab, words)
+      model.words = words
+    }
+    :respell => {
+      make(tab, :respell, key)
+      model.words = model.words.replace("my ", "migh ")
+    }
+    :restore => {
+      make(tab, :restore, key)
+      model.replace(original(title).words, original(title).tune)
+    }
+    :record => if not model.words.is_blank() {
+      make(tab, :record, key)
+      model.replace(copy model.words, stored_song(tab, title).tune)
+    }
+    :bring_back_words => if model.kept_words is some(words) and words != model.words {
+      tab.click(words_button)
+      model.replace(copy words, copy model.tune)
+    }
+    :bring_back_tune => if model.kept_tune is some(tune) and tune != model.tune {
+      tab.click(tune_button)
+      model.replace(copy model.words, copy tune)
+    }
+    :reload => tab.reload()
+  }
+}
+
+test "whatever is done in two tabs, each song offers just what was last replaced in it" {
+  set_time_limit(120s)
+  (first, second) = open_two_tabs()
+  first.set_frame_rate(2)
+  second.set_frame_rate(2)
+  titles = [Title.twinkle, Title.brahms]
+  start = stored_song(first, :twinkle)
+  var models = List.filled(2, Model { words: start.words, tune: start.tune })
+  var dice = random.new(u64(each(0..3)))
+  for _ in 0..60 {
+    (tab, at) = (if dice.below(2) == 0 { first } else { second }, dice.below(2))
+    tab.click(titles[at].label)
+    before = copy models[at]
+    step = drawn_steps[dice.below(drawn_steps.size)]
+    take_step(tab, titles[at], step, if dice.below(2) == 0 { "j" } else { "k" }, edit models[at])
+
+    // A change that's undone is as though it had never been made. Any other is past undoing.
+    if tab.is_visible("Undo") and dice.below(3) == 0 {
+      tab.click("Undo")
+      models[at] = before
+    }
+
+    if tab.is_visible("Undo") { wait(11s) }
+    expect offered(tab) == models[at].offered()
+    for i, model in models {
+      stored = stored_song(tab, titles[i])
+      expect stored.words == model.words and stored.tune == model.tune
+    }
+  }
+}
+
+test "a tab that missed a recording doesn't lose either tune by typing" {
+  tab = open_my_song()
+  missed = tab.stored(:local, "songbook")
+  record(tab, "k")
+  tab.click("Done")
+  newest = tab.stored(:local, "songbook")
+
+  // A frozen tab isn't told what the others save.
+  tab.store(:local, "songbook", missed)
+  tab.store(:local, "songbook", newest, is_heard: false)
+  write(tab, "lah loo")
+  expect listen(tab) == "KK"
+  tab.click(tune_button)
+  expect listen(tab) == "AS"
 }
