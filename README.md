@@ -17,9 +17,6 @@ sound needs https or localhost.
 - **Are the two exceptions to the key rules acceptable?** They're under "The rules that it keeps".
   Without the first, the voice could drone on. In place of the second, a key could just bend the
   tune's note.
-- **Is ten seconds of Undo enough?** After that, or a reload, words that Restore replaced are gone,
-  and so is a tune that was recorded over, even by one note. The page could ask first, or keep the
-  last version.
 - **Should an unfinished recording outlast a reload?** Today it's dropped, and the old tune stays.
 - **Should Backspace erase a recorded note?** Today it's erased only when its syllable is played again,
   so Backspace and then Done keeps it.
@@ -36,6 +33,22 @@ sound needs https or localhost.
   one more pair of sounds. **Hand it down** turns it a notch for each line.
 - **Record a tune** keeps the melody that you play, and **Save the sound** downloads a WAV file of
   up to ten minutes. Words and tunes are kept in your browser.
+- **Bring back earlier words** and **Bring back earlier tune** return what was last replaced.
+
+## What a song keeps
+
+When a recording or Restore replaces a song's tune, the song keeps the tune that it had. When Restore
+replaces its words, it keeps those too. They stay in your browser, through reloads.
+
+- **Each song keeps just one earlier tune and one earlier set of words,** apart from each other. So a
+  second recording pushes out the tune that the first replaced.
+- A change that leaves the words or the tune as they were doesn't disturb what's kept for them. Typing
+  and Respell keep nothing, and disturb nothing.
+- Each button swaps the earlier version with the present one, so a second press goes back. It shows
+  only while it would change something, and can't be pressed during a recording. Words that come
+  back count as new words.
+- Blank words and an empty tune are never kept. When they're replaced, even by these buttons, the
+  earlier version stays as it was.
 
 ## What Respell changes
 
@@ -66,6 +79,7 @@ the word and stays where it is.
 | An overlapping note never advances the lyric | While the singer has a key down, a press only changes the pitch. Any other press begins the next syllable. No release moves the lyric. It's made to jump only by Start over, Back one, a syllable's tile, new words, or a recording's start or end. | Turning keys, pointers, fingers and tunes into presses and releases, and that each jump happens at the right time. |
 | A closing consonant waits for the last key | A syllable's opening, held sound and closing are its spellings' sounds in order, as the dial has them, and all that's typed after the vowel is in the closing. A word with no vowel is held on its first consonant that can be held, or else hummed after its sounds. The singer closes a syllable exactly when its last key is released, with the closing that was kept back. | That the page gives the singer the open song's syllables, and that the voice and the mouth follow the cues. |
 | No control gets around those two | In every handler, the speaker and the mouth get only cues that the singer gave, and the singer lets the chart sound only when no key is down. A single key is released only by the handlers for a key or pointer coming up, and by a tune. Your keys are released together only by the first exception below. | That those run on the right events, that each cue is passed on once and in order, that there's only ever one singer on the stage, and that a tune waits for you and releases only its own keys. |
+| What was replaced can be brought back | A recording or Restore keeps just what it replaces, by the rules above. Bringing that back is a swap, which touches nothing else in the song. Typing and Respell leave what's kept alone. An Undo that comes at once leaves the song just as it was. | That each control asks for the right change to the right song, that it's saved, when the buttons show and can be pressed, and an Undo that follows another change. |
 | The dial swaps sounds gradually | With the dial at "You", nothing changes. Each notch exchanges just its own pair of sounds. Vowels stay vowels, consonants stay consonants, and no two sounds merge. A changed sound is written in its own spelling, and the rest stay as typed. | That the page sings and shows the notch that it's at. |
 
 The two rules about keys have two exceptions:
@@ -82,7 +96,8 @@ a call won't panic, and none of these rules is left to a check at run time.
 The synthesizer, the speaker, the mouth, playback, recording, respelling and saving are only tested,
 except that a song is proved to be refused as a file just when its cues and tail pass ten minutes.
 Held keys are tried against the stage's controls, the chart and the editor, in long drawn sessions.
-Undo is tried on every pair of changes, in one tab and in two.
+Undo is tried on every pair of changes, in one tab and in two. What a song keeps is compared with a
+model, in drawn sessions over two songs and two tabs.
 Respelling is tried on generated lyrics, and on every known word with every placing of hyphens.
 
 test/live_speaker.py listens to the built page in Chromium, and checks the pitch and the silences of
@@ -110,8 +125,9 @@ The voice's pitch, loudness and spectrum were measured, but nobody has yet judge
   another tab changes the words, it stays open, and goes back to the first syllable.
 - A key cuts short a sound from the chart.
 - Respell, Restore and a recording each offer **Undo** for ten seconds. It puts back only the words or
-  the tune that haven't changed since, in any tab, and goes early only if there are none. Restore
-  can't be pressed during a recording.
+  the tune that haven't changed since, in any tab, and goes early only if there are none. With
+  them it puts back the earlier version that the change pushed out, so an undone recording isn't kept.
+- Restore can't be pressed during a recording.
 - A tune that's shorter than its words repeats. A recording shortens a pause to 1.2 seconds, and a
   note to ten.
 
@@ -123,7 +139,7 @@ It's all in site/src. Only the files in the last two rows have page state or vie
 |-|-|
 | The rules | sounds, spelling, syllables, singer, generations |
 | The voice | shapes, gestures, tract, filters, voice, sound_file |
-| Songs, and help with spelling | tune, songs, recording, flags, respelling |
+| Songs, and help with spelling | tune, songs, revisions, recording, flags, respelling |
 | The page's state | songbook, performance, playback, recorder, speaker |
 | Its views | app, stage, moon, mouth, dial, lyric, piano, controls, desk, editor, chart |
 

@@ -1,1 +1,1 @@
-.song { position: relative; display: grid; gap: 0.4rem; margin: 0; padding: 0 }
+.song { display: grid; gap: 0.4rem; margin: 0; padding: 0 }

@@ -2,35 +2,45 @@
 import ./flags
 import ./recorder
 import ./respelling
+import ./revisions { can_bring_back_tune, can_bring_back_words }
 import ./songbook
-import ./songs { Song, original }
+import ./songs { original }
 
 const suggestions_shown = 3
 
 fn restore() {
-  songbook.replace_song(songbook.title, original(songbook.title), "The original is back.")
+  title = songbook.title
+  songbook.revise_with_undo(title, :restore(original(title)), "The original is back.")
 }
 
 fn respell() {
-  song = Song { ..songbook.song, words: respelling.respell(songbook.words) }
-  songbook.replace_song(songbook.title, song, "The words are respelled.")
+  words = respelling.respell(songbook.words)
+  songbook.revise_with_undo(songbook.title, :set_words(words), "The words are respelled.")
+}
+
+fn is_original() -> Bool {
+  given = original(songbook.title)
+  songbook.words == given.words and songbook.song.tune == given.tune
 }
 
 pub view Editor() {
   live unknown = flags.unknown_spellings(songbook.syllables)
 
-  <label>
-    "Spell the words the way they sound"
-    <textarea
-      spellcheck="false"
-      autocomplete="off"
-      autocorrect="off"
-      placeholder="Sleep, migh baybee, sleep"
-      value={songbook.words}
-      on.input={songbook.set_words(value)}
-    ></textarea>
-  </label>
-  <small class="way-out wide-only">"Esc to play"</small>
+  <EarlierVersions/>
+  <div class="words">
+    <label>
+      "Spell the words the way they sound"
+      <textarea
+        spellcheck="false"
+        autocomplete="off"
+        autocorrect="off"
+        placeholder="Sleep, migh baybee, sleep"
+        value={songbook.words}
+        on.input={songbook.revise(:set_words(value))}
+      ></textarea>
+    </label>
+    <small class="way-out wide-only">"Esc to play"</small>
+  </div>
   <div class="verdict" role="status">
     if not @unknown.is_empty() {
       <ul class="flags">
@@ -43,12 +53,36 @@ pub view Editor() {
     }
   </div>
   <Suggestion/>
-  if songbook.title != :own and songbook.song != original(songbook.title) {
+  if songbook.title != :own and not is_original() {
     // A recording would end, and replace the original tune as soon as it was back.
     <button class="link restore" disabled={recorder.is_recording} on.click={restore()}>
       "Restore the original"
     </button>
   }
+}
+
+// These are above the field, which grows with its words, so a second press finds the same button.
+view EarlierVersions() {
+  <div class="earlier">
+    if can_bring_back_words(songbook.song) {
+      <button
+        class="small"
+        disabled={recorder.is_recording}
+        on.click={songbook.revise(:bring_back_words)}
+      >
+        "Bring back earlier words"
+      </button>
+    }
+    if can_bring_back_tune(songbook.song) {
+      <button
+        class="small"
+        disabled={recorder.is_recording}
+        on.click={songbook.revise(:bring_back_tune)}
+      >
+        "Bring back earlier tune"
+      </button>
+    }
+  </div>
 }
 
 view Suggestion() {

@@ -1,6 +1,6 @@
 import random
 import test_tabs { BrowserTab, css, wait }
-import ./steps { SilentSpeaker, heard, keys_down, open_with, write }
+import ./steps { SilentSpeaker, heard, keys_down, open_with, record, write }
 
 with test_tabs, Speaker = SilentSpeaker {}
 
@@ -113,6 +113,20 @@ test "no control or other key ends a syllable that a finger is holding" {
   expect heard() == "moo0~7~0" and keys_down(tab) == ["A"]
   tab.finger_up()
   expect heard() == "moo0~7~0n "
+}
+
+test "bringing back words or a tune doesn't end a syllable that's held" {
+  tab = open_with("moon sleep tight")
+  record(tab, "jkl")
+  tab.click("Restore the original")
+  is_finger = each(false, true)
+  sung = heard_during(() => {
+    if is_finger { tab.finger_down(css(".piano"), 10.0, 120.0) } else { tab.key_down("a") }
+    for part in ["words", "tune", "words", "tune"] { tab.click("Bring back earlier {part}") }
+  })
+
+  expect sung == "twi0"
+  expect heard_during(() => if is_finger { tab.finger_up() } else { tab.key_up("a") }) == "ng "
 }
 
 test "amid tunes and controls, a syllable lasts from the first press to the last release" {

@@ -3,7 +3,7 @@ import ./performance
 import ./recording { Recording }
 import ./singer { Cue }
 import ./songbook
-import ./songs { Song, Title }
+import ./songs { Title }
 
 data Session { title: Title, recording: Recording = Recording() }
 
@@ -30,6 +30,5 @@ pub fn finish() {
   if performance.singer.is_singing() { recording.end_note(Clock.now().ms()) }
   performance.move_to(0)
   if recording.phrases.is_empty() { return }
-  song = Song { ..songbook.find(title), tune: recording.phrases }
-  songbook.replace_song(title, song, "Your tune is recorded.")
+  songbook.revise_with_undo(title, :record(recording.phrases), "Your tune is recorded.")
 }

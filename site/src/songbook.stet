@@ -3,6 +3,7 @@ import json { Json }
 import storage
 import widgets/toasts
 import ./recorder
+import ./revisions { Revision, revised }
 import ./songs { Song, Title, original }
 import ./syllables { Syllable, split_syllables }
 
@@ -17,7 +18,7 @@ pub live song = find(@title)
 pub live words = @song.words
 pub live syllables: List<Syllable> = if @words.is_blank() { [] } else { split_syllables(@words) }
 
-pub fn find(title: Title) -> Song { @saved.value.changed.get(title.name) else original(title) }
+fn find(title: Title) -> Song { @saved.value.changed.get(title.name) else original(title) }
 
 pub fn open(title: Title) {
   if title != @title { recorder.finish() }
@@ -25,38 +26,36 @@ pub fn open(title: Title) {
   @saved.change(it => it.last_opened = title)
 }
 
-pub fn set_words(words: Str) { save(@title, Song { ..@song, words }) }
+// Changes the open song, and offers no Undo.
+pub fn revise(revision: Revision) { _ = save(@title, revision) }
 
-pub action replace_song(title: Title, song: Song, notice: Text) {
-  // Each change has its own Undo, which is the only way back to what it replaced.
+pub action revise_with_undo(title: Title, revision: Revision, notice: Text) {
+  // Each change has its own Undo.
   overlap if running
 
-  before = find(title)
-  save(title, song)
+  before = save(title, revision)
+  undo = Revision.undo(before, revised(before, revision))
   is_pressed = await race(
     () => await toasts.show_with_button(notice, "Undo"),
     () => {
       // The offer goes once there's nothing left for it to put back.
-      await until undone(find(title), before, song) == find(title)
+      await until revised(find(title), undo) == find(title)
       false
     },
   )
 
-  if is_pressed { save(title, undone(find(title), before, song)) }
+  if is_pressed { _ = save(title, undo) }
 }
 
-// Words or a tune that have changed since, in this tab or another, are newer work and are kept.
-fn undone(now: Song, before: Song, after: Song) -> Song {
-  Song {
-    words: if now.words == after.words { before.words } else { now.words },
-    tune: if now.tune == after.tune { before.tune } else { now.tune },
-  }
-}
+// Revises the song as it was last saved, which this tab may not have heard, and returns that.
+fn save(title: Title, revision: Revision) -> Song {
+  before = @saved.change(it => {
+    edit newest = it.changed.get_or_insert(title.name, original(title))
+    replace(edit newest, revised(newest, revision))
+  })
 
-// New words end a recording only if they come from this tab. Otherwise one that had been forgotten
-// could replace a tune with nobody there to see it.
-fn save(title: Title, song: Song) {
-  has_new_words = title == @title and song.words != @words
-  @saved.change(it => it.changed[title.name] = copy song)
-  if has_new_words { recorder.finish() }
+  // New words end a recording only if they come from this tab. Otherwise one that had been
+  // forgotten could replace a tune with nobody there to see it.
+  if title == @title and @words != before.words { recorder.finish() }
+  before
 }

@@ -259,6 +259,44 @@ test "a songbook from before earlier versions were kept opens as it was" {
   expect offered(tab) == []
 }
 
+test "blank words aren't kept, and don't push out the words that are" {
+  tab = open_with("lah loo")
+  tab.click("Restore the original")
+  write(tab, each("", " \n"))
+  is_restored = each(false, true)
+  if is_restored { tab.click("Restore the original") }
+  tab.click(words_button)
+  expect tab.value(words_field) == "lah loo" and tab.is_visible(words_button) == is_restored
+}
+
+test "words that come back start from the top, and neither button works during a recording" {
+  (tab, _) = open_two_tabs()
+  tab.click("Restore the original")
+  tab.press("a")
+  tab.click(words_button)
+  expect upcoming(tab) == ["my"]
+  tab.click("Record a tune")
+  expect tab.is_disabled(words_button) and tab.is_disabled(tune_button)
+}
+
+test "a button stays under the finger for a second press, though the words change size" {
+  tab = open_with("lah loo")
+  tab.click("Restore the original")
+  place = tab.bounding_box(words_button)
+  tab.click(words_button)
+  expect tab.bounding_box(words_button) == place
+}
+
+test "an Undo that's too late for the words leaves the earlier ones to be brought back" {
+  (tab, _) = open_two_tabs()
+  tab.click("Restore the original")
+  write(tab, "star")
+  tab.click("Undo")
+  expect offered(tab) == [words_button]
+  tab.click(words_button)
+  expect tab.value(words_field) == "my moon"
+}
+
 // A song as README.md describes it, without any of the code that keeps its earlier versions.
 data Model {
   words: Text,
@@ -326,7 +364,11 @@ fn take_step(tab: BrowserTab, title: Title, step: Step, key: Str, edit model: Mo
       tab.click(tune_button)
       model.replace(copy model.words, copy tune)
     }
-    :reload => tab.reload()
+    :reload => {
+      // A reload opens the song that was last picked, which may have been in the other tab.
+      tab.reload()
+      tab.click(title.label)
+    }
   }
 }
 

@@ -11,7 +11,14 @@ pub table Title | label: Str {
 
 pub Title is Json
 
-pub data Song { words: Text, tune: List<Phrase> }
+// The earlier words and tune are the last that were replaced, and are empty until there are any.
+pub data Song {
+  words: Text,
+  tune: List<Phrase>,
+  earlier_words: Text = "",
+  earlier_tune: List<Phrase> = [],
+}
+
 pub Song is Json
 
 pub fn original(title: Title) -> Song {

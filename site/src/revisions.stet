@@ -1,0 +1,110 @@
+// Each way to change a song, and what the song keeps of whatever it replaces.
+import ./songs { Song }
+import ./tune { Phrase }
+
+pub type Revision =
+  | set_words(Text)  // By typing, or by Respell.
+  | record(List<Phrase>)
+  | restore(original: Song)
+  | bring_back_words
+  | bring_back_tune
+  | undo(before: Song, after: Song)
+
+pub fn can_bring_back_words(song: Song) -> Bool {
+  claim result == (revised(song, :bring_back_words) != song)
+
+  not song.earlier_words.is_blank() and song.earlier_words != song.words
+}
+
+pub fn can_bring_back_tune(song: Song) -> Bool {
+  claim result == (revised(song, :bring_back_tune) != song)
+
+  not song.earlier_tune.is_empty() and song.earlier_tune != song.tune
+}
+
+pub fn revised(song: Song, revision: Revision) -> Song {
+  spec may_replace_words = revision is :restore(_) | :bring_back_words
+  spec may_replace_tune = revision is :restore(_) | :record(_) | :bring_back_tune
+
+  // Each revision does its job.
+  claim match revision {
+    :set_words(words) => result.words == words
+    :record(tune) => result.tune == tune
+    :restore(original) => result.words == original.words and result.tune == original.tune
+    :bring_back_words => song.earlier_words.is_blank() or result.words == song.earlier_words
+    :bring_back_tune => song.earlier_tune.is_empty() or result.tune == song.earlier_tune
+    :undo(_, _) => true
+  }
+
+  // It leaves the rest alone, and a song keeps just what was replaced, unless that was nothing.
+  claim if revision is :record(_) | :bring_back_tune { result.words == song.words }
+  claim if revision is :set_words(_) | :bring_back_words { result.tune == song.tune }
+  claim if revision is not :undo(_, _) {
+    is_kept = may_replace_words and result.words != song.words and not song.words.is_blank()
+    result.earlier_words == if is_kept { song.words } else { song.earlier_words }
+  }
+
+  claim if revision is not :undo(_, _) {
+    is_kept = may_replace_tune and result.tune != song.tune and not song.tune.is_empty()
+    result.earlier_tune == if is_kept { song.tune } else { song.earlier_tune }
+  }
+
+  match revision {
+    :set_words(words) => Song { ..song, words }
+    :record(tune) => with_tune(song, tune)
+    :restore(original) => with_tune(with_words(song, original.words), original.tune)
+    :bring_back_words if not song.earlier_words.is_blank() => with_words(song, song.earlier_words)
+    :bring_back_tune if not song.earlier_tune.is_empty() => with_tune(song, song.earlier_tune)
+    :bring_back_words | :bring_back_tune => song
+    :undo(before, after) => undone(song, before, after)
+  }
+}
+
+// Only an Undo can put a tune out of reach in one step. For words, so can typing and Respell.
+pub proof fn one_slip_loses_nothing(song: Song, slip: Revision) {
+  require slip is not :undo(_, _)
+
+  spec after = revised(song, slip)
+
+  claim if not song.tune.is_empty() and after.tune != song.tune {
+    revised(after, :bring_back_tune).tune == song.tune
+  }
+
+  claim if slip is not :set_words(_) and not song.words.is_blank() and after.words != song.words {
+    revised(after, :bring_back_words).words == song.words
+  }
+}
+
+// An Undo that comes at once puts back the earlier versions too.
+pub proof fn undo_leaves_no_trace(song: Song, revision: Revision) {
+  spec after = revised(song, revision)
+
+  claim revised(after, :undo(song, after)) == song
+}
+
+fn with_words(song: Song, words: Str) -> Song {
+  is_kept = words != song.words and not song.words.is_blank()
+  Song { ..song, words, earlier_words: if is_kept { song.words } else { song.earlier_words } }
+}
+
+fn with_tune(song: Song, tune: List<Phrase>) -> Song {
+  is_kept = tune != song.tune and not song.tune.is_empty()
+  Song { ..song, tune, earlier_tune: if is_kept { song.tune } else { song.earlier_tune } }
+}
+
+// Whatever has changed since, in this tab or another, is newer work and stays. If the words or the
+// tune stay, so does their earlier version, which is then the only way back.
+fn undone(now: Song, before: Song, after: Song) -> Song {
+  var song = copy now
+  if now.words == after.words {
+    song.words = before.words
+    if now.earlier_words == after.earlier_words { song.earlier_words = before.earlier_words }
+  }
+
+  if now.tune == after.tune {
+    song.tune = before.tune
+    if now.earlier_tune == after.earlier_tune { song.earlier_tune = before.earlier_tune }
+  }
+
+  song
+}
