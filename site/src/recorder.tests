@@ -1,6 +1,6 @@
 import test_tabs { BrowserTab, css, open_tab, wait }
 import ./speaker { Speaker }
-import ./steps { SilentSpeaker, heard, open_with, upcoming, write }
+import ./steps { SilentSpeaker, heard, listen, open_my_song, open_with, record, upcoming, write }
 
 with test_tabs, Speaker = SilentSpeaker {}
 
@@ -140,4 +140,63 @@ test "a recording can still be finished after another tab has erased the words" 
   write(open_tab("/"), "")
   tab.click("Done")
   expect starred(tab) == ["J"]
+}
+
+// The steps that go back from the second syllable to the first.
+type WayBack = backspace | escape | back_one | start_over | tile
+
+test "a recording whose only note is taken back leaves the tune alone, and says nothing" {
+  tab = open_my_song()
+  record(tab, "k")
+  match each(WayBack.all) {
+    :backspace => tab.press("backspace")
+    :escape => tab.press("escape")
+    :back_one => tab.click("Back one")
+    :start_over => tab.click("Start over")
+    :tile => tab.click(css(".syllable", text: "guud"))
+  }
+
+  tab.click("Done")
+  expect not tab.is_visible("Your tune is recorded.")
+  expect not tab.is_visible("Bring back earlier tune")
+  expect not tab.is_visible("Bring back earlier words")
+  expect listen(tab) == "ASDF"
+}
+
+test "going back erases the notes from that syllable on" {
+  tab = open_my_song()
+  record(tab, "ghk")
+  tab.press("backspace")
+  tab.click("Done")
+  expect listen(tab) == "GHGH"
+  record(tab, "ghk")
+  tab.click(css(".syllable", text: "night"))
+  tab.click("Done")
+  expect listen(tab) == "GGGG"
+}
+
+test "a held note that's taken back sings on until it's released, and isn't recorded" {
+  tab = open_my_song()
+  record(tab, "g")
+  tab.key_down("h")
+  tab.press("backspace")
+  wait(1s)
+  expect heard().ends_with("guu7d nigh9")
+  tab.key_up("h")
+  expect heard().ends_with("guu7d nigh9t ")
+  tab.click("Done")
+  expect listen(tab) == "GGGG"
+}
+
+test "a change of words in another tab erases no notes, not even one that's held" {
+  tab = open_my_song()
+  record(tab, "g")
+  tab.key_down("h")
+  wait(2s)
+  write(open_tab("/"), "lah loo")
+  tab.key_up("h")
+  tab.click("Done")
+  tab.click("Listen")
+  wait(1800ms)
+  expect heard().ends_with("lah7 loo9")
 }
