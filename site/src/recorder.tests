@@ -1,6 +1,10 @@
+import random
 import test_tabs { BrowserTab, css, open_tab, wait }
 import ./speaker { Speaker }
-import ./steps { SilentSpeaker, heard, listen, open_my_song, open_with, record, upcoming, write }
+import ./steps {
+  SilentSpeaker, carried, heard, listen, open_my_song, open_with, record, upcoming, words_field,
+  write,
+}
 
 with test_tabs, Speaker = SilentSpeaker {}
 
@@ -199,4 +203,94 @@ test "a change of words in another tab erases no notes, not even one that's held
   tab.click("Listen")
   wait(1800ms)
   expect heard().ends_with("lah7 loo9")
+}
+
+// A recording of four syllables, as README.md describes it.
+data Model {
+  phrases: List<Text> = [],
+  place: Int = 0,
+  down: List<Text> = [],
+  is_held_note_recorded: Bool = false,
+  is_over: Bool = false,
+}
+
+// The key goes down if it's up, and up if it's down.
+fn Model.play(edit self, key: Str) {
+  if @down.is_empty() {
+    @phrases.truncate(@place)
+    @phrases.push(key)
+    @place += 1
+    @is_held_note_recorded = true
+  }
+
+  if @down.has(key) { @down.retain(it => it != key) } else { @down.push(key) }
+  if not @is_held_note_recorded { return }
+  if @down.last() is some(newest) {
+    @phrases[@phrases.size - 1] = carried(@phrases[@phrases.size - 1], newest)
+  } else {
+    @is_over = @phrases.size == 4
+  }
+}
+
+fn Model.go_back_to(edit self, place: Int) {
+  @phrases.truncate(place)
+  @place = place
+  @is_held_note_recorded = false
+}
+
+fn take_drawn_step(tab: BrowserTab, other_tab: BrowserTab, roll: Int, edit model: Model) {
+  match roll {
+    0 | 1 => {
+      tab.press("backspace")
+      model.go_back_to(max(model.place - 1, 0))
+    }
+    2 => {
+      tab.press("escape")
+      model.go_back_to(0)
+    }
+    3..=6 => {
+      at = roll - 3
+      tab.click(css(".syllable:nth-of-type({at + 1})"))
+      if at < model.place {
+        model.go_back_to(at)
+      } else {
+        model.place = min(at, model.phrases.size)
+      }
+    }
+    7 => {
+      is_changed = other_tab.value(words_field) == "lah lah lah lah"
+      write(other_tab, if is_changed { "loo loo loo loo" } else { "lah lah lah lah" })
+      model.place = 0
+      model.is_held_note_recorded = false
+    }
+    else => {
+      key = if roll < 13 { "H" } else { model.down.first() else "G" }
+      if model.down.has(key) {
+        tab.key_up(key.lower_ascii())
+      } else {
+        tab.key_down(key.lower_ascii())
+      }
+
+      model.play(copy key)
+    }
+  }
+}
+
+test "however a recording is played, its tune is just the notes that weren't taken back" {
+  set_time_limit(120s)
+  (tab, other_tab) = (open_my_song(), open_tab("/"))
+  other_tab.set_frame_rate(2)
+  var dice = random.new(u64(each(0..3))), tune = "ASDF"
+  for _ in 0..8 {
+    tab.click("Record a tune")
+    var model = Model {}
+    for _ in 0..14 {
+      if not model.is_over { take_drawn_step(tab, other_tab, dice.below(28), edit model) }
+    }
+
+    if not model.is_over { tab.click("Done") }
+    for key in model.down { tab.key_up(key.lower_ascii()) }
+    if not model.phrases.is_empty() { tune = model.phrases.repeat(4)[..4].join("") }
+    expect listen(tab) == tune
+  }
 }

@@ -59,13 +59,21 @@ pub fn listen(tab: BrowserTab) -> Text {
   earlier = Speaker.play.calls.size
   tab.click("Listen")
   expect becomes_true(10s, () => tab.is_visible("Listen"))
-  Speaker.play.calls[earlier..]
-    .map(call => match call.args.cue {
-      :begin(_, _, pitch) => keyboard.keys[pitch].cap
-      :glide(pitch) => "~{keyboard.keys[pitch].cap}"
-      :finish(_) => ""
-    })
-    .join("")
+  var sung = ""
+  for call in Speaker.play.calls[earlier..] {
+    match call.args.cue {
+      :begin(_, _, pitch) => sung += keyboard.keys[pitch].cap
+      :glide(pitch) => sung = carried(sung, keyboard.keys[pitch].cap)
+      :finish(_) => {}
+    }
+  }
+
+  sung
+}
+
+// "G~H" is one vowel that's carried from G to H.
+pub fn carried(notes: Str, key: Str) -> Text {
+  if notes.ends_with(key) { notes } else { "{notes}~{key}" }
 }
 
 pub fn sounding(tab: BrowserTab) -> List<Text> { tab.texts(css(".syllable.sounding")) }
