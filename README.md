@@ -18,8 +18,6 @@ sound needs https or localhost.
   Without the first, the voice could drone on. In place of the second, a key could just bend the
   tune's note.
 - **Should an unfinished recording outlast a reload?** Today it's dropped, and the old tune stays.
-- **Should Backspace erase a recorded note?** Today it's erased only when its syllable is played again,
-  so Backspace and then Done keeps it.
 
 ## How to use it
 
@@ -33,6 +31,8 @@ sound needs https or localhost.
   one more pair of sounds. **Hand it down** turns it a notch for each line.
 - **Record a tune** keeps the melody that you play, and **Save the sound** downloads a WAV file of
   up to ten minutes. Words and tunes are kept in your browser.
+- **Take back a note** as you record. Back one, Start over or a click on an earlier syllable erases the
+  notes from that syllable on. A key that's still held sings on, but isn't recorded.
 - **Bring back earlier words** and **Bring back earlier tune** return what was last replaced.
 
 ## What a song keeps
@@ -80,6 +80,7 @@ the word and stays where it is.
 | A closing consonant waits for the last key | A syllable's opening, held sound and closing are its spellings' sounds in order, as the dial has them, and all that's typed after the vowel is in the closing. A word with no vowel is held on its first consonant that can be held, or else hummed after its sounds. The singer closes a syllable exactly when its last key is released, with the closing that was kept back. | That the page gives the singer the open song's syllables, and that the voice and the mouth follow the cues. |
 | No control gets around those two | In every handler, the speaker and the mouth get only cues that the singer gave, and the singer lets the chart sound only when no key is down. A single key is released only by the handlers for a key or pointer coming up, and by a tune. Your keys are released together only by the first exception below. | That those run on the right events, that each cue is passed on once and in order, that there's only ever one singer on the stage, and that a tune waits for you and releases only its own keys. |
 | What was replaced can be brought back | A recording or Restore keeps just what it replaces, by the rules above. Bringing that back is a swap, which touches nothing else in the song. Typing and Respell leave what's kept alone. An Undo that comes at once leaves the song just as it was. | That each control asks for the right change to the right song, that it's saved, when the buttons show and can be pressed, and an Undo that follows another change. |
+| A note that's taken back isn't recorded | Taking back erases just the notes from that syllable on, and a key that's still held adds nothing afterwards. Only Back one, Start over and a syllable's tile can take notes back. | That they do, from the right syllable, and that what's left is what's saved. |
 | The dial swaps sounds gradually | With the dial at "You", nothing changes. Each notch exchanges just its own pair of sounds. Vowels stay vowels, consonants stay consonants, and no two sounds merge. A changed sound is written in its own spelling, and the rest stay as typed. | That the page sings and shows the notch that it's at. |
 
 The two rules about keys have two exceptions:
@@ -93,11 +94,12 @@ The two rules about keys have two exceptions:
 The proofs about handlers assume Stet's model of a page, which is experimental. No proof says that
 a call won't panic, and none of these rules is left to a check at run time.
 
-The synthesizer, the speaker, the mouth, playback, recording, respelling and saving are only tested,
-except that a song is proved to be refused as a file just when its cues and tail pass ten minutes.
+The synthesizer, the speaker, the mouth, playback, respelling, saving and the rest of recording are
+only tested, except that a song is proved to be refused as a file just when its cues and tail pass
+ten minutes.
 Held keys are tried against the stage's controls, the chart and the editor, in long drawn sessions.
 Undo is tried on every pair of changes, in one tab and in two. What a song keeps is compared with a
-model, in drawn sessions over two songs and two tabs.
+model, in drawn sessions over two songs and two tabs, and so are drawn recordings.
 Respelling is tried on generated lyrics, and on every known word with every placing of hyphens.
 
 test/live_speaker.py listens to the built page in Chromium, and checks the pitch and the silences of
@@ -122,7 +124,11 @@ The voice's pitch, loudness and spectrum were measured, but nobody has yet judge
 - No button ends a syllable that you're holding. A tune waits until you let go, and another key stops
   it waiting. A recording starts with your next syllable, and keeps a held note up to **Done**.
 - A recording also ends at the last syllable, or when you change the words or open another song. If
-  another tab changes the words, it stays open, and goes back to the first syllable.
+  another tab changes the words, it stays open, and goes back to the first syllable. That erases
+  no notes, and a held one is kept up to then. But playing a syllable again records over it and all
+  that followed, so click past the notes that you want to keep.
+- A recording that ends with no notes leaves the old tune, and says nothing. The time that's spent
+  taking a note back isn't recorded.
 - A key cuts short a sound from the chart.
 - Respell, Restore and a recording each offer **Undo** for ten seconds. It puts back only the words or
   the tune that haven't changed since, in any tab, and goes early only if there are none. With

@@ -7,6 +7,7 @@ import ./mouth
 import ./performance
 import ./piano
 import ./recorder
+import ./recording { Recording }
 import ./singer { Cue, Singer }
 import ./speaker { BrowserSpeaker, Speaker }
 import ./stage { Stage }
@@ -40,6 +41,9 @@ claim never uses Singer.move_to except [
   recorder.finish,
   performance.start_new_words_from_the_top,
 ]
+
+// Notes are taken back only by Escape, Backspace or a click on a syllable, and never by new words.
+claim never uses Recording.take_back except [stage.run, lyric.SyllableTile]
 
 spec fn is_from_singer(cue: Cue) -> Bool {
   Singer.press returned cue

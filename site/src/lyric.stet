@@ -48,7 +48,13 @@ view SyllableTile(at: Size, syllable: Syllable) {
     class.sounding={performance.sounding == at}
     class.upcoming={performance.upcoming == at}
     tabindex="-1"
-    on.click={performance.move_to(at)}
+    on.click={
+      if at < performance.singer.place {
+        performance.go_back_to(at)
+      } else {
+        performance.move_to(at)
+      }
+    }
   >
     <SungLetters syllable={syllable}/>
     if performance.generation > 0 { <small class="typed">{syllable.text()}</small> }

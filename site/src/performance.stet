@@ -56,6 +56,12 @@ pub fn move_to(place: Size) {
   @singer.move_to(min(place, recorder.furthest_place else place))
 }
 
+// During a recording, this erases the notes from that syllable on.
+pub fn go_back_to(place: Size) {
+  recorder.take_back(place)
+  move_to(place)
+}
+
 // Sings one sound from the chart. A consonant is given an "ah" to lean on.
 pub action demonstrate(sound: Sound) {
   restart if running
@@ -83,6 +89,7 @@ task warm_up { Speaker.turn_on() }
 task start_new_words_from_the_top {
   restart on songbook.title, songbook.words
 
+  recorder.end_note()
   move_to(0)
   @sounding = none
 }

@@ -25,9 +25,18 @@ pub fn hear(cue: Cue, syllable: Size) {
   if cue is :finish(_) and @furthest_place == songbook.syllables.size { finish() }
 }
 
+pub fn take_back(syllable: Size) {
+  if edit @session is some(session) { session.recording.take_back(syllable) }
+}
+
+// A note that's being held is recorded up to now.
+pub fn end_note() {
+  if edit @session is some(session) { session.recording.end_note(Clock.now().ms()) }
+}
+
 pub fn finish() {
-  var Session { title, recording } = @session.take() else return
-  if performance.singer.is_singing() { recording.end_note(Clock.now().ms()) }
+  end_note()
+  Session { title, recording } = @session.take() else return
   performance.move_to(0)
   if recording.phrases.is_empty() { return }
   songbook.revise_with_undo(title, :record(recording.phrases), "Your tune is recorded.")

@@ -192,6 +192,17 @@ test "a held note that's taken back sings on until it's released, and isn't reco
   expect listen(tab) == "GGGG"
 }
 
+test "taking back the last syllable while it's held keeps the recording open" {
+  tab = open_my_song()
+  record(tab, "ghj")
+  tab.key_down("k")
+  tab.press("backspace")
+  tab.key_up("k")
+  expect tab.is_visible("Done") and upcoming(tab) == ["moon"]
+  tab.press("l")
+  expect listen(tab) == "GHJL"
+}
+
 test "a change of words in another tab erases no notes, not even one that's held" {
   tab = open_my_song()
   record(tab, "g")

@@ -33,3 +33,23 @@ test "a syllable that's played again replaces the first try" {
   tap(edit recording, 1, 7, 900, 1400)
   expect written(recording) == ["4:100 +50", "7:500 +400"]
 }
+
+test "a held note that's taken back adds nothing to the one before it" {
+  var recording = Recording()
+  tap(edit recording, 0, 4, 0, 100)
+  recording.hear(:begin([], :ah, 5), 1, 150)
+  recording.take_back(1)
+  recording.hear(:glide(9), 1, 400)
+  if each(false, true) { recording.hear(:finish([]), 1, 600) }
+  recording.end_note(700)
+  expect written(recording) == ["4:100 +50"]
+}
+
+test "the time that's spent taking a note back isn't part of the tune" {
+  var recording = Recording()
+  tap(edit recording, 0, 4, 0, 100)
+  tap(edit recording, 1, 5, 150, 300)
+  recording.take_back(1)
+  tap(edit recording, 1, 7, 900, 1400)
+  expect written(recording) == ["4:100 +50", "7:500 +400"]
+}

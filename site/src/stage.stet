@@ -21,8 +21,8 @@ pub live commands = [
 
 pub fn run(shortcut: Shortcut) {
   match shortcut {
-    :start_over => performance.move_to(0)
-    :step_back => performance.move_to(max(performance.singer.place - 1, 0))
+    :start_over => performance.go_back_to(0)
+    :step_back => performance.go_back_to(max(performance.singer.place - 1, 0))
   }
 
   // The letter keys play only once the text field has given them up.
