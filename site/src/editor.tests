@@ -100,3 +100,25 @@ test "Undo isn't left to erase what's typed after a respelling" {
   write(tab, "migh moon")
   expect not tab.is_visible("Undo")
 }
+
+test "an invisible character is listed by its number" {
+  tab = open_tab("/")
+  write(tab, "")
+  tab.paste(words_field, "bay\u{ad}bee sleep\u{200b}")
+  expect tab.texts(css(".flags li")) == [
+    "An invisible character (U+00AD) isn't on the chart, so it won't be sung.",
+    "An invisible character (U+200B) isn't on the chart, so it won't be sung.",
+  ]
+
+  expect tab.count(css(".flags b")) == 0
+  write(tab, "c")
+  expect tab.texts(css(".flags li")) == ["c isn't on the chart. Try k or s."]
+  expect tab.texts(css(".flags b")) == ["c"]
+}
+
+test "a soft hyphen's flag stays on the line with its letters" {
+  tab = open_tab("/")
+  write(tab, "bay\u{ad}bee sleep\u{200b}")
+  heights = tab.bounding_boxes(css(".syllable")).map(it => it.height)
+  expect heights == [heights[1]; 3]
+}
