@@ -122,3 +122,39 @@ test "a soft hyphen's flag stays on the line with its letters" {
   heights = tab.bounding_boxes(css(".syllable")).map(it => it.height)
   expect heights == [heights[1]; 3]
 }
+
+// Hyphens and joiners, marks of direction, selectors, fillers, a tag, spaces, breaks and controls.
+const invisible_numbers =
+  "00AD 034F 200B 200C 200D 2060 FEFF 061C 200E 202E 2067 FE00 FE0F E0100 180E 3164 E0067 "
+    + "2002 2009 202F 3000 2028 2029 0085 0001 000B 000C 007F"
+
+fn numbered(number: Str) -> Char {
+  Char.of(u32(number.parse_digits(16) else panic("it's in hex"))) else panic("it's a character")
+}
+
+test "every kind of invisible character is listed by its number, and no visible one is" {
+  tab = open_tab("/")
+  for number in invisible_numbers.words() {
+    write(tab, "{numbered(number)}moo{numbered(number)}n")
+    expect tab.texts(css(".flags li"))
+      == ["An invisible character (U+{number}) isn't on the chart, so it won't be sung."]
+  }
+
+  for character in "7*é♪月🌙\u{301}".chars {
+    write(tab, "moo{character}n")
+    expect tab.texts(css(".flags li")) == ["{character} isn't on the chart, so it won't be sung."]
+  }
+}
+
+test "no invisible character makes its tile taller, wherever it stands and however it's sung" {
+  tab = open_tab("/")
+  tab.resize(each(340, 1280), 800)
+  if each(false, true) { tab.press_in("Generation", "end") }
+  for number in invisible_numbers.words() {
+    flag = numbered(number)
+    write(tab, "")
+    tab.paste(words_field, "{flag}moon bay{flag}bee su{flag}n sleep{flag}, star{flag}{flag} lah")
+    heights = tab.bounding_boxes(css(".syllable")).map(it => it.height)
+    expect (number, heights.filter(it => it != heights[6])) == (number, [])
+  }
+}
