@@ -75,7 +75,7 @@ the word and stays where it is.
 |-|-|-|
 | The syllables reproduce the typed words | For any text, the syllables' texts join up to it byte for byte. | That the page draws them. It draws none for blank text. |
 | Each key sings one syllable | No syllable is empty, has two vowels or spans two words. Inside a word, each has a vowel, so no consonant takes a key of its own. Nor does punctuation, unless it's all that was typed. Here a hyphen ends a word. | Which side of a break a consonant or a quote falls on. |
-| Unknown spellings are flagged | At each place in the text, the longest spelling that can be read there is sung, by the rules for "y" and "r" below. Any other character is flagged, unless it's on a fixed list of punctuation, which has no letter or digit. The editor's list has every flagged spelling, and no other. | That the flags show, and their advice. |
+| Unknown spellings are flagged | At each place in the text, the longest spelling that can be read there is sung, by the rules for "y" and "r" below. Any other character is flagged, unless it's on a fixed list of punctuation, which has no letter or digit. The editor's list has every flagged spelling, and no other. | That the flags show, their advice, and which are called invisible. |
 | An overlapping note never advances the lyric | While the singer has a key down, a press only changes the pitch. Any other press begins the next syllable. No release moves the lyric. It's made to jump only by Start over, Back one, a syllable's tile, new words, or a recording's start or end. | Turning keys, pointers, fingers and tunes into presses and releases, and that each jump happens at the right time. |
 | A closing consonant waits for the last key | A syllable's opening, held sound and closing are its spellings' sounds in order, as the dial has them, and all that's typed after the vowel is in the closing. A word with no vowel is held on its first consonant that can be held, or else hummed after its sounds. The singer closes a syllable exactly when its last key is released, with the closing that was kept back. | That the page gives the singer the open song's syllables, and that the voice and the mouth follow the cues. |
 | No control gets around those two | In every handler, the speaker and the mouth get only cues that the singer gave, and the singer lets the chart sound only when no key is down. A single key is released only by the handlers for a key or pointer coming up, and by a tune. Your keys are released together only by the first exception below. | That those run on the right events, that each cue is passed on once and in order, that there's only ever one singer on the stage, and that a tune waits for you and releases only its own keys. |
@@ -111,6 +111,8 @@ The voice's pitch, loudness and spectrum were measured, but nobody has yet judge
 - Capitals don't matter. Spaces and punctuation stay with a neighboring syllable.
 - A flagged spelling is silent. A "y" is flagged unless a vowel follows it, since in "baby" or "sky"
   it could mean either of two vowels.
+- A flagged character is invisible if Unicode calls it white space, a control or "default ignorable",
+  as it does a soft hyphen or a zero-width space. The editor lists it by its number, such as U+00AD.
 - "Ar", "er" and "or" are each one vowel, unless a vowel follows. In "veree", the "r" is a consonant.
 - To Respell, "--" is a long dash and a line break is a space. A single quote between letters is part
   of the word. A double quote or a bracket separates words, but no quote or bracket stops a hyphen

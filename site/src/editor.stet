@@ -45,7 +45,10 @@ pub view Editor() {
     if not @unknown.is_empty() {
       <ul class="flags">
         for letters in @unknown {
-          <li><b>{letters}</b>" {flags.advice(letters)}"</li>
+          <li>
+            if flags.invisible_name(letters) is some(name) { {name} } else { <b>{letters}</b> }
+            " {flags.advice(letters)}"
+          </li>
         }
       </ul>
     } else if not songbook.words.is_blank() {

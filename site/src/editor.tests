@@ -146,7 +146,8 @@ test "every kind of invisible character is listed by its number, and no visible 
   }
 }
 
-test "no invisible character makes its tile taller, wherever it stands and however it's sung" {
+test "an invisible character's flag shows on its tile's one line, wherever it stands" {
+  set_time_limit(120s)
   tab = open_tab("/")
   tab.resize(each(340, 1280), 800)
   if each(false, true) { tab.press_in("Generation", "end") }
@@ -156,5 +157,7 @@ test "no invisible character makes its tile taller, wherever it stands and howev
     tab.paste(words_field, "{flag}moon bay{flag}bee su{flag}n sleep{flag}, star{flag}{flag} lah")
     heights = tab.bounding_boxes(css(".syllable")).map(it => it.height)
     expect (number, heights.filter(it => it != heights[6])) == (number, [])
+    patches = tab.bounding_boxes(css(".unknown"))
+    expect (number, patches.count(it => it.width >= 4.0 and it.height >= 16.0)) == (number, 6)
   }
 }

@@ -1,4 +1,5 @@
 // What to tell a parent about the spellings that aren't on the chart.
+import unicode
 import ./syllables { Syllable }
 
 // Each is listed once, in the order that they were typed.
@@ -21,6 +22,17 @@ pub fn unknown_spellings(syllables: [Syllable]) -> List<Text> {
   }
 
   found
+}
+
+// What to call a flagged character that can't be shown as itself.
+pub fn invisible_name(letters: Str) -> Text? {
+  character = try letters.chars.list().first_where(is_invisible)
+  "An invisible character (U+{Int(character).hex(4).upper_ascii()})"
+}
+
+fn is_invisible(character: Char) -> Bool {
+  is_control = character is '\u{0}'..='\u{1f}' | '\u{7f}'..='\u{9f}'
+  is_control or character.is_space() or unicode.is_default_ignorable(character)
 }
 
 pub fn advice(letters: Str) -> Str {

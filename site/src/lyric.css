@@ -43,6 +43,9 @@
   text-decoration: underline wavy;
 }
 
+/* In a box of its own, a character such as a soft hyphen can't break its tile's line. */
+.invisible { display: inline-block; height: 1.15em; vertical-align: top; white-space: pre }
+
 .drifted { color: var(--drift) }
 .typed { display: block; color: inherit; font-size: 0.8rem; text-align: center; opacity: 0.65 }
 .sounding .drifted { color: #0b6353 }

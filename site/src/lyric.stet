@@ -1,5 +1,6 @@
 // The words, a syllable at a time.
 import page
+import ./flags
 import ./generations { as_written }
 import ./performance
 import ./songbook
@@ -69,6 +70,7 @@ view SungLetters(syllable: Syllable) {
       letters = as_written(spelling, performance.generation)
       <span
         class.unknown={spelling.meaning == :unknown}
+        class.invisible={spelling.meaning == :unknown and flags.invisible_name(letters) is not none}
         class.drifted={letters != spelling.text}
         class.closing={i > vowel_at}
       >
