@@ -12,13 +12,6 @@ sound needs https or localhost.
     stet test --scripts # also listens to the built page
     stet release        # writes the site to site/dist
 
-## Questions for the owner
-
-- **Are the two exceptions to the key rules acceptable?** They're under "The rules that it keeps".
-  Without the first, the voice could drone on. In place of the second, a key could just bend the
-  tune's note.
-- **Should an unfinished recording outlast a reload?** Today it's dropped, and the old tune stays.
-
 ## How to use it
 
 - **Listen** sings the open song. Three lullabies are included, and **My own** is blank.
@@ -131,6 +124,7 @@ The voice's pitch, loudness and spectrum were measured, but nobody has yet judge
   that followed, so click past the notes that you want to keep.
 - A recording that ends with no notes leaves the old tune, and says nothing. The time that's spent
   taking a note back isn't recorded.
+- A reload drops an unfinished recording, and the old tune stays.
 - A key cuts short a sound from the chart.
 - Respell, Restore and a recording each offer **Undo** for ten seconds. It puts back only the words or
   the tune that haven't changed since, in any tab, and goes early only if there are none. With

@@ -146,6 +146,13 @@ test "a recording can still be finished after another tab has erased the words" 
   expect starred(tab) == ["J"]
 }
 
+test "a reload drops an unfinished recording, and the old tune stays" {
+  tab = open_my_song()
+  record(tab, "k")
+  tab.reload()
+  expect listen(tab) == "ASDF" and not tab.is_visible("Bring back earlier tune")
+}
+
 // The steps that go back from the second syllable to the first.
 type WayBack = backspace | escape | back_one | start_over | tile
 
