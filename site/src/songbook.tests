@@ -297,6 +297,18 @@ test "an Undo that's too late for the words leaves the earlier ones to be brough
   expect tab.value(words_field) == "my moon"
 }
 
+test "words and a tune that the browser couldn't save can still be brought back" {
+  tab = open_tab("/")
+  tab.set_frame_rate(2)
+  tab.set_storage_full(true)
+  write(tab, "lah loo")
+  record(tab, "jk")
+  tab.click("Restore the original")
+  tab.click(words_button)
+  tab.click(tune_button)
+  expect tab.value(words_field) == "lah loo" and listen(tab) == "JK"
+}
+
 // A song as README.md describes it, without any of the code that keeps its earlier versions.
 data Model {
   words: Text,
