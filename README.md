@@ -24,14 +24,51 @@ sound needs https or localhost.
   one more pair of sounds. **Hand it down** turns it a notch for each line.
 - **Record a tune** keeps the melody that you play, and **Save the sound** downloads a WAV file of
   up to ten minutes. Words and tunes are kept in your browser.
+- **Record this line** replaces the melody of the underlined syllable's line, and of no other.
+- **Fit note for note** deals the tune out afresh, after you've broken the lines differently.
 - **Take back a note** as you record. Back one, Start over or a click on an earlier syllable erases the
   notes from that syllable on. A key that's still held sings on, but isn't recorded.
 - **Bring back earlier words** and **Bring back earlier tune** return what was last replaced.
 
+## Each line keeps its melody
+
+A line is a typed line that has a syllable. A tune has lines too: those of the words that it was
+recorded on, as far as you played. The included tunes have the lines of their original words.
+
+The first line of words is sung to the tune's first line, and so on. If the tune runs out of lines,
+it goes round again. Notes that were overlapped on one syllable count as one.
+
+- If a line has **more syllables** than its tune, the extra ones share its final pitch with the
+  syllable that had it, and divide that pitch's time evenly. The line grows longer only where they
+  would come less than a quarter of a second apart.
+- If it has **fewer**, its last syllable carries the leftover notes on its vowel, and the line takes
+  as long as before.
+- Either way the lyric marks the line, as in "8 syllables, tune has 7".
+
+Listen, Hand it down, the ★ and ☆, and Save the sound all follow this. Typing and Respell never change
+the tune itself. With no words, the moon hums the whole tune.
+
+**Lines go by position.** The page can't know whether you changed a line or just broke the lines
+differently. So if you split, join, add or remove a line, those after it get other lines' melodies.
+If you only moved the breaks, the way out is **Fit note for note**, which shows while a line is marked.
+It deals out the tune's notes one to a syllable, going round if they run out, and cuts the tune's
+lines where the words' lines end. Notes that are left over become one more line.
+
+**Record this line** needs words and a tune. It records the underlined syllable's line from its first
+syllable, and shows which line that is. It ends at the line's last syllable or with Done, and the
+underline returns to the line's start. Start over, Back one and clicks can't leave the line. It
+replaces that line's melody alone, even where the tune had been going round.
+
+Both buttons replace the tune as any recording does, with Undo and the earlier tune, and neither can
+be pressed during a recording.
+
+A tune or earlier tune that was saved before tunes had lines is fitted note for note to its song's
+saved words, once, so it sounds as it did. An included tune gets its own lines instead.
+
 ## What a song keeps
 
-When a recording or Restore replaces a song's tune, the song keeps the tune that it had. When Restore
-replaces its words, it keeps those too. They stay in your browser, through reloads.
+When a recording, Fit note for note or Restore replaces a song's tune, the song keeps the tune that it
+had. When Restore replaces its words, it keeps those too. They stay in your browser, through reloads.
 
 - **Each song keeps just one earlier tune and one earlier set of words,** apart from each other. So a
   second recording pushes out the tune that the first replaced.
@@ -126,12 +163,12 @@ The voice's pitch, loudness and spectrum were measured, but nobody has yet judge
   taking a note back isn't recorded.
 - A reload drops an unfinished recording, and the old tune stays.
 - A key cuts short a sound from the chart.
-- Respell, Restore and a recording each offer **Undo** for ten seconds. It puts back only the words or
-  the tune that haven't changed since, in any tab, and goes early only if there are none. With
-  them it puts back the earlier version that the change pushed out, so an undone recording isn't kept.
+- Respell, Restore, Fit note for note and a recording each offer **Undo** for ten seconds. It puts back
+  only the words or the tune that haven't changed since, in any tab, and goes early only if there are
+  none. With them it puts back the earlier version that the change pushed out, so an undone recording
+  isn't kept.
 - Restore can't be pressed during a recording.
-- A tune that's shorter than its words repeats. A recording shortens a pause to 1.2 seconds, and a
-  note to ten.
+- A recording shortens a pause to 1.2 seconds, and a note to ten.
 
 ## The code
 
