@@ -1,5 +1,6 @@
-// A melody is a list of phrases, one for each syllable.
+// A tune has a melody for each line, and a melody has a phrase for each syllable.
 import json { Json }
+import ./lines { LineSize }
 import ./singer { Pitch }
 
 pub const longest_note = 10_000
@@ -12,6 +13,30 @@ pub Note is Json
 // The notes that carry one vowel, and the breath that follows them.
 pub data Phrase { notes: List<Note>, breath: Milliseconds }
 pub Phrase is Json
+
+pub type Melody = List<Phrase> where it.size > 0 and it.all(phrase => phrase.notes.size > 0)
+pub type Tune = List<Melody>
+
+pub fn all_phrases(tune: [Melody]) -> List<Phrase> { tune.flat_map(it => it) }
+
+// The lines go as far as the phrases do, and phrases that are left over become one more line.
+pub fn cut_into_lines(phrases: [Phrase], sizes: [LineSize]) -> Tune {
+  var tune = List<Melody>(), rest = phrases
+  while not rest.is_empty() {
+    size = min(sizes.get(tune.size) else rest.size, rest.size)
+    tune.push(rest[..size].list())
+    rest = rest[size..]
+  }
+
+  tune
+}
+
+// Deals out a phrase to each syllable, going round if they run out.
+pub fn fit_note_for_note(phrases: [Phrase], sizes: [LineSize]) -> Tune {
+  if phrases.is_empty() { return [] }
+  count = max(phrases.size, sizes.sum(it => Int(it)))
+  cut_into_lines(List.filled_by(count, at => phrases[at % phrases.size]), sizes)
+}
 
 // A tune that's shorter than the words goes round again, as it would for a second verse.
 pub fn phrase_for(tune: [Phrase], syllable: Size) -> Phrase? {

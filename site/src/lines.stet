@@ -1,0 +1,28 @@
+// The lines of the words. A tune needs to know only how many syllables each one has.
+import ./syllables { Syllable }
+
+pub type LineSize = Size where it > 0
+
+// A typed line that has no syllable isn't counted.
+pub fn line_sizes(syllables: [Syllable]) -> List<LineSize> {
+  var sizes = List<LineSize>(), start = 0
+  for at, syllable in syllables {
+    if syllable.ends_line() or at + 1 == syllables.size {
+      sizes.push(at + 1 - start)
+      start = at + 1
+    }
+  }
+
+  sizes
+}
+
+// Gives a syllable's line, and how many syllables come before it there.
+pub fn locate(sizes: [LineSize], syllable: Size) -> (Size, Size)? {
+  var offset = syllable
+  for line, size in sizes {
+    if offset < size { return (line, offset) }
+    offset -= size
+  }
+
+  none
+}
