@@ -19,6 +19,11 @@ pub type Tune = List<Melody>
 
 pub fn all_phrases(tune: [Melody]) -> List<Phrase> { tune.flat_map(it => it) }
 
+// A tune that runs out of lines goes round again, as it would for a second verse.
+pub fn melody_for(tune: [Melody], line: Size) -> read Melody? {
+  if tune.is_empty() { none } else { tune[line % tune.size] }
+}
+
 // The lines go as far as the phrases do, and phrases that are left over become one more line.
 pub fn cut_into_lines(phrases: [Phrase], sizes: [LineSize]) -> Tune {
   var tune = List<Melody>(), rest = phrases
@@ -47,7 +52,7 @@ pub fn phrase_for(tune: [Phrase], syllable: Size) -> Phrase? {
 const note_names = "c d ef g a bC D EF"
 
 // A key comes up this long before its beat ends, to leave time for the consonants.
-const written_breath = 130
+pub const written_breath = 130
 
 // Reads a melody that's written in the source. "g" lasts a beat, "g:2" lasts two, and "g~a" is two
 // notes on one syllable.
