@@ -3,6 +3,7 @@ import browser
 import icons { Icon }
 import worker
 import widgets/toasts
+import ./arrangement { sing_song }
 import ./performance
 import ./playback { Playing }
 import ./recorder
@@ -12,9 +13,10 @@ import ./sound_file { sing_to_wav }
 action save_sound() {
   skip if running
 
-  (lyric, tune, timbre) = (performance.lyric, songbook.song.tune, performance.timbre)
+  (lyric, lines) = (performance.lyric, performance.lines)
+  (tune, timbre) = (songbook.song.tune, performance.timbre)
   name = "{songbook.title.label}.wav"
-  match await worker.run(() => sing_to_wav(lyric, tune, timbre)) {
+  match await worker.run(() => sing_to_wav(lyric, sing_song(tune, lines), timbre)) {
     some(some(wav)) => Files.download(File([Uint8Array(wav)], name, type: "audio/wav"))
     some(none) =>
       toasts.show("This song is over ten minutes, which is too long to save.", kind: :warning)

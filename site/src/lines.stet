@@ -1,5 +1,5 @@
 // The lines of the words. A tune needs to know only how many syllables each one has.
-import ./syllables { Syllable }
+import ./syllables { Syllable, split_syllables }
 
 pub type LineSize = Size where it > 0
 
@@ -14,6 +14,10 @@ pub fn line_sizes(syllables: [Syllable]) -> List<LineSize> {
   }
 
   sizes
+}
+
+pub fn lines_of(words: Str) -> List<LineSize> {
+  if words.is_blank() { [] } else { line_sizes(split_syllables(words)) }
 }
 
 // Gives a syllable's line, and how many syllables come before it there.

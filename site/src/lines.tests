@@ -1,12 +1,8 @@
-import ./syllables { split_syllables }
-
-fn sizes_of(words: Str) -> List<LineSize> { line_sizes(split_syllables(words)) }
-
 test "a line is a typed line that has a syllable" {
-  expect sizes_of("") == []
-  expect sizes_of("guud night\nmigh moon\n\nhush now dhen\nsleep") == [2, 2, 3, 1]
-  expect sizes_of("\n \n…\nbaybee,\n(\n- moon\n\n") == [2, 1]
-  expect sizes_of("bay-\nbee\r\nshh\n123") == [1, 1, 1, 1]
+  expect lines_of("") == [] and lines_of(" \n") == []
+  expect lines_of("guud night\nmigh moon\n\nhush now dhen\nsleep") == [2, 2, 3, 1]
+  expect lines_of("\n \n…\nbaybee,\n(\n- moon\n\n") == [2, 1]
+  expect lines_of("bay-\nbee\r\nshh\n123") == [1, 1, 1, 1]
 }
 
 const pieces = ["moon", "bay", "st", "y", "é", " ", "-", ",", "(", "”", "\n", "\n"]
@@ -16,7 +12,7 @@ type Piece = Int where 0 <= it < pieces.size
 test "a line has the syllables that it would have alone" (drawn: List<Piece>) {
   words = "lah" + drawn.map(it => Text(pieces[it])).join("")
   lines = words.lines().filter(line => line.char_list().any(it => it is 'a'..='z' | 'é'))
-  expect sizes_of(words) == lines.map(it => split_syllables(it).size)
+  expect lines_of(words) == lines.map(it => split_syllables(it).size)
 }
 
 test "each syllable is found in its line" {

@@ -1,4 +1,5 @@
 // The singer on the page: which keys are down, and how far the song has got.
+import ./arrangement { Sung, sing_syllable }
 import ./generations { Generation, as_sung, last_generation }
 import ./mouth
 import ./playback
@@ -8,6 +9,7 @@ import ./songbook
 import ./sounds { Sound }
 import ./speaker { Speaker }
 import ./syllables { divide, hum }
+import ./tune { melody_sizes }
 import ./voice { Timbre }
 
 const demonstration_pitch = 4
@@ -21,10 +23,19 @@ pub live current = @sounding else @upcoming
 
 // With no words, each of the tune's phrases is hummed.
 pub live lyric = if songbook.syllables.is_empty() {
-  List.filled(songbook.song.tune.size, hum)
+  List.filled(songbook.song.tune.sum(it => it.size), hum)
 } else {
   songbook.syllables.map(it => as_sung(it, @generation))
 }
+
+pub live lines = if songbook.lines.is_empty() {
+  melody_sizes(songbook.song.tune)
+} else {
+  songbook.lines
+}
+
+// The notes that the tune gives to a syllable of the lyric.
+pub fn notes_for(syllable: Size) -> Sung? { sing_syllable(songbook.song.tune, @lines, syllable) }
 
 pub fn set_generation(generation: Int) { @generation = generation.clamp(0, last_generation) }
 

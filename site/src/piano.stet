@@ -2,8 +2,6 @@
 import ./keyboard { keys, pitch_at, pitch_of_code }
 import ./performance
 import ./singer { Pitch }
-import ./songbook
-import ./tune { phrase_for }
 
 pub fn key_down(event: KeyEvent) {
   if hides_releases(event) { performance.release_all(:keyboard) }
@@ -37,7 +35,10 @@ fn slide(event: PointerEvent) {
 }
 
 pub view Piano() {
-  live due_notes = phrase_for(songbook.song.tune, performance.current)?.notes else []
+  // A pitch that's repeated on one vowel is just held.
+  live due_pitches = (performance.notes_for(performance.current)?.tones else [])
+    .chunks_by(it => it.pitch)
+    .map(run => run[0].pitch)
 
   <div
     class="piano"
@@ -53,10 +54,8 @@ pub view Piano() {
       <div
         class={if key.is_black() { "key black" } else { "key white" }}
         class.down={performance.singer.touches.any(it => it.pitch == key.pitch)}
-        class.due={@due_notes.first()?.pitch == key.pitch}
-        class.carried={
-          @due_notes.find_last_where(it => it.pitch == key.pitch) is some(at) and at > 0
-        }
+        class.due={@due_pitches.first() == key.pitch}
+        class.carried={@due_pitches.find_last(key.pitch) is some(at) and at > 0}
         style.left="{key.left()}%"
         style.width="{key.width()}%"
         style.height="{key.height()}%"

@@ -1,8 +1,8 @@
 // Plays a song's tune by pressing the same keys that a person would.
+import ./arrangement { Sung }
 import ./generations { last_generation }
 import ./performance
 import ./songbook
-import ./tune { Phrase, phrase_for }
 
 pub type Playing = once | through_generations
 
@@ -33,7 +33,7 @@ pub fn stop() {
 
 fn play_to_the_end() {
   for at in performance.upcoming..performance.lyric.size {
-    await play(phrase_for(songbook.song.tune, at) else return)
+    await play(performance.notes_for(at) else return)
   }
 }
 
@@ -48,18 +48,18 @@ fn play_through_generations() {
 
 fn play_line() {
   for at in performance.upcoming..songbook.syllables.size {
-    await play(phrase_for(songbook.song.tune, at) else return)
+    await play(performance.notes_for(at) else return)
     if songbook.syllables.get(at) is some(sung) and sung.ends_line() { return }
   }
 }
 
-fn play(take phrase: Phrase) {
-  for at, note in phrase.notes {
-    performance.press(:tune(at), note.pitch)
+fn play(take sung: Sung) {
+  for at, tone in sung.tones {
+    performance.press(:tune(at), tone.pitch)
     performance.release_tune_note(at - 1)
-    await sleep(Duration.from_ms(note.length))
+    await sleep(Duration.from_ms(tone.length))
   }
 
   performance.release_all(:tune)
-  await sleep(Duration.from_ms(phrase.breath))
+  await sleep(Duration.from_ms(sung.breath))
 }

@@ -1,6 +1,6 @@
 import test_tabs { css, open_tab, wait }
 import ./speaker { Speaker }
-import ./steps { SilentSpeaker, heard, keys_down, open_with, upcoming, write }
+import ./steps { SilentSpeaker, heard, keys_down, open_recorded, open_with, upcoming, write }
 
 with test_tabs, Speaker = SilentSpeaker {}
 
@@ -10,8 +10,8 @@ test "Listen sings the words to the tune, in time, and stops when they end" {
   tab.click("Listen")
   wait(1500ms)
   expect heard() == "guu0d nigh0t moo7" and keys_down(tab) == ["G"]
-  wait(2s)
-  expect heard() == "guu0d nigh0t moo7n " and tab.is_visible("Listen")
+  wait(4s)
+  expect heard() == "guu0d nigh0t moo7~7~7~9~9~9~9~7~7n " and tab.is_visible("Listen")
 }
 
 test "a slur in the tune stays on one syllable" {
@@ -55,8 +55,12 @@ test "with no words, the whole tune is hummed" {
 }
 
 test "following the star, and then Listen from there, plays the tune, however many words it has" {
-  (words, pitches) =
-    each(("", "0 0 7 7 9 "), ("m", "0 0 0 0 "), ("m m", "0 0 0 0 "), ("m m m m", "0 0 7 7 "))
+  (words, pitches) = each(
+    ("", "0 0 7 7 9 "),
+    ("m", "0 0 0 0~0~0"),
+    ("m m", "0 0 0 0~7~7"),
+    ("m m m m", "0 0 7 7~9~9"),
+  )
   tab = open_with(words)
   tab.set_frame_rate(4)
   for _ in 0..3 { tab.press(tab.texts(css(".key.due b"))[0].lower_ascii()) }
@@ -67,11 +71,10 @@ test "following the star, and then Listen from there, plays the tune, however ma
 }
 
 test "handed down, each generation sings a line" {
-  tab = open_with("tuk\nsleep")
-  tab.set_frame_rate(2)
+  tab = open_recorded("tuk\nsleep", "aa")
   tab.click("Hand it down")
   wait(10s)
-  expect heard()
+  expect heard().strip_prefix("tu0k slee0p ")
     == "tu0k slee0p do0k slee0p do0k slay0p do0k slay0f do0k shlay0f do0ch shlay0f do0ch "
   expect tab.is_visible("Your 10× great-grandchild") and tab.is_visible("Hand it down")
 }
@@ -84,12 +87,12 @@ test "the chosen voice is the one that sings" {
 }
 
 test "the tune goes on when the person leaves the window" {
-  tab = open_with("moon")
+  tab = open_with("moon sun")
   tab.click("Listen")
   tab.hide()
   expect heard() == "moo0"
   wait(1s)
-  expect heard() == "moo0n "
+  expect heard() == "moo0n su0"
 }
 
 test "a tune waits for a held key, and then begins at the next syllable" {

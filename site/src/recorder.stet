@@ -1,11 +1,17 @@
 // Records a new tune for a song.
+import ./lines { LineSize }
 import ./performance
 import ./recording { Recording }
 import ./singer { Cue }
 import ./songbook
 import ./songs { Title }
+import ./tune { cut_into_lines }
 
-data Session { title: Title, recording: Recording = Recording() }
+data Session {
+  title: Title,
+  recording: Recording = Recording(),
+  played_lines: List<LineSize> = [],  // The words may have changed by the time that it ends.
+}
 
 var session: Session? = none
 
@@ -21,7 +27,11 @@ pub fn start() {
 }
 
 pub fn hear(cue: Cue, syllable: Size) {
-  if edit @session is some(session) { session.recording.hear(cue, syllable, Clock.now().ms()) }
+  if edit @session is some(session) {
+    if cue is :begin(_, _, _) { session.played_lines = songbook.lines }
+    session.recording.hear(cue, syllable, Clock.now().ms())
+  }
+
   if cue is :finish(_) and @furthest_place == songbook.syllables.size { finish() }
 }
 
@@ -36,8 +46,9 @@ pub fn end_note() {
 
 pub fn finish() {
   end_note()
-  Session { title, recording } = @session.take() else return
+  Session { title, recording, played_lines } = @session.take() else return
   performance.move_to(0)
   if recording.phrases.is_empty() { return }
-  songbook.revise_with_undo(title, :record(recording.phrases), "Your tune is recorded.")
+  tune = cut_into_lines(recording.phrases, played_lines)
+  songbook.revise_with_undo(title, :record(tune), "Your tune is recorded.")
 }

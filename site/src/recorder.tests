@@ -75,8 +75,8 @@ test "opening another song ends the recording, which stays with its own song" {
   expect starred(tab) == ["J"]
 }
 
-test "a tune that's shorter than the words goes round again" {
-  tab = open_with("guud night moon")
+test "a tune that has fewer lines than the words goes round again" {
+  tab = open_with("guud night\nmoon")
   tab.click("Record a tune")
   tab.press("j")
   tab.press("k")
@@ -112,9 +112,9 @@ test "a syllable that's held when recording ends goes on, and is recorded up to 
   tab.key_up("j")
   tab.click("Listen")
   wait(1800ms)
-  expect heard() == "moo11n moo11"
+  expect heard() == "moo11n moo11n su11"
   wait(400ms)
-  expect heard() == "moo11n moo11n "
+  expect heard() == "moo11n moo11n su11n "
 }
 
 test "a recording that's left open doesn't replace a tune that's made in another tab" {
@@ -179,7 +179,7 @@ test "going back erases the notes from that syllable on" {
   record(tab, "ghk")
   tab.press("backspace")
   tab.click("Done")
-  expect listen(tab) == "GHGH"
+  expect listen(tab) == "GHHH"
   record(tab, "ghk")
   tab.click(css(".syllable", text: "night"))
   tab.click("Done")
@@ -308,7 +308,10 @@ test "however a recording is played, its tune is just the notes that weren't tak
 
     if not model.is_over { tab.click("Done") }
     for key in model.down { tab.key_up(key.lower_ascii()) }
-    if not model.phrases.is_empty() { tune = model.phrases.repeat(4)[..4].join("") }
+    if model.phrases.last() is some(last) {
+      tune = model.phrases.join("") + last[last.size - 1..].repeat(4 - model.phrases.size)
+    }
+
     expect listen(tab) == tune
   }
 }

@@ -1,10 +1,10 @@
 // Each way to change a song, and what the song keeps of whatever it replaces.
 import ./songs { Song }
-import ./tune { Phrase }
+import ./tune { Tune }
 
 pub type Revision =
   | set_words(Text)  // By typing, or by Respell.
-  | record(List<Phrase>)
+  | record(Tune)
   | restore(original: Song)
   | bring_back_words
   | bring_back_tune
@@ -87,7 +87,7 @@ fn with_words(song: Song, words: Str) -> Song {
   Song { ..song, words, earlier_words: if is_kept { song.words } else { song.earlier_words } }
 }
 
-fn with_tune(song: Song, tune: List<Phrase>) -> Song {
+fn with_tune(song: Song, tune: Tune) -> Song {
   is_kept = tune != song.tune and not song.tune.is_empty()
   Song { ..song, tune, earlier_tune: if is_kept { song.tune } else { song.earlier_tune } }
 }

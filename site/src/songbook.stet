@@ -2,12 +2,14 @@
 import json { Json }
 import storage
 import widgets/toasts
+import ./lines { line_sizes }
 import ./recorder
 import ./revisions { Revision, revised }
+import ./saved_song { SavedSong }
 import ./songs { Song, Title, original }
 import ./syllables { Syllable, split_syllables }
 
-data Saved { last_opened: Title = :twinkle, changed: Map<Text, Song> = Map() }
+data Saved { last_opened: Title = :twinkle, changed: Map<Text, SavedSong> = Map() }
 Saved is Json
 
 live saved = storage.slot("songbook", Saved {})
@@ -17,8 +19,11 @@ pub var title = @saved.value.last_opened
 pub live song = find(@title)
 pub live words = @song.words
 pub live syllables: List<Syllable> = if @words.is_blank() { [] } else { split_syllables(@words) }
+pub live lines = line_sizes(@syllables)
 
-fn find(title: Title) -> Song { @saved.value.changed.get(title.name) else original(title) }
+fn Saved.find(self, title: Title) -> Song { @changed.get(title.name)?.song() else original(title) }
+
+fn find(title: Title) -> Song { @saved.value.find(title) }
 
 pub fn open(title: Title) {
   if title != @title { recorder.finish() }
@@ -50,8 +55,9 @@ pub action revise_with_undo(title: Title, revision: Revision, notice: Text) {
 // Revises the song as it was last saved, which this tab may not have heard, and returns that.
 fn save(title: Title, revision: Revision) -> Song {
   before = @saved.change(it => {
-    edit newest = it.changed.get_or_insert(title.name, original(title))
-    replace(edit newest, revised(newest, revision))
+    newest = it.find(title)
+    it.changed[title.name] = SavedSong(revised(newest, revision))
+    newest
   })
 
   // New words end a recording only if they come from this tab. Otherwise one that had been

@@ -4,7 +4,7 @@ import ./speaker { Speaker }
 import ./steps {
   SilentSpeaker, listen, open_my_song, open_with, record, upcoming, words_field, write,
 }
-import ./tune { Phrase }
+import ./tune { Tune }
 
 with test_tabs, Speaker = SilentSpeaker {}
 
@@ -106,15 +106,15 @@ type Change = type_words | respell | restore | record
 // Both songs have words and a tune of the parent's own, so that any change has something to lose.
 fn open_two_tabs(browser: Str = "laptop") -> (BrowserTab, BrowserTab) {
   (first, second) = (open_tab("/", browser: browser), open_tab("/", browser: browser))
-  own = Song { words: "my moon", tune: original(:rock_a_bye).tune[..3] }
-  changed = Map.of([Title.twinkle, Title.brahms], it => (Text(it.name), own))
+  own = Song { words: "my moon", tune: [original(:rock_a_bye).tune[0][..3].list()] }
+  changed = Map.of([Title.twinkle, Title.brahms], it => (Text(it.name), SavedSong(own)))
   first.store(:local, "songbook", json.encode(Saved { changed }))
   (first, second)
 }
 
 fn stored_song(tab: BrowserTab, title: Title) -> Song {
   text = tab.stored(:local, "songbook") else panic("the songbook is saved")
-  json.decode<Saved>(text).changed[title.name]
+  json.decode<Saved>(text).changed[title.name].song()
 }
 
 // A recording is of one note, on this key.
@@ -229,7 +229,7 @@ test "the words and the tune that Restore replaced come back one at a time" {
   expect offered(tab) == []
   tab.click("Twinkle")
   tab.click(words_button)
-  expect tab.value(words_field) == "lah loo" and listen(tab) == "AA"
+  expect tab.value(words_field) == "lah loo" and listen(tab) == "AA~G~H~G"
   tab.click(tune_button)
   expect tab.value(words_field) == "lah loo" and listen(tab) == "JK"
 }
@@ -310,14 +310,9 @@ test "words and a tune that the browser couldn't save can still be brought back"
 }
 
 // A song as README.md describes it, without any of the code that keeps its earlier versions.
-data Model {
-  words: Text,
-  tune: List<Phrase>,
-  kept_words: Text? = none,
-  kept_tune: List<Phrase>? = none,
-}
+data Model { words: Text, tune: Tune, kept_words: Text? = none, kept_tune: Tune? = none }
 
-fn Model.replace(edit self, words: Text, tune: List<Phrase>) {
+fn Model.replace(edit self, words: Text, tune: Tune) {
   if words != @words and not @words.is_blank() { @kept_words = @words }
   if tune != @tune and not @tune.is_empty() { @kept_tune = @tune }
   @words = words
@@ -428,5 +423,5 @@ test "a tab that missed a recording doesn't lose either tune by typing" {
   write(tab, "lah loo")
   expect listen(tab) == "KK"
   tab.click(tune_button)
-  expect listen(tab) == "AS"
+  expect listen(tab) == "AS~D~F"
 }

@@ -1,6 +1,7 @@
 // The traditional lullabies that the page comes with.
 import json { Json }
-import ./tune { Phrase, read_tune }
+import ./lines { lines_of }
+import ./tune { Phrase, Tune, cut_into_lines, read_tune }
 
 pub table Title | label: Str {
   twinkle       | "Twinkle"
@@ -12,14 +13,7 @@ pub table Title | label: Str {
 pub Title is Json
 
 // The earlier words and tune are the last that were replaced, and are empty until there are any.
-pub data Song {
-  words: Text,
-  tune: List<Phrase>,
-  earlier_words: Text = "",
-  earlier_tune: List<Phrase> = [],
-}
-
-pub Song is Json
+pub data Song { words: Text, tune: Tune, earlier_words: Text = "", earlier_tune: Tune = [] }
 
 pub fn original(title: Title) -> Song {
   match title {
@@ -30,8 +24,12 @@ pub fn original(title: Title) -> Song {
   }
 }
 
-const twinkle = Song {
-  words: """
+fn included(words: Str, phrases: [Phrase]) -> Song {
+  Song { words, tune: cut_into_lines(phrases, lines_of(words)) }
+}
+
+const twinkle = included(
+  """
     Twingkul, twingkul, litul star,
     How igh wunder wut yoo ar.
     Up ubuv dhu werld soh high,
@@ -39,7 +37,7 @@ const twinkle = Song {
     Twingkul, twingkul, litul star,
     How igh wunder wut yoo ar.
     """,
-  tune: read_tune(
+  read_tune(
     """
       c c g g a a g:2  f f e e d d c:2
       g g f f e e d:2  g g f f e e d:2
@@ -47,16 +45,16 @@ const twinkle = Song {
       """,
     640,
   ),
-}
+)
 
-const rock_a_bye = Song {
-  words: """
+const rock_a_bye = included(
+  """
     Rok-u-bigh baybee, on dhu tree top,
     Wen dhu wind blohz, dhu kraydul wil rok.
     Wen dhu bow brayks, dhu kraydul wil fawl,
     And down wil kum baybee, kraydul and awl.
     """,
-  tune: read_tune(
+  read_tune(
     """
       e:1.4 g:0.6 E D:2 C  e:1.4 g:0.6 C b:3
       f:1.4 g:0.6 F E:2 D  D C a g:3
@@ -65,10 +63,10 @@ const rock_a_bye = Song {
       """,
     600,
   ),
-}
+)
 
-const brahms = Song {
-  words: """
+const brahms = included(
+  """
     Lulubigh, and guud night, widh rohziz bidight,
     Widh lileez bispred iz baybeez wee bed.
     Lay dhee down now and rest,
@@ -76,7 +74,7 @@ const brahms = Song {
     Lay dhee down now and rest,
     May dhigh slumber bee blest.
     """,
-  tune: read_tune(
+  read_tune(
     """
       e:0.5 e:0.5 g:1.5  e:0.5 e g:2  e:0.5~g:0.5 C b:1.5 a:0.5 a~g
       d:0.5~e:0.5 f d d:0.5~e:0.5 f:2  d:0.5~f:0.5 b:0.5~a:0.5 g b C:2
@@ -85,4 +83,4 @@ const brahms = Song {
       """,
     820,
   ),
-}
+)

@@ -1,11 +1,11 @@
 import ./flags { unknown_spellings }
 import ./syllables { split_syllables }
-import ./tune { Note }
+import ./tune { Note, melody_sizes }
 
-test "each song is spelled by the chart, and has a phrase for every syllable" {
+test "each song is spelled by the chart, and has a phrase for every syllable of every line" {
   song = original(each(Title.all))
   expect unknown_spellings(split_syllables(song.words)) == []
-  expect split_syllables(song.words).size == song.tune.size
+  expect lines_of(song.words) == melody_sizes(song.tune)
 }
 
 test "a written melody keeps time" {

@@ -1,8 +1,8 @@
 // Sings a whole song into a WAV file.
+import ./arrangement { Sung }
 import ./filters { sample_rate }
 import ./singer { Cue, Singer }
 import ./syllables { Parts }
-import ./tune { Milliseconds, Phrase, phrase_for }
 import ./voice { Timbre, Voice }
 
 const longest_file = 10m
@@ -12,11 +12,11 @@ const tail = 1000
 const bytes_per_sample = 2
 
 // Gives none if the song would last too long.
-pub fn sing_to_wav(lyric: [Parts], tune: [Phrase], timbre: Timbre) -> List<u8>? {
-  claim (result is none) == (timed_cues(lyric, tune).sum(((_, wait)) => Int(wait)) + tail > 600_000)
+pub fn sing_to_wav(lyric: [Parts], song: [Sung], timbre: Timbre) -> List<u8>? {
+  claim (result is none) == (timed_cues(lyric, song).sum(((_, wait)) => wait) + tail > 600_000)
 
-  cues = timed_cues(lyric, tune)
-  length = cues.sum(((_, wait)) => Int(wait)) + tail
+  cues = timed_cues(lyric, song)
+  length = cues.sum(((_, wait)) => wait) + tail
   if length > longest_file.ms() { return none }
 
   var wav = wav_header(sample_count(length) * bytes_per_sample), voice = Voice(timbre)
@@ -30,15 +30,15 @@ pub fn sing_to_wav(lyric: [Parts], tune: [Phrase], timbre: Timbre) -> List<u8>? 
 }
 
 // Each cue, and the time until the next.
-fn timed_cues(lyric: [Parts], tune: [Phrase]) -> List<(Cue, Milliseconds)> {
-  var singer = Singer(), cues = List<(Cue, Milliseconds)>()
+fn timed_cues(lyric: [Parts], song: [Sung]) -> List<(Cue, Int)> {
+  var singer = Singer(), cues = List<(Cue, Int)>()
   for at in 0..lyric.size {
-    phrase = phrase_for(tune, at) else break
-    for i, note in phrase.notes {
-      cues.push((singer.press(:tune(i), note.pitch, lyric), note.length))
+    sung = song.get(at) else break
+    for i, tone in sung.tones {
+      cues.push((singer.press(:tune(i), tone.pitch, lyric), tone.length))
     }
 
-    if singer.release_all(:tune) is some(cue) { cues.push((cue, phrase.breath)) }
+    if singer.release_all(:tune) is some(cue) { cues.push((cue, sung.breath)) }
   }
 
   cues
@@ -46,7 +46,7 @@ fn timed_cues(lyric: [Parts], tune: [Phrase]) -> List<(Cue, Milliseconds)> {
 
 fn sample_count(milliseconds: Int) -> Int { milliseconds * sample_rate / 1000 }
 
-fn add_sound(edit wav: List<u8>, edit voice: Voice, length: Milliseconds) {
+fn add_sound(edit wav: List<u8>, edit voice: Voice, length: Int) {
   var samples = List.filled(sample_count(length), F32(0.0))
   voice.fill(edit samples)
   for sample in samples {

@@ -1,7 +1,13 @@
 import test_tabs { becomes_true }
+import ./arrangement { sing_song }
+import ./lines { LineSize }
 import ./speaker { Speaker }
 import ./steps { SilentSpeaker, open_with, words_field }
 import ./tune { read_tune }
+
+fn song_of(score: Str, beat: Int, sizes: [LineSize]) -> List<Sung> {
+  sing_song([read_tune(score, beat)], sizes)
+}
 
 // How often the wave changes sign in 50 ms. A hiss does that far more often than a vowel does.
 fn crossings(wav: [u8], from_ms: Int) -> Int {
@@ -14,7 +20,7 @@ fn crossings(wav: [u8], from_ms: Int) -> Int {
 }
 
 test "in the sound itself, the closing s comes only after the last note of a slur" {
-  wav = sing_to_wav([Parts { held: :oo, closing: [:s] }], read_tune("c~g", 500), :deep)
+  wav = sing_to_wav([Parts { held: :oo, closing: [:s] }], song_of("c~g", 500, [1]), :deep)
     else panic("it's short")
   for time in 0..800 by 50 { expect 0 < crossings(wav, time) < 100 }
 
@@ -22,25 +28,26 @@ test "in the sound itself, the closing s comes only after the last note of a slu
 }
 
 test "a song of over ten minutes is refused" {
-  expect sing_to_wav(List.filled(61, Parts { held: :oo }), read_tune("c", 10_000), :deep) is none
+  song = song_of("c", 10_000, List.filled(61, LineSize(1)))
+  expect sing_to_wav(List.filled(61, Parts { held: :oo }), song, :deep) is none
 }
 
-test "a file has each syllable once, with a slur on one vowel, and repeats a short tune" {
+test "a file has each syllable once, with a slur on one vowel, and goes round a short tune" {
   lyric = [
     Parts { held: :oo, closing: [:n] },
     Parts { opening: [:s], held: :u },
     Parts { held: :ar },
   ]
-  expect timed_cues(lyric, read_tune("c~g d", 500)) == [
+  expect timed_cues(lyric, song_of("c~g d", 500, [2, 1])) == [
     (:begin([], :oo, 0), 500), (:glide(7), 370), (:finish([:n]), 130),
     (:begin([:s], :u, 2), 370), (:finish([]), 130),
-    (:begin([], :ar, 0), 500), (:glide(7), 370), (:finish([]), 130),
+    (:begin([], :ar, 0), 500), (:glide(7), 500), (:glide(2), 370), (:finish([]), 130),
   ]
 }
 
 test "the page says when a song is too long to save" with test_tabs, Speaker = SilentSpeaker {} {
   tab = open_with("")
-  tab.paste(words_field, "lah ".repeat(850))
+  tab.paste(words_field, "lah\n".repeat(120))
   tab.click("Save the sound")
   expect becomes_true(
     5s,
@@ -58,11 +65,11 @@ test "the page saves a file as long as the song, as the dial has it"
   tab.click("Save the sound")
   expect becomes_true(5s, () => tab.downloads().size == 2)
 
-  // Two beats of 640 ms and the tail come to 2,280 ms, at 64 bytes each.
+  // The line's eight beats of 640 ms and the tail come to 6,120 ms, at 64 bytes each.
   files = tab.downloads()
   wav = files[0].body
-  expect files[0].name == "Twinkle.wav" and wav.size == 44 + 145_920
-  expect wav.starts_with("RIFF") and wav.le32(24) == 32_000 and wav.le32(40) == 145_920
+  expect files[0].name == "Twinkle.wav" and wav.size == 44 + 391_680
+  expect wav.starts_with("RIFF") and wav.le32(24) == 32_000 and wav.le32(40) == 391_680
   expect files[1].body.size == wav.size and files[1].body != wav
 }
 

@@ -1,6 +1,7 @@
 // Steps that several files' page tests share.
-import test_tabs { BrowserTab, becomes_true, css, open_tab, wait }
+import test_tabs { BrowserTab, css, open_tab, wait }
 import ./keyboard
+import ./lines { lines_of }
 import ./singer { Cue }
 import ./sounds { spell }
 import ./speaker { Speaker }
@@ -37,33 +38,76 @@ pub fn open_with(words: Str) -> BrowserTab {
   tab
 }
 
+pub const twinkle_lines: List<Text> = [
+  "A A G G H H G", "F F D D S S A", "G G F F D D S",
+  "G G F F D D S", "A A G G H H G", "F F D D S S A",
+]
+
+// What `listen_by_line` gives for Twinkle, if one line is sung differently.
+pub fn twinkle_with(line: Size, keys: Str) -> Text {
+  var lines = copy twinkle_lines
+  lines[line] = keys
+  lines.join(" / ")
+}
+
+pub fn open_twinkle(first_line: Str) -> BrowserTab {
+  tab = open_tab("/")
+  tab.set_frame_rate(1)
+  lines = tab.value(words_field).lines()
+  write(tab, "{first_line}\n{lines[1..].map(it => Text(it)).join("\n")}")
+  tab.press("escape")
+  tab
+}
+
+// Opens My own, once these letters have been recorded on these words and that can't be undone.
+pub fn open_recorded(words: Str, letters: Str) -> BrowserTab {
+  tab = open_tab("/")
+  tab.set_frame_rate(2)
+  tab.click("My own")
+  write(tab, words)
+  record(tab, letters)
+  if tab.is_visible("Done") { tab.click("Done") }
+  tab.click("Dismiss")
+  tab
+}
+
 // Starts a recording, and plays these letters' keys.
 pub fn record(tab: BrowserTab, letters: Str) {
   tab.click("Record a tune")
   for letter in letters.chars { tab.press("{letter}") }
 }
 
-// Opens My own, whose first tune has just been recorded, once that can't be undone.
-pub fn open_my_song() -> BrowserTab {
-  tab = open_tab("/")
-  tab.set_frame_rate(2)
-  tab.click("My own")
-  write(tab, "guud night migh moon")
-  record(tab, "asdf")
-  tab.click("Dismiss")
-  tab
-}
+pub fn open_my_song() -> BrowserTab { open_recorded("guud night migh moon", "asdf") }
 
 // Presses Listen, and gives the keys of all the notes that it sings.
-pub fn listen(tab: BrowserTab) -> Text {
+pub fn listen(tab: BrowserTab) -> Text { listen_by_syllable(tab).join("") }
+
+// The same from the first syllable, written as "A S / D~F".
+pub fn listen_by_line(tab: BrowserTab) -> Text {
+  tab.click("Start over")
+  var sung = listen_by_syllable(tab), lines = List<Text>()
+  for size in lines_of(tab.value(words_field)) {
+    lines.push(sung[..size].join(" "))
+    sung.remove_range(0, size)
+  }
+
+  expect sung == []
+  lines.join(" / ")
+}
+
+pub fn listen_by_syllable(tab: BrowserTab) -> List<Text> {
   earlier = Speaker.play.calls.size
   tab.click("Listen")
-  expect becomes_true(10s, () => tab.is_visible("Listen"))
-  var sung = ""
+  for _ in 0..60 {
+    if not tab.is_visible("Listen") { wait(1s) }
+  }
+
+  expect tab.is_visible("Listen")
+  var sung = List<Text>()
   for call in Speaker.play.calls[earlier..] {
     match call.args.cue {
-      :begin(_, _, pitch) => sung += keyboard.keys[pitch].cap
-      :glide(pitch) => sung = carried(sung, keyboard.keys[pitch].cap)
+      :begin(_, _, pitch) => sung.push(keyboard.keys[pitch].cap)
+      :glide(pitch) => sung[sung.size - 1] = carried(sung[sung.size - 1], keyboard.keys[pitch].cap)
       :finish(_) => {}
     }
   }

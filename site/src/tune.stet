@@ -19,6 +19,8 @@ pub type Tune = List<Melody>
 
 pub fn all_phrases(tune: [Melody]) -> List<Phrase> { tune.flat_map(it => it) }
 
+pub fn melody_sizes(tune: [Melody]) -> List<LineSize> { tune.map(it => LineSize(it.size)) }
+
 // A tune that runs out of lines goes round again, as it would for a second verse.
 pub fn melody_for(tune: [Melody], line: Size) -> read Melody? {
   if tune.is_empty() { none } else { tune[line % tune.size] }
@@ -41,11 +43,6 @@ pub fn fit_note_for_note(phrases: [Phrase], sizes: [LineSize]) -> Tune {
   if phrases.is_empty() { return [] }
   count = max(phrases.size, sizes.sum(it => Int(it)))
   cut_into_lines(List.filled_by(count, at => phrases[at % phrases.size]), sizes)
-}
-
-// A tune that's shorter than the words goes round again, as it would for a second verse.
-pub fn phrase_for(tune: [Phrase], syllable: Size) -> Phrase? {
-  if tune.is_empty() { none } else { tune[syllable % tune.size] }
 }
 
 // Each letter stands at its pitch, and capitals are the upper octave.

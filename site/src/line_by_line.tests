@@ -1,0 +1,65 @@
+// The page sings each line to its own melody.
+import test_tabs { BrowserTab, becomes_true, css, wait }
+import ./speaker { Speaker }
+import ./steps {
+  SilentSpeaker, heard, listen_by_line, open_recorded, open_twinkle, record, twinkle_with, write,
+}
+
+with test_tabs, Speaker = SilentSpeaker {}
+
+test "a first line of any length keeps its time, and the other lines keep their melodies" {
+  (last_words, keys) = each(
+    ("litul Rohzee,", "A A G G H H G G"),
+    ("litul Ohliveeu,", "A A G G H H G G G G"),
+    ("moon,", "A A G G H~G"),
+  )
+  tab = open_twinkle("Twingkul, twingkul, {last_words}")
+  tab.click("Listen")
+  wait(5110ms)
+  expect not heard().contains("how")
+  wait(20ms)
+  expect heard().ends_with("how5")
+  expect listen_by_line(tab) == twinkle_with(0, keys)
+}
+
+test "a closing consonant waits for the last note that's carried" {
+  tab = open_twinkle("Twingkul, twingkul, moon,")
+  tab.click(each("Listen", "Hand it down"))
+  wait(4980ms)
+  expect heard() == "twi0ng ku0l twi7ng ku7l moo9~9~9~7~7"
+  wait(20ms)
+  expect heard() == "twi0ng ku0l twi7ng ku7l moo9~9~9~7~7n "
+}
+
+fn stars(tab: BrowserTab) -> (List<Text>, List<Text>) {
+  (tab.texts(css(".key.due b")), tab.texts(css(".key.carried b")))
+}
+
+test "the stars show the notes that a short line's last syllable carries" {
+  tab = open_twinkle("Twingkul, twingkul, moon,")
+  tab.click(css(".syllable", text: "moon,"))
+  expect stars(tab) == (["H"], ["G"])
+  tab.key_down("h")
+  expect stars(tab) == (["H"], ["G"])
+  tab.key_up("h")
+  expect stars(tab) == (["F"], [])
+}
+
+test "a recording has the lines of its words, and goes round for more" {
+  tab = open_recorded("guud night\nmigh moon", "asdf")
+  write(tab, "guud night\nmigh moon\n\nhush now dhen\nsleep")
+  expect listen_by_line(tab) == "A S / D F / A S S / D~F"
+}
+
+test "a recording that stops early has lines as far as it was played" {
+  expect listen_by_line(open_recorded("guud night migh moon", "gh")) == "G H H H"
+  expect listen_by_line(open_recorded("guud night\nmigh moon\nsleep tight", "ghj"))
+    == "G H / J J / G H"
+}
+
+test "a recording that typing ends has the lines of the words that it was played on" {
+  tab = open_recorded("guud night\nmigh moon", "asdf")
+  record(tab, "ghj")
+  write(tab, "guud night migh\nmoon")
+  expect listen_by_line(tab) == "G H H / J"
+}
