@@ -24,6 +24,23 @@ pub fn sing_song(tune: [Melody], sizes: [LineSize]) -> List<Sung> {
   song
 }
 
+// A line that has more or fewer syllables than its melody has phrases.
+pub data Mismatch { syllables: LineSize, phrases: Size }
+
+// Each one is filed under its line's last syllable.
+pub fn find_mismatches(tune: [Melody], sizes: [LineSize]) -> Map<Int, Mismatch> {
+  var found = Map<Int, Mismatch>(), end = 0
+  for line, size in sizes {
+    melody = melody_for(tune, line) else break
+    end += size
+    if size != melody.size {
+      found[end - 1] = Mismatch { syllables: size, phrases: melody.size }
+    }
+  }
+
+  found
+}
+
 // The two match up to the last syllable or the last phrase, whichever comes first.
 fn sing_line(melody: Melody, size: LineSize) -> List<Sung> {
   matched = min(size, melody.size) - 1

@@ -2,7 +2,8 @@
 import test_tabs { BrowserTab, becomes_true, css, wait }
 import ./speaker { Speaker }
 import ./steps {
-  SilentSpeaker, heard, listen_by_line, open_recorded, open_twinkle, record, twinkle_with, write,
+  SilentSpeaker, heard, listen_by_line, marks, open_recorded, open_twinkle, open_with, record,
+  twinkle_with, words_field, write,
 }
 
 with test_tabs, Speaker = SilentSpeaker {}
@@ -49,6 +50,7 @@ test "a recording has the lines of its words, and goes round for more" {
   tab = open_recorded("guud night\nmigh moon", "asdf")
   write(tab, "guud night\nmigh moon\n\nhush now dhen\nsleep")
   expect listen_by_line(tab) == "A S / D F / A S S / D~F"
+  expect marks(tab) == ["3 syllables, tune has 2", "1 syllable, tune has 2"]
 }
 
 test "a recording that stops early has lines as far as it was played" {
@@ -62,4 +64,38 @@ test "a recording that typing ends has the lines of the words that it was played
   record(tab, "ghj")
   write(tab, "guud night migh\nmoon")
   expect listen_by_line(tab) == "G H H / J"
+}
+
+test "only the line that changed is marked, until its words are put back" {
+  tab = open_twinkle("Twingkul, twingkul, litul Rohzee,")
+  expect marks(tab) == ["8 syllables, tune has 7"] and tab.is_visible("Restore the original")
+  expect tab.texts(css(".syllable:has(+ .mismatch)")) == ["zee,"]
+  write(tab, tab.value(words_field).replace("Rohzee", "star"))
+  expect marks(tab) == [] and not tab.is_visible("Restore the original")
+}
+
+test "nothing is marked without words, or without a tune" {
+  tab = open_with("")
+  expect marks(tab) == []
+  tab.click("My own")
+  write(tab, "guud night")
+  expect marks(tab) == []
+}
+
+test "a mark sits between its line and the next, on a phone too" {
+  tab = open_twinkle("Twingkul, twingkul, litul Ohliveeu,")
+  tab.resize(each(340, 1280), 800)
+  (tiles, mark) = (tab.bounding_boxes(css(".syllable")), tab.bounding_box(css(".mismatch")))
+  expect tiles[9].y + tiles[9].height <= mark.y and mark.height < 20.0
+  expect 0.0 < tiles[10].y - (mark.y + mark.height) < 12.0
+  expect not tab.overflows_horizontally(css("html, #lyric"))
+}
+
+test "in the saved sound, a longer line takes the time that it does in the original" {
+  tab = open_with("Twingkul, twingkul, litul {each("star", "Rohzee", "Ohliveeu")}")
+  tab.click("Save the sound")
+  expect becomes_true(5s, () => tab.downloads().size == 1)
+
+  // The line's 5,120 ms are followed by a second's tail, at 64 bytes each.
+  expect tab.downloads()[0].body.size == 44 + 6120 * 64
 }

@@ -34,6 +34,16 @@
 
 .ends-word { margin-right: 0.5em }
 
+/* The mark has a row of its own, close under its line, so it never pushes the words aside. */
+.mismatch {
+  display: block;
+  margin-bottom: 0.3rem;
+  color: var(--dim-ink);
+  font: 0.75rem / 1.3 var(--font-sans);
+}
+
+.mismatch + br { display: none }
+
 /* The patch shows where a flagged character is, even if it has no width or ink. */
 .unknown {
   padding: 0 0.12em;

@@ -35,6 +35,11 @@ pub view Lyric() {
       <p>
         for at, syllable in songbook.syllables key at {
           <SyllableTile at={at} syllable={syllable}/>
+          if songbook.mismatches.get(at) is some(it) {
+            <small class="mismatch">
+              "{it.syllables.with_noun("syllable", "syllables")}, tune has {it.phrases}"
+            </small>
+          }
           if syllable.ends_line() { <br/> }
         }
       </p>

@@ -1,6 +1,6 @@
 import test_tabs { BrowserTab, open_tab }
 import ./speaker { Speaker }
-import ./steps { SilentSpeaker, listen_by_line, twinkle_with, write }
+import ./steps { SilentSpeaker, listen_by_line, marks, twinkle_with, write }
 import ./tune { read_tune }
 
 // A song as the page saved it before tunes had lines.
@@ -33,6 +33,7 @@ fn open_old_songbook(title: Title) -> BrowserTab {
 test "an old tune is fitted note for note, just once" with test_tabs, Speaker = SilentSpeaker {} {
   tab = open_old_songbook(:own)
   expect listen_by_line(tab) == "G H / J G" and not tab.is_visible("Bring back earlier tune")
+  expect marks(tab) == []
   write(tab, "guud nightee\nmigh moon")
   expect listen_by_line(tab) == "G H H / J G"
   tab.reload()
@@ -40,7 +41,9 @@ test "an old tune is fitted note for note, just once" with test_tabs, Speaker = 
 }
 
 test "an included tune gets its own lines" with test_tabs, Speaker = SilentSpeaker {} {
-  expect listen_by_line(open_old_songbook(:twinkle)) == twinkle_with(0, "A A G G H H G G")
+  tab = open_old_songbook(:twinkle)
+  expect listen_by_line(tab) == twinkle_with(0, "A A G G H H G G")
+  expect marks(tab) == ["8 syllables, tune has 7"]
 }
 
 test "an old earlier tune gets lines in the same way, and stays the earlier one" {

@@ -2,6 +2,7 @@
 import json { Json }
 import storage
 import widgets/toasts
+import ./arrangement { find_mismatches }
 import ./lines { line_sizes }
 import ./recorder
 import ./revisions { Revision, revised }
@@ -20,6 +21,7 @@ pub live song = find(@title)
 pub live words = @song.words
 pub live syllables: List<Syllable> = if @words.is_blank() { [] } else { split_syllables(@words) }
 pub live lines = line_sizes(@syllables)
+pub live mismatches = find_mismatches(@song.tune, @lines)
 
 fn Saved.find(self, title: Title) -> Song { @changed.get(title.name)?.song() else original(title) }
 

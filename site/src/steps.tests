@@ -124,6 +124,8 @@ pub fn sounding(tab: BrowserTab) -> List<Text> { tab.texts(css(".syllable.soundi
 
 pub fn upcoming(tab: BrowserTab) -> List<Text> { tab.texts(css(".syllable.upcoming")) }
 
+pub fn marks(tab: BrowserTab) -> List<Text> { tab.texts(css(".mismatch")) }
+
 pub fn keys_down(tab: BrowserTab) -> List<Text> { tab.texts(css(".key.down b")) }
 
 // The shapes that the mouth goes through in the next while.
