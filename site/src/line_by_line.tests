@@ -2,8 +2,8 @@
 import test_tabs { BrowserTab, becomes_true, css, wait }
 import ./speaker { Speaker }
 import ./steps {
-  SilentSpeaker, heard, listen_by_line, marks, open_recorded, open_twinkle, open_with, record,
-  twinkle_with, words_field, write,
+  SilentSpeaker, heard, listen_by_line, listen_by_syllable, marks, open_recorded, open_twinkle,
+  open_with, record, twinkle_lines, twinkle_with, words_field, write,
 }
 
 with test_tabs, Speaker = SilentSpeaker {}
@@ -98,4 +98,49 @@ test "in the saved sound, a longer line takes the time that it does in the origi
 
   // The line's 5,120 ms are followed by a second's tail, at 64 bytes each.
   expect tab.downloads()[0].body.size == 44 + 6120 * 64
+}
+
+const fit_button = "Fit note for note"
+
+test "a line that was only broken in two can be fitted note for note, and that can be undone" {
+  tab = open_recorded("guud night migh moon", "asdf")
+  expect not tab.is_visible(fit_button)
+  write(tab, "guud night\nmigh moon")
+  expect listen_by_line(tab) == "A S~D~F / A S~D~F"
+  tab.click(fit_button)
+  expect listen_by_line(tab) == "A S / D F"
+  expect marks(tab) == [] and not tab.is_visible(fit_button)
+  is_undone = each(true, false)
+  if not is_undone { tab.reload() }
+  tab.click(if is_undone { "Undo" } else { "Bring back earlier tune" })
+  expect listen_by_line(tab) == "A S~D~F / A S~D~F"
+  expect tab.is_visible("Bring back earlier tune") == not is_undone
+}
+
+test "fitting keeps the notes that are left over" {
+  set_time_limit(120s)
+  tab = open_with("lah loo")
+  tab.set_frame_rate(1)
+  expect listen_by_line(tab) == "A A~G~H~G"
+  tab.click(fit_button)
+  expect listen_by_line(tab) == "A A"
+  write(tab, "")
+  expect listen_by_syllable(tab).join(" ") == twinkle_lines.join(" ")
+}
+
+test "the tune can't be fitted during a recording" {
+  tab = open_with("lah loo")
+  expect tab.is_enabled(fit_button)
+  tab.click("Record a tune")
+  expect tab.is_disabled(fit_button)
+}
+
+test "fitting doesn't end a syllable that's held, and the keys play on" {
+  tab = open_with("moon sun")
+  tab.key_down("a")
+  tab.click(fit_button)
+  expect heard() == "moo0"
+  tab.key_up("a")
+  tab.press("s")
+  expect heard() == "moo0n su2n "
 }

@@ -1,10 +1,12 @@
 // Each way to change a song, and what the song keeps of whatever it replaces.
+import ./lines { lines_of }
 import ./songs { Song }
-import ./tune { Tune }
+import ./tune { Tune, all_phrases, fit_note_for_note }
 
 pub type Revision =
   | set_words(Text)  // By typing, or by Respell.
   | record(Tune)
+  | fit_note_for_note
   | restore(original: Song)
   | bring_back_words
   | bring_back_tune
@@ -24,12 +26,14 @@ pub fn can_bring_back_tune(song: Song) -> Bool {
 
 pub fn revised(song: Song, revision: Revision) -> Song {
   spec may_replace_words = revision is :restore(_) | :bring_back_words
-  spec may_replace_tune = revision is :restore(_) | :record(_) | :bring_back_tune
+  spec may_replace_tune =
+    revision is :restore(_) | :record(_) | :fit_note_for_note | :bring_back_tune
 
   // Each revision does its job.
   claim match revision {
     :set_words(words) => result.words == words
     :record(tune) => result.tune == tune
+    :fit_note_for_note => result.tune == fitted_tune(song)
     :restore(original) => result.words == original.words and result.tune == original.tune
     :bring_back_words => song.earlier_words.is_blank() or result.words == song.earlier_words
     :bring_back_tune => song.earlier_tune.is_empty() or result.tune == song.earlier_tune
@@ -37,7 +41,10 @@ pub fn revised(song: Song, revision: Revision) -> Song {
   }
 
   // It leaves the rest alone, and a song keeps just what was replaced, unless that was nothing.
-  claim if revision is :record(_) | :bring_back_tune { result.words == song.words }
+  claim if revision is :record(_) | :fit_note_for_note | :bring_back_tune {
+    result.words == song.words
+  }
+
   claim if revision is :set_words(_) | :bring_back_words { result.tune == song.tune }
   claim if revision is not :undo(_, _) {
     is_kept = may_replace_words and result.words != song.words and not song.words.is_blank()
@@ -52,6 +59,7 @@ pub fn revised(song: Song, revision: Revision) -> Song {
   match revision {
     :set_words(words) => Song { ..song, words }
     :record(tune) => with_tune(song, tune)
+    :fit_note_for_note => with_tune(song, fitted_tune(song))
     :restore(original) => with_tune(with_words(song, original.words), original.tune)
     :bring_back_words if not song.earlier_words.is_blank() => with_words(song, song.earlier_words)
     :bring_back_tune if not song.earlier_tune.is_empty() => with_tune(song, song.earlier_tune)
@@ -80,6 +88,10 @@ pub proof fn undo_leaves_no_trace(song: Song, revision: Revision) {
   spec after = revised(song, revision)
 
   claim revised(after, :undo(song, after)) == song
+}
+
+fn fitted_tune(song: Song) -> Tune {
+  fit_note_for_note(all_phrases(song.tune), lines_of(song.words))
 }
 
 fn with_words(song: Song, words: Str) -> Song {

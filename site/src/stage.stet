@@ -29,6 +29,10 @@ pub fn run(shortcut: Shortcut) {
   Window.focus("stage")
 }
 
+fn fit_note_for_note() {
+  songbook.revise_with_undo(songbook.title, :fit_note_for_note, "The tune is fitted to the words.")
+}
+
 table hint(is_recording: Bool, has_tune: Bool) -> Str {
   true  | _     => "Recording. Play a key for each syllable, at your own pace."
   false | true  => "Follow the ★, a key to a syllable. Overlap keys to carry a vowel."
@@ -43,6 +47,11 @@ pub view Stage() {
   <Lyric/>
   <div class="hints">
     <p>{hint(recorder.is_recording, not songbook.song.tune.is_empty())}</p>
+    if not songbook.mismatches.is_empty() {
+      <button class="small" disabled={recorder.is_recording} on.click={fit_note_for_note()}>
+        "Fit note for note"
+      </button>
+    }
     for command in @commands key command.label {
       <button class="ghost small" on.click={run(command.id)}>
         {command.label}
