@@ -42,3 +42,8 @@ h1 { margin: 0; color: var(--moonlight); font-size: 2rem; font-style: italic }
   h1 { font-size: 1.6rem }
   #stage { position: static; height: clamp(40rem, 100svh - 6rem, 48rem) }
 }
+
+/* A phone has a third row of buttons, which mustn't take its room from the lyric. */
+@media (max-width: 32rem) {
+  #stage { height: clamp(42.5rem, 100svh - 3.5rem, 50.5rem) }
+}

@@ -14,9 +14,9 @@ test "the voice loads, and the first key sings the first syllable" {
 test "the page fits a phone, a tablet and a laptop, even with a very long word" {
   tab = open_tab("/")
   write(tab, "m".repeat(60))
-  for width in [340, 390, 768, 1000, 1280] {
+  for width in [340, 390, 520, 768, 820, 1000, 1130, 1280] {
     tab.resize(width, 800)
-    expect not tab.overflows_horizontally(css("html, #lyric, .controls, .desk"))
+    expect not tab.overflows_horizontally(css("html, #lyric, .hints, .controls, .desk"))
   }
 }
 

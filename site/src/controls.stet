@@ -4,6 +4,7 @@ import icons { Icon }
 import worker
 import widgets/toasts
 import ./arrangement { sing_song }
+import ./lines { locate }
 import ./performance
 import ./playback { Playing }
 import ./recorder
@@ -24,6 +25,14 @@ action save_sound() {
   }
 }
 
+fn record_line() {
+  (line, _) = locate(songbook.lines, performance.upcoming) else panic("the song has words")
+  recorder.start(line: line)
+
+  // The button is about to be disabled, and can't keep the focus.
+  Window.focus("stage")
+}
+
 pub view Controls() {
   can_play = not songbook.song.tune.is_empty() and not recorder.is_recording
 
@@ -35,6 +44,9 @@ pub view Controls() {
       disabled={not can_play or songbook.syllables.is_empty()}
     />
     <RecordButton/>
+    <button disabled={not can_play or songbook.syllables.is_empty()} on.click={record_line()}>
+      <Icon name={icons.list_music}/>"Record this line"
+    </button>
     <button disabled={not can_play} aria-busy={save_sound.running} on.click={save_sound()}>
       <Icon name={icons.download}/>"Save the sound"
     </button>

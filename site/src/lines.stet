@@ -30,3 +30,13 @@ pub fn locate(sizes: [LineSize], syllable: Size) -> (Size, Size)? {
 
   none
 }
+
+// A run of syllables.
+pub data Span { start: Size, size: Size }
+
+pub fn Span.has(self, syllable: Size) -> Bool { @start <= syllable < @start + @size }
+
+// A line that the words don't have is an empty span at their end.
+pub fn span_of(sizes: [LineSize], line: Size) -> Span {
+  Span { start: sizes.first_items(line).sum(it => Int(it)), size: sizes.get(line) else 0 }
+}

@@ -32,6 +32,9 @@
   transition: none;
 }
 
+/* The other lines fade while one is being recorded. */
+.left-out, .left-out + .mismatch { opacity: 0.35 }
+
 .ends-word { margin-right: 0.5em }
 
 /* The mark has a row of its own, close under its line, so it never pushes the words aside. */

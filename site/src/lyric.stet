@@ -3,6 +3,7 @@ import page
 import ./flags
 import ./generations { as_written }
 import ./performance
+import ./recorder
 import ./songbook
 import ./syllables { Syllable }
 
@@ -53,6 +54,7 @@ view SyllableTile(at: Size, syllable: Syllable) {
     class.ends-word={syllable.has_space_after()}
     class.sounding={performance.sounding == at}
     class.upcoming={performance.upcoming == at}
+    class.left-out={recorder.is_left_out(at)}
     tabindex="-1"
     on.click={
       if at < performance.singer.place {

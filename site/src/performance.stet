@@ -64,7 +64,7 @@ pub fn release_all(group: Group) {
 
 pub fn move_to(place: Size) {
   playback.stop()
-  @singer.move_to(min(place, recorder.furthest_place else place))
+  @singer.move_to(recorder.nearest_place(place))
 }
 
 // During a recording, this erases the notes from that syllable on.

@@ -1,11 +1,12 @@
 // Each way to change a song, and what the song keeps of whatever it replaces.
 import ./lines { lines_of }
 import ./songs { Song }
-import ./tune { Tune, all_phrases, fit_note_for_note }
+import ./tune { Melody, Tune, all_phrases, fit_note_for_note, with_melody }
 
 pub type Revision =
   | set_words(Text)  // By typing, or by Respell.
   | record(Tune)
+  | record_line(line: Size, melody: Melody, line_count: Size)  // The words had that many lines.
   | fit_note_for_note
   | restore(original: Song)
   | bring_back_words
@@ -26,13 +27,17 @@ pub fn can_bring_back_tune(song: Song) -> Bool {
 
 pub fn revised(song: Song, revision: Revision) -> Song {
   spec may_replace_words = revision is :restore(_) | :bring_back_words
-  spec may_replace_tune =
-    revision is :restore(_) | :record(_) | :fit_note_for_note | :bring_back_tune
+  spec may_replace_tune = revision is :restore(_)
+    | :record(_)
+    | :record_line(_, _, _)
+    | :fit_note_for_note
+    | :bring_back_tune
 
   // Each revision does its job.
   claim match revision {
     :set_words(words) => result.words == words
     :record(tune) => result.tune == tune
+    :record_line(line, melody, _) => result.tune.get(line) == melody
     :fit_note_for_note => result.tune == fitted_tune(song)
     :restore(original) => result.words == original.words and result.tune == original.tune
     :bring_back_words => song.earlier_words.is_blank() or result.words == song.earlier_words
@@ -41,7 +46,7 @@ pub fn revised(song: Song, revision: Revision) -> Song {
   }
 
   // It leaves the rest alone, and a song keeps just what was replaced, unless that was nothing.
-  claim if revision is :record(_) | :fit_note_for_note | :bring_back_tune {
+  claim if revision is :record(_) | :record_line(_, _, _) | :fit_note_for_note | :bring_back_tune {
     result.words == song.words
   }
 
@@ -59,6 +64,11 @@ pub fn revised(song: Song, revision: Revision) -> Song {
   match revision {
     :set_words(words) => Song { ..song, words }
     :record(tune) => with_tune(song, tune)
+    :record_line(line, melody, line_count) => {
+      // Typing may have ended the recording, and so added lines or removed some for a while.
+      count = max(line_count, lines_of(song.words).size)
+      with_tune(song, with_melody(song.tune, line, melody, count))
+    }
     :fit_note_for_note => with_tune(song, fitted_tune(song))
     :restore(original) => with_tune(with_words(song, original.words), original.tune)
     :bring_back_words if not song.earlier_words.is_blank() => with_words(song, song.earlier_words)

@@ -46,18 +46,27 @@ pub view Stage() {
   <div class="sky"><Voices/><Moon/><Dial/></div>
   <Lyric/>
   <div class="hints">
-    <p>{hint(recorder.is_recording, not songbook.song.tune.is_empty())}</p>
-    if not songbook.mismatches.is_empty() {
-      <button class="small" disabled={recorder.is_recording} on.click={fit_note_for_note()}>
-        "Fit note for note"
-      </button>
-    }
-    for command in @commands key command.label {
-      <button class="ghost small" on.click={run(command.id)}>
-        {command.label}
-        <span class="wide-only" aria-hidden="true"><shortcuts.KeyCaps keys={command.keys}/></span>
-      </button>
-    }
+    <p>
+      match recorder.line {
+        none => "{hint(recorder.is_recording, not songbook.song.tune.is_empty())}"
+        some(line)
+          if recorder.span.size == 0 => "Line {line + 1} has gone from the words. Press Done."
+        some(line) => "Recording line {line + 1}. Play a key for each of its syllables."
+      }
+    </p>
+    <div>
+      if not songbook.mismatches.is_empty() {
+        <button class="small" disabled={recorder.is_recording} on.click={fit_note_for_note()}>
+          "Fit note for note"
+        </button>
+      }
+      for command in @commands key command.label {
+        <button class="ghost small" on.click={run(command.id)}>
+          {command.label}
+          <span class="wide-only" aria-hidden="true"><shortcuts.KeyCaps keys={command.keys}/></span>
+        </button>
+      }
+    </div>
   </div>
   <Piano/>
   <Controls/>

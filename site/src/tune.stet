@@ -26,6 +26,17 @@ pub fn melody_for(tune: [Melody], line: Size) -> read Melody? {
   if tune.is_empty() { none } else { tune[line % tune.size] }
 }
 
+// A tune that was going round is written out to this many lines, so that each keeps its melody.
+// If another tab has undone the whole tune, the new melody is the only one that there is.
+pub fn with_melody(tune: [Melody], line: Size, melody: Melody, line_count: Size) -> Tune {
+  count = max(tune.size, max(line_count, line + 1))
+  List.filled_by(count, at => if at != line and melody_for(tune, at) is some(it) {
+    it
+  } else {
+    melody
+  })
+}
+
 // The lines go as far as the phrases do, and phrases that are left over become one more line.
 pub fn cut_into_lines(phrases: [Phrase], sizes: [LineSize]) -> Tune {
   var tune = List<Melody>(), rest = phrases
