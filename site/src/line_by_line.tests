@@ -2,8 +2,8 @@
 import test_tabs { BrowserTab, becomes_true, css, wait }
 import ./speaker { Speaker }
 import ./steps {
-  SilentSpeaker, heard, listen_by_line, listen_by_syllable, marks, open_recorded, open_twinkle,
-  open_with, record, twinkle_lines, twinkle_with, words_field, write,
+  SilentSpeaker, fit_button, heard, listen_by_line, listen_by_syllable, marks, open_recorded,
+  open_twinkle, open_with, record, twinkle_lines, twinkle_with, words_field, write,
 }
 
 with test_tabs, Speaker = SilentSpeaker {}
@@ -99,8 +99,6 @@ test "in the saved sound, a longer line takes the time that it does in the origi
   // The line's 5,120 ms are followed by a second's tail, at 64 bytes each.
   expect tab.downloads()[0].body.size == 44 + 6120 * 64
 }
-
-const fit_button = "Fit note for note"
 
 test "a line that was only broken in two can be fitted note for note, and that can be undone" {
   tab = open_recorded("guud night migh moon", "asdf")

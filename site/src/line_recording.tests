@@ -2,8 +2,8 @@
 import test_tabs { BrowserTab, css, open_tab, wait }
 import ./speaker { Speaker }
 import ./steps {
-  SilentSpeaker, heard, listen_by_line, marks, open_recorded, open_with, twinkle_with, upcoming,
-  words_field, write,
+  SilentSpeaker, fit_button, heard, listen_by_line, marks, open_recorded, open_with, twinkle_with,
+  upcoming, words_field, write,
 }
 
 with test_tabs, Speaker = SilentSpeaker {}
@@ -85,7 +85,7 @@ test "the button needs words and a tune, and nothing being recorded" {
   expect tab.is_disabled(line_button)
   write(tab, "lah")
   tab.click(each("Record a tune", line_button))
-  expect tab.is_disabled(line_button) and tab.is_disabled("Fit note for note")
+  expect tab.is_disabled(line_button) and tab.is_disabled(fit_button)
   tab.click("Done")
   expect tab.is_enabled(line_button)
   tab.click("My own")

@@ -1,6 +1,6 @@
 import random
 import test_tabs { BrowserTab, css, wait }
-import ./steps { SilentSpeaker, heard, keys_down, open_with, record, write }
+import ./steps { SilentSpeaker, fit_button, heard, keys_down, open_with, record, write }
 
 with test_tabs, Speaker = SilentSpeaker {}
 
@@ -14,6 +14,8 @@ table Letter | pitch: Int {
 type Distraction =
   | listen
   | hand_down
+  | fit_note_for_note
+  | record_line
   | record
   | start_over
   | step_back
@@ -48,6 +50,10 @@ fn distract(tab: BrowserTab, distraction: Distraction) {
     :listen => click_control(tab, 1)
     :hand_down => click_control(tab, 2)
     :record => click_control(tab, 3)
+    :record_line => click_control(tab, 4)
+    :fit_note_for_note => if tab.is_visible(fit_button) and tab.is_enabled(fit_button) {
+      tab.click(fit_button)
+    }
     :start_over => tab.press("escape")
     :step_back => tab.press("backspace")
     :pick_syllable => tab.click(css(".syllable:last-of-type"))

@@ -2,8 +2,8 @@ import random
 import test_tabs { BrowserTab, css, open_tab, wait }
 import ./speaker { Speaker }
 import ./steps {
-  SilentSpeaker, carried, heard, listen, open_my_song, open_with, record, upcoming, words_field,
-  write,
+  SilentSpeaker, carried, heard, listen, listen_by_line, open_my_song, open_recorded, open_with,
+  record, upcoming, words_field, write,
 }
 
 with test_tabs, Speaker = SilentSpeaker {}
@@ -225,6 +225,7 @@ test "a change of words in another tab erases no notes, not even one that's held
 
 // A recording of four syllables, as README.md describes it.
 data Model {
+  is_middle_line: Bool = false,  // If so, there's a line of one syllable on each side of them.
   phrases: List<Text> = [],
   place: Int = 0,
   down: List<Text> = [],
@@ -256,6 +257,12 @@ fn Model.go_back_to(edit self, place: Int) {
   @is_held_note_recorded = false
 }
 
+// The syllables that weren't played share the final pitch.
+fn Model.sung(self) -> List<Text> {
+  last = @phrases[@phrases.size - 1]
+  @phrases + List.filled(4 - @phrases.size, Text(last[last.size - 1..]))
+}
+
 fn take_drawn_step(tab: BrowserTab, other_tab: BrowserTab, roll: Int, edit model: Model) {
   match roll {
     0 | 1 => {
@@ -268,7 +275,7 @@ fn take_drawn_step(tab: BrowserTab, other_tab: BrowserTab, roll: Int, edit model
     }
     3..=6 => {
       at = roll - 3
-      tab.click(css(".syllable:nth-of-type({at + 1})"))
+      tab.click(css(".syllable:nth-of-type({at + 1 + Int(model.is_middle_line)})"))
       if at < model.place {
         model.go_back_to(at)
       } else {
@@ -276,10 +283,19 @@ fn take_drawn_step(tab: BrowserTab, other_tab: BrowserTab, roll: Int, edit model
       }
     }
     7 => {
-      is_changed = other_tab.value(words_field) == "lah lah lah lah"
-      write(other_tab, if is_changed { "loo loo loo loo" } else { "lah lah lah lah" })
+      is_changed = other_tab.value(words_field).contains("lah lah lah lah")
+      words = if is_changed { "loo loo loo loo" } else { "lah lah lah lah" }
+      write(other_tab, if model.is_middle_line { "oh\n{words}\noh" } else { Text(words) })
       model.place = 0
       model.is_held_note_recorded = false
+    }
+    28 => {
+      tab.click(css(".syllable:first-of-type"))
+      model.go_back_to(0)
+    }
+    29 => {
+      tab.click(css(".syllable:last-of-type"))
+      model.place = min(3, model.phrases.size)
     }
     else => {
       key = if roll < 13 { "H" } else { model.down.first() else "G" }
@@ -308,10 +324,28 @@ test "however a recording is played, its tune is just the notes that weren't tak
 
     if not model.is_over { tab.click("Done") }
     for key in model.down { tab.key_up(key.lower_ascii()) }
-    if model.phrases.last() is some(last) {
-      tune = model.phrases.join("") + last[last.size - 1..].repeat(4 - model.phrases.size)
+    if not model.phrases.is_empty() { tune = model.sung().join("") }
+    expect listen(tab) == tune
+  }
+}
+
+test "however a line is recorded, it has just the notes that were kept, and no other line changes" {
+  set_time_limit(120s)
+  (tab, other_tab) = (open_recorded("oh\nguud night migh moon\noh", "kasdfl"), open_tab("/"))
+  other_tab.set_frame_rate(2)
+  var dice = random.new(u64(each(0..3))), middle = "A S D F"
+  for _ in 0..5 {
+    tab.click(css(".syllable:nth-of-type({2 + dice.below(4)})"))
+    tab.click("Record this line")
+    var model = Model { is_middle_line: true }
+    for _ in 0..14 {
+      if not model.is_over { take_drawn_step(tab, other_tab, dice.below(30), edit model) }
     }
 
-    expect listen(tab) == tune
+    if not model.is_over { tab.click("Done") }
+    for key in model.down { tab.key_up(key.lower_ascii()) }
+    expect tab.count(css(".syllable.upcoming:nth-of-type(2)")) == 1
+    if not model.phrases.is_empty() { middle = model.sung().join(" ") }
+    expect listen_by_line(tab) == "K / {middle} / L"
   }
 }

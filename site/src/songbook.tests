@@ -2,7 +2,7 @@ import random
 import test_tabs { BrowserTab, css, open_tab, wait }
 import ./speaker { Speaker }
 import ./steps {
-  SilentSpeaker, listen, open_my_song, open_with, record, upcoming, words_field, write,
+  SilentSpeaker, fit_button, listen, open_my_song, open_with, record, upcoming, words_field, write,
 }
 import ./tune { Tune }
 
@@ -101,7 +101,7 @@ test "Restore during a recording doesn't lose the parent's words" {
 }
 
 // Each way to change a song. All but typing offer an Undo.
-type Change = type_words | respell | restore | record
+type Change = type_words | respell | restore | record | record_line | fit
 
 // Both songs have words and a tune of the parent's own, so that any change has something to lose.
 fn open_two_tabs(browser: Str = "laptop") -> (BrowserTab, BrowserTab) {
@@ -123,8 +123,9 @@ fn make(tab: BrowserTab, change: Change, key: Str) {
     :type_words => write(tab, "my star")
     :respell => if tab.is_visible("Respell") { tab.click("Respell") }
     :restore => if tab.is_visible("Restore the original") { tab.click("Restore the original") }
-    :record => {
-      tab.click("Record a tune")
+    :fit => if tab.is_visible(fit_button) { tab.click(fit_button) }
+    :record | :record_line => {
+      tab.click(if change == :record { "Record a tune" } else { "Record this line" })
       tab.key_down(key)
       tab.click("Done")
       tab.key_up(key)
@@ -141,7 +142,7 @@ fn press_undo(tab: BrowserTab, is_oldest: Bool = true) {
 test "Undo puts back what its change replaced, unless that would erase later work" {
   (tab, other_tab) = open_two_tabs()
   before = stored_song(tab, :twinkle)
-  make(tab, each(Change.respell, Change.restore, Change.record), "j")
+  make(tab, each(Change.all.filter(it => it != :type_words)), "j")
   first = stored_song(tab, :twinkle)
 
   // A second change follows, of any kind, in either tab and to either song.
@@ -326,7 +327,16 @@ fn Model.offered(self) -> List<Text> {
   labels
 }
 
-type Step = write(Text) | respell | restore | record | bring_back_words | bring_back_tune | reload
+type Step =
+  | write(Text)
+  | respell
+  | restore
+  | record
+  | record_line
+  | fit
+  | bring_back_words
+  | bring_back_tune
+  | reload
 
 const drawn_steps: List<Step> = [
   :write("my star"),
@@ -337,6 +347,8 @@ const drawn_steps: List<Step> = [
   :restore,
   :record,
   :record,
+  :record_line,
+  :fit,
   :bring_back_words,
   :bring_back_words,
   :bring_back_tune,
@@ -361,6 +373,14 @@ fn take_step(tab: BrowserTab, title: Title, step: Step, key: Str, edit model: Mo
     }
     :record => if not model.words.is_blank() {
       make(tab, :record, key)
+      model.replace(copy model.words, stored_song(tab, title).tune)
+    }
+    :record_line => if not model.words.is_blank() {
+      make(tab, :record_line, key)
+      model.replace(copy model.words, stored_song(tab, title).tune)
+    }
+    :fit => if tab.is_visible(fit_button) {
+      tab.click(fit_button)
       model.replace(copy model.words, stored_song(tab, title).tune)
     }
     :bring_back_words => if model.kept_words is some(words) and words != model.words {
