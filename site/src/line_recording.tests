@@ -24,7 +24,7 @@ fn record_line(tab: BrowserTab, syllable: Str, letters: Str) {
   for letter in letters.chars { tab.press("{letter}") }
 }
 
-fn lit(tab: BrowserTab) -> Text { tab.texts(css(".syllable:not(.left-out)")).join(" ") }
+fn lit(tab: BrowserTab) -> Text { tab.texts(css(".in-recorded-line")).join(" ") }
 
 test "one line is recorded from its start, even where the tune was going round" {
   tab = open_four_lines()
@@ -33,7 +33,7 @@ test "one line is recorded from its start, even where the tune was going round" 
   tab.press("j")
   expect heard().ends_with("hu7sh now9 dhe11n ") and upcoming(tab) == ["hush"]
   expect tab.is_visible("Line 3 is recorded.") and not tab.is_visible("Done")
-  expect tab.count(css(".left-out")) == 0
+  expect lit(tab) == ""
   tab.reload()
   expect listen_by_line(tab) == "A S / D F / G H J / D~F"
   tab.click("Bring back earlier tune")

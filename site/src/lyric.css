@@ -10,6 +10,9 @@
 
 #lyric p { margin: 0; padding: 0.6rem 0 1.2rem }
 
+/* The tiles set their own rows' height, so that a mark's row can be lower. */
+#lyric p:not(.wordless) { line-height: 0.85 }
+
 .wordless { color: var(--dim-ink); font-size: 1.2rem; font-style: italic }
 
 .syllable {
@@ -19,10 +22,13 @@
   border-radius: 0.3em;
   background: var(--veil);
   font: inherit;
+  line-height: 1.2;
   outline: none;
   overflow-wrap: anywhere;
   transition: background-color 0.4s, color 0.4s;
 }
+
+.in-recorded-line { background: #5d52b8 }
 
 .syllable.upcoming { box-shadow: inset 0 -3px var(--moonlight) }
 
@@ -32,20 +38,17 @@
   transition: none;
 }
 
-/* The other lines fade while one is being recorded. */
-.left-out, .left-out + .mismatch { opacity: 0.35 }
-
 .ends-word { margin-right: 0.5em }
 
-/* The mark has a row of its own, close under its line, so it never pushes the words aside. */
+/* The mark has a row of its own, close under its line, so it never pushes the words aside.
+   As a block, it would make a long lyric several times slower to lay out. */
 .mismatch {
-  display: block;
-  margin-bottom: 0.3rem;
+  display: inline-block;
+  width: 100%;
+  vertical-align: top;
   color: var(--dim-ink);
   font: 0.75rem / 1.3 var(--font-sans);
 }
-
-.mismatch + br { display: none }
 
 /* The patch shows where a flagged character is, even if it has no width or ink. */
 .unknown {

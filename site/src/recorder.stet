@@ -29,8 +29,6 @@ pub live span = if @line is some(line) {
 
 live recorded_count = @session?.recording.phrases.size
 
-pub fn is_left_out(syllable: Size) -> Bool { @line is not none and not @span.has(syllable) }
-
 // A recording can't have holes, so the singer can't skip past the syllables that it has. Nor can
 // the singer leave a line that's being recorded.
 pub fn nearest_place(place: Size) -> Size {
@@ -46,7 +44,7 @@ pub fn start(line: Size? = none) {
 }
 
 pub fn hear(cue: Cue, syllable: Size) {
-  if is_left_out(syllable) { return }
+  if @line is not none and not @span.has(syllable) { return }
   offset = syllable - @span.start
   if edit @session is some(session) {
     if cue is :begin(_, _, _) { session.played_lines = songbook.lines }

@@ -34,8 +34,10 @@ fn timed_cues(lyric: [Parts], song: [Sung]) -> List<(Cue, Int)> {
   var singer = Singer(), cues = List<(Cue, Int)>()
   for at in 0..lyric.size {
     sung = song.get(at) else break
-    for i, tone in sung.tones {
-      cues.push((singer.press(:tune(i), tone.pitch, lyric), tone.length))
+
+    // One finger slides through the tones, since a short line's vowel may carry any number of them.
+    for tone in sung.tones {
+      cues.push((singer.press(:tune(0), tone.pitch, lyric), tone.length))
     }
 
     if singer.release_all(:tune) is some(cue) { cues.push((cue, sung.breath)) }
