@@ -1,7 +1,7 @@
 // Each way to change a song, and what the song keeps of whatever it replaces.
 import ./lines { lines_of }
 import ./songs { Song }
-import ./tune { Melody, Tune, all_phrases, fit_note_for_note, with_melody }
+import ./tune { Melody, Tune, all_phrases, fit_note_for_note, melody_for, with_melody }
 
 pub type Revision =
   | set_words(Text)  // By typing, or by Respell.
@@ -32,6 +32,8 @@ pub fn revised(song: Song, revision: Revision) -> Song {
     | :record_line(_, _, _)
     | :fit_note_for_note
     | :bring_back_tune
+
+  claim never panics
 
   // Each revision does its job.
   claim match revision {
@@ -90,6 +92,21 @@ pub proof fn one_slip_loses_nothing(song: Song, slip: Revision) {
 
   claim if slip is not :set_words(_) and not song.words.is_blank() and after.words != song.words {
     revised(after, :bring_back_words).words == song.words
+  }
+}
+
+pub proof fn recording_a_line_leaves_the_others(
+  song: Song,
+  line: Size,
+  melody: Melody,
+  count: Size,
+) {
+  require not song.tune.is_empty()
+
+  spec after = revised(song, :record_line(line, melody, count))
+
+  claim every other in 0..max(count, lines_of(song.words).size) {
+    other == line or melody_for(after.tune, other) == melody_for(song.tune, other)
   }
 }
 

@@ -1,6 +1,6 @@
 // A tune has a melody for each line, and a melody has a phrase for each syllable.
 import json { Json }
-import ./lines { LineSize }
+import ./lines { LineSize, total }
 import ./singer { Pitch }
 
 pub const longest_note = 10_000
@@ -14,10 +14,18 @@ pub Note is Json
 pub data Phrase { notes: List<Note>, breath: Milliseconds }
 pub Phrase is Json
 
-pub type Melody = List<Phrase> where it.size > 0 and it.all(phrase => phrase.notes.size > 0)
+pub fn have_notes(phrases: [Phrase]) -> Bool { phrases.all(it => it.notes.size > 0) }
+
+pub type Melody = List<Phrase> where it.size > 0 and have_notes(it)
 pub type Tune = List<Melody>
 
-pub fn all_phrases(tune: [Melody]) -> List<Phrase> { tune.flat_map(it => it) }
+spec fn joined(tune: [Melody]) -> [Phrase] { tune.flat_map(it => it) }
+
+pub fn all_phrases(tune: [Melody]) -> List<Phrase> {
+  claim result == joined(tune) and have_notes(result)
+
+  tune.flat_map(it => it)
+}
 
 pub fn melody_sizes(tune: [Melody]) -> List<LineSize> { tune.map(it => LineSize(it.size)) }
 
@@ -29,6 +37,15 @@ pub fn melody_for(tune: [Melody], line: Size) -> read Melody? {
 // A tune that was going round is written out to this many lines, so that each keeps its melody.
 // If another tab has undone the whole tune, the new melody is the only one that there is.
 pub fn with_melody(tune: [Melody], line: Size, melody: Melody, line_count: Size) -> Tune {
+  claim melody_for(result, line) == melody
+
+  // No other line's melody changes, whether it's in the words or only in the tune.
+  claim every other in 0..max(tune.size, line_count) {
+    if other != line and not tune.is_empty() {
+      melody_for(result, other) == melody_for(tune, other)
+    }
+  }
+
   count = max(tune.size, max(line_count, line + 1))
   List.filled_by(count, at => if at != line and melody_for(tune, at) is some(it) {
     it
@@ -39,8 +56,24 @@ pub fn with_melody(tune: [Melody], line: Size, melody: Melody, line_count: Size)
 
 // The lines go as far as the phrases do, and phrases that are left over become one more line.
 pub fn cut_into_lines(phrases: [Phrase], sizes: [LineSize]) -> Tune {
+  require have_notes(phrases)
+  claim joined(result) == phrases
+  claim result.size <= sizes.size + 1
+  claim every line in 0..result.size - 1 { result[line].size == sizes[line] }
+  claim if phrases.size >= total(sizes) {
+    result.size >= sizes.size and every line, size in sizes { result[line].size == size }
+  }
+
   var tune = List<Melody>(), rest = phrases
   while not rest.is_empty() {
+    invariant joined(tune) + rest == phrases and have_notes(rest)
+    invariant tune.size <= sizes.size + Int(rest.is_empty())
+    invariant every line in 0..tune.size - Int(rest.is_empty()) { tune[line].size == sizes[line] }
+    invariant if phrases.size >= total(sizes) {
+      rest.size >= total(sizes[min(tune.size, sizes.size)..])
+        and every line in 0..min(tune.size, sizes.size) { tune[line].size == sizes[line] }
+    }
+
     size = min(sizes.get(tune.size) else rest.size, rest.size)
     tune.push(rest[..size].list())
     rest = rest[size..]
@@ -51,9 +84,24 @@ pub fn cut_into_lines(phrases: [Phrase], sizes: [LineSize]) -> Tune {
 
 // Deals out a phrase to each syllable, going round if they run out.
 pub fn fit_note_for_note(phrases: [Phrase], sizes: [LineSize]) -> Tune {
+  require have_notes(phrases)
+
+  spec dealt = joined(result)
+
+  // No phrase is lost, and no line is left to mark.
+  claim if not phrases.is_empty() {
+    dealt.size == max(phrases.size, total(sizes))
+      and (every at, phrase in dealt { phrase == phrases[at % phrases.size] })
+      and result.size >= sizes.size
+      and every line, size in sizes { result[line].size == size }
+  }
+
   if phrases.is_empty() { return [] }
   count = max(phrases.size, sizes.sum(it => Int(it)))
-  cut_into_lines(List.filled_by(count, at => phrases[at % phrases.size]), sizes)
+  var round = List<Phrase>()
+  for at in 0..count { round.push(phrases[at % phrases.size]) }
+
+  cut_into_lines(round, sizes)
 }
 
 // Each letter stands at its pitch, and capitals are the upper octave.
