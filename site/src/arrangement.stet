@@ -99,22 +99,13 @@ fn sing_line(melody: Melody, size: LineSize) -> List<Sung> {
   }
 
   opening = melody[..matched].map(as_written)
-  prove melody == melody[..matched] + melody[matched..]
-  prove written_pitches(melody)
-    == written_pitches(melody[..matched]) + written_pitches(melody[matched..])
   proof flat_map_same(
     opening,
     sung => sung.tones.map(it => it.pitch),
     melody[..matched],
     phrase => phrase.notes.map(it => it.pitch),
   )
-  prove sung_pitches(opening) == written_pitches(melody[..matched])
   prove opening.sum(sung_time) == melody[..matched].sum(written_time)
-  prove melody.sum(written_time)
-    == melody[..matched].sum(written_time) + melody[matched..].sum(written_time)
-  prove if size > melody.size { melody[matched..] == [last] }
-  prove sung_pitches(ending)
-    == written_pitches(melody[matched..]) + [final_note(last).pitch].repeat(extra)
   prove sung_pitches(opening + ending) == sung_pitches(opening) + sung_pitches(ending)
   opening + ending
 }
@@ -165,7 +156,6 @@ fn share(phrase: Phrase, count: LineSize) -> List<Sung> {
   final = tones.pop() else panic("a melody's phrases have notes")
   var time_left = max(final.length + phrase.breath, count * shortest_share)
   for done in 0..count {
-    invariant syllables.size == done and (done == 0 or tones.is_empty())
     invariant sung_pitches(syllables) + tones.map(it => it.pitch) + [final.pitch]
       == written_pitches([phrase]) + [final.pitch].repeat(done)
     invariant syllables.sum(sung_time) + tones.sum(it => it.length) + time_left

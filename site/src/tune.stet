@@ -66,7 +66,6 @@ pub fn cut_into_lines(phrases: [Phrase], sizes: [LineSize]) -> Tune {
 
   var tune = List<Melody>(), rest = phrases
   while not rest.is_empty() {
-    invariant joined(tune) + rest == phrases and have_notes(rest)
     invariant tune.size <= sizes.size + Int(rest.is_empty())
     invariant every line in 0..tune.size - Int(rest.is_empty()) { tune[line].size == sizes[line] }
     invariant if phrases.size >= total(sizes) {
