@@ -109,7 +109,10 @@ the word and stays where it is.
 | An overlapping note never advances the lyric | While the singer has a key down, a press only changes the pitch. Any other press begins the next syllable. No release moves the lyric. It's made to jump only by Start over, Back one, a syllable's tile, new words, or a recording's start or end. | Turning keys, pointers, fingers and tunes into presses and releases, and that each jump happens at the right time. |
 | A closing consonant waits for the last key | A syllable's opening, held sound and closing are its spellings' sounds in order, as the dial has them, and all that's typed after the vowel is in the closing. A word with no vowel is held on its first consonant that can be held, or else hummed after its sounds. The singer closes a syllable exactly when its last key is released, with the closing that was kept back. | That the page gives the singer the open song's syllables, and that the voice and the mouth follow the cues. |
 | No control gets around those two | In every handler, the speaker and the mouth get only cues that the singer gave, and the singer lets the chart sound only when no key is down. A single key is released only by the handlers for a key or pointer coming up, and by a tune. Your keys are released together only by the first exception below. | That those run on the right events, that each cue is passed on once and in order, that there's only ever one singer on the stage, and that a tune waits for you and releases only its own keys. |
-| What was replaced can be brought back | A recording or Restore keeps just what it replaces, by the rules above. Bringing that back is a swap, which touches nothing else in the song. Typing and Respell leave what's kept alone. An Undo that comes at once leaves the song just as it was. | That each control asks for the right change to the right song, that it's saved, when the buttons show and can be pressed, and an Undo that follows another change. |
+| Each line keeps its melody | For any melody and number of syllables, a line has notes for each syllable, and has every note of its melody in order, with extra syllables on the final pitch. Their shares are even to a millisecond, and the line takes its melody's time, unless a share would be under a quarter of a second. A syllable's notes depend only on its place in its line, that line's number of syllables and its melody. Typing and Respell never change the tune, so the same words are sung as before. | Where the typed lines end, the marks, that Listen, Hand it down and the stars use those notes, and that the saved sound has the same ones. |
+| Recording a line changes no other | If the song has a tune, the line gets its new melody, and every other line of the words or the tune keeps the one that it had, even where the tune was going round. | That the right line is recorded, that no control leaves it, and when the recording ends. |
+| Fit note for note loses nothing | It deals out all the tune's notes in order, going round only as far as the words need, and each line of words gets one for each syllable. | When the button shows, that a tune's lines are saved, and that an old tune is fitted once. |
+| What was replaced can be brought back | A recording, Fit note for note or Restore keeps just what it replaces, by the rules above. Bringing that back is a swap, which touches nothing else in the song. Typing and Respell leave what's kept alone. An Undo that comes at once leaves the song just as it was. | That each control asks for the right change to the right song, that it's saved, when the buttons show and can be pressed, and an Undo that follows another change. |
 | A note that's taken back isn't recorded | Taking back erases just the notes from that syllable on, and a key that's still held adds nothing afterwards. Only Back one, Start over and a syllable's tile can take notes back. | That they do, from the right syllable, and that what's left is what's saved. |
 | The dial swaps sounds gradually | With the dial at "You", nothing changes. Each notch exchanges just its own pair of sounds. Vowels stay vowels, consonants stay consonants, and no two sounds merge. A changed sound is written in its own spelling, and the rest stay as typed. | That the page sings and shows the notch that it's at. |
 
@@ -121,15 +124,16 @@ The two rules about keys have two exceptions:
 - **Pressing a key while a tune plays stops the tune,** which releases its own key first. So you take
   over at the next syllable, and don't overlap its note.
 
-The proofs about handlers assume Stet's model of a page, which is experimental. No proof says that
-a call won't panic, and none of these rules is left to a check at run time.
+The proofs about handlers assume Stet's model of a page, which is experimental. Only working out a
+change to a song is proved never to panic, and none of these rules is left to a check at run time.
 
 The synthesizer, the speaker, the mouth, playback, respelling, saving and the rest of recording are
 only tested, except that a song is proved to be refused as a file just when its cues and tail pass
 ten minutes.
 Held keys are tried against the stage's controls, the chart and the editor, in long drawn sessions.
 Undo is tried on every pair of changes, in one tab and in two. What a song keeps is compared with a
-model, in drawn sessions over two songs and two tabs, and so are drawn recordings.
+model, in drawn sessions over two songs and two tabs, and so are drawn recordings, of a whole tune
+and of one line.
 Respelling is tried on generated lyrics, and on every known word with every placing of hyphens.
 
 test/live_speaker.py listens to the built page in Chromium, and checks the pitch and the silences of
@@ -168,6 +172,21 @@ The voice's pitch, loudness and spectrum were measured, but nobody has yet judge
   none. With them it puts back the earlier version that the change pushed out, so an undone recording
   isn't kept.
 - Restore can't be pressed during a recording.
+- A pitch's time includes the breath after it. Extra syllables that follow a slur share only its last
+  note. Each share is at least a quarter of a second, and at least half of it is sung.
+- A vowel that carries leftover notes is held through the breaths between them. A pitch that it
+  repeats is simply held, and gets no ☆.
+- A recording has the lines of the words that its last note was played on, even if typing ends it.
+- While a line is being recorded, a click on an earlier line takes back all its notes, as Start over
+  does. A click on a later line goes as far as you've played.
+- Recording a line writes out a tune that was going round, for as many lines as the words have. Lines
+  that you add later go round that longer tune.
+- If another tab changes the words, a line's recording keeps its position, and goes back to that
+  line's first syllable. If the line has gone, keys aren't recorded, and **Done** keeps what you'd
+  played for when it's back. If another tab undoes the only tune, every line gets the new melody.
+- An old tune whose saved words are blank becomes one line.
+- A tab that's still running the page from before tunes had lines can read your songs, but drops the
+  lines when it saves. They're then fitted like any old tune.
 - A recording shortens a pause to 1.2 seconds, and a note to ten.
 
 ## The code
@@ -178,12 +197,13 @@ It's all in site/src. Only the files in the last two rows have page state or vie
 |-|-|
 | The rules | sounds, spelling, syllables, singer, generations |
 | The voice | shapes, gestures, tract, filters, voice, sound_file |
-| Songs, and help with spelling | tune, songs, revisions, recording, flags, respelling |
+| Songs, and help with spelling | lines, tune, arrangement, songs, saved_song, revisions, recording, flags, respelling |
 | The page's state | songbook, performance, playback, recorder, speaker |
 | Its views | app, stage, moon, mouth, dial, lyric, piano, controls, desk, editor, chart |
 
 app.stet has the claims about every handler.
 keyboard.stet has the piano's layout, and steps.tests has the steps that page tests share.
+line_by_line.tests and line_recording.tests try a tune's lines on the page.
 
 The page uses Stet's look, tabs, toasts, shortcuts and icons. It leaves extra/data_table, because the
 chart is a set of buttons with no columns to sort, and tooltips, because every control is labeled.

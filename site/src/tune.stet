@@ -47,10 +47,8 @@ pub fn with_melody(tune: [Melody], line: Size, melody: Melody, line_count: Size)
   }
 
   count = max(tune.size, max(line_count, line + 1))
-  List.filled_by(count, at => if at != line and melody_for(tune, at) is some(it) {
-    it
-  } else {
-    melody
+  List.filled_by(count, at => {
+    if at != line and melody_for(tune, at) is some(kept) { kept } else { melody }
   })
 }
 
