@@ -18,6 +18,7 @@ sound needs https or localhost.
 - **Play** on the piano, or on the keys from A to '. A ★ marks the melody's next note. Overlap two
   keys, or slide between them, to carry one vowel across both, as a ☆ suggests. Backspace goes back
   a syllable, Escape starts over, and clicking a syllable goes to it.
+- **Touch the moon** to sing with one thumb. You set the pace, and it finds the notes.
 - **Type** by the chart, whose tiles sing when they're pressed. A hyphen chooses where a word splits.
   **Respell** converts common English words, such as "love" to "luv".
 - **Turn the dial** to hear the song as a descendant would sing it. Each of twelve generations swaps
@@ -29,6 +30,26 @@ sound needs https or localhost.
 - **Take back a note** as you record. Back one, Start over or a click on an earlier syllable erases the
   notes from that syllable on. A key that's still held sings on, but isn't recorded.
 - **Bring back earlier words** and **Bring back earlier tune** return what was last replaced.
+
+## Touch the moon to sing
+
+Pressing the moon's face, with a finger or the mouse's main button, sings the underlined syllable on
+the ★'s note, and the underline moves on. The syllable lasts until you let go, even if you drift off
+the face. So tapping through a song sings each syllable once, in order, and begins each on the note
+that Listen gives it. It never changes your words or your tune.
+
+- If the syllable has more notes, as a ☆ shows, the moon goes through them in the tune's own time,
+  and stays on the last. Letting go sooner skips the rest.
+- In other ways the moon is a key. The piano shows its note, and the mouth, the voice and the dial
+  work as usual. It takes over from Listen or Hand it down, hums if there are no words, and starts
+  again after the last syllable. It has no key on the computer's keyboard.
+- **An overlapping press never advances the lyric,** even on the moon. While a key is held, the moon
+  carries that syllable's vowel through that syllable's notes. A key that's pressed while the moon is
+  held bends the note, until it's let go or the moon moves to another. A second finger on the moon
+  joins the first, and the syllable ends when both have gone.
+- It does nothing if the song has no tune, or while something is being recorded. At all other times
+  the page says "Touch the moon to sing", and the moon looks pressable under the mouse.
+- A long press or quick taps on the face don't scroll, zoom, select or open a menu.
 
 ## Each line keeps its melody
 
