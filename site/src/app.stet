@@ -3,6 +3,7 @@ import widgets/shortcuts
 import widgets/toasts
 import ./desk { Desk }
 import ./lyric
+import ./moon
 import ./mouth
 import ./performance
 import ./piano
@@ -24,6 +25,7 @@ claim before mouth.follow(cue) { is_from_singer(cue) }
 claim never uses Singer.release except [
   piano.key_up,
   piano.pointer_up,
+  moon.pointer_up,
   performance.release_tune_note,
 ]
 

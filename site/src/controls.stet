@@ -34,7 +34,7 @@ fn record_line() {
 }
 
 pub view Controls() {
-  can_play = not songbook.song.tune.is_empty() and not recorder.is_recording
+  can_play = playback.can_play
 
   <div class="controls">
     <PlayButton how={:once} label="Listen" class="primary" disabled={not can_play}/>

@@ -1,5 +1,7 @@
 svg { width: 100%; height: 100%; min-height: 0; overflow: visible; pointer-events: none }
 
+.face { pointer-events: auto }
+
 .star { fill: var(--moonlight); opacity: 0.3; transition: opacity 1.5s }
 .star.lit { opacity: 1; transition-duration: 0.1s }
 .glow { opacity: 0.35; transition: opacity 0.8s }

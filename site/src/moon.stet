@@ -1,6 +1,7 @@
-// The singer's face, among the stars.
+// The singer's face, among the stars. It's also a key, which finds its own notes.
 import ./mouth { Mouth }
 import ./performance
+import ./playback
 
 // Each star's x, y and size. Each note lights one of them.
 const stars = [
@@ -8,6 +9,17 @@ const stars = [
   (-120.0, -112.0, 0.6), (140.0, -100.0, 0.8), (190.0, -45.0, 0.45), (165.0, 35.0, 1.1),
   (150.0, 105.0, 0.55),
 ]
+
+fn touch(pointer: Int) {
+  if not playback.can_play { return }
+
+  // A tune lets go first, so that the ★ moves on from its syllable to the underlined one.
+  playback.stop()
+  sung = performance.notes_for(performance.current) else return
+  performance.press(:moon(pointer), sung.tones[0].pitch)
+}
+
+fn pointer_up(pointer: Int) { performance.release(:moon(pointer)) }
 
 pub view Moon() {
   <svg viewBox="-120 -125 240 250" role="img" aria-label="The moon, whose mouth forms each sound">
@@ -39,7 +51,16 @@ view Face() {
 
   <circle class="glow" class.bright={@is_singing} r="160" fill="url(#glow)"/>
   <g class="swaying" style.rotate="{-@lift * 0.7}deg">
-    <circle r="104" fill="url(#moon-skin)"/>
+    // Having a handler for moves makes it follow a pointer that drifts off it.
+    <circle
+      class="face"
+      r="104"
+      fill="url(#moon-skin)"
+      on.pointerdown={if event.button == 0 { touch(event.id) }}
+      on.pointermove={}
+      on.pointerup={pointer_up(event.id)}
+      on.pointercancel={pointer_up(event.id)}
+    />
     <g fill="#d9ab5c" opacity="0.3">
       <circle cx="42" cy="-72" r="13"/>
       <circle cx="68" cy="-54" r="6"/>

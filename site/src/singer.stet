@@ -9,7 +9,7 @@ pub const key_count = 18
 pub type Pitch = Int where 0 <= it < key_count
 
 // Whatever is holding a note down. Two fingers may hold the same note.
-pub type Finger = key(code: Text) | pointer(id: Int) | tune(note: Int)
+pub type Finger = key(code: Text) | pointer(id: Int) | moon(pointer: Int) | tune(note: Int)
 
 // Fingers that can be lifted together. A person has the computer's keyboard, and the pointers too.
 pub type Group = keyboard | person | tune
@@ -20,7 +20,7 @@ pub fn Finger.is_in(self, group: Group) -> Bool {
 
   match self {
     :key(_) => group is :keyboard | :person
-    :pointer(_) => group == :person
+    :pointer(_) | :moon(_) => group == :person
     :tune(_) => group == :tune
   }
 }

@@ -1,0 +1,129 @@
+import test_tabs { BrowserTab, css, open_tab, wait }
+import ./speaker { Speaker }
+import ./steps {
+  SilentSpeaker, heard, keys_down, listen, mouth_shapes, open_with, record, sounding, upcoming,
+  write,
+}
+
+with test_tabs, Speaker = SilentSpeaker {}
+
+const face = css(".face")
+
+fn open_page() -> BrowserTab {
+  tab = open_tab("/")
+  tab.set_frame_rate(2)
+  tab
+}
+
+fn tap_moon(tab: BrowserTab, times: Int = 1) {
+  for _ in 0..times { tab.click(face) }
+}
+
+fn hold_moon(tab: BrowserTab) {
+  tab.hover(face)
+  tab.pointer_down()
+}
+
+test "taps at any pace sing the tune, and pick it up again after a key" {
+  tab = open_page()
+  for pause in [0ms, 3s, 40ms, 0ms, 700ms, 10s, 0ms] {
+    tap_moon(tab)
+    wait(pause)
+  }
+
+  expect heard() == "twi0ng ku0l twi7ng ku7l li9 tu9l star7 " and upcoming(tab) == ["How"]
+  tab.press("k")
+  tap_moon(tab)
+  expect heard().ends_with("star7 how12 igh5 ")
+}
+
+test "a syllable is held until the mouse lets go, even off the face" {
+  tab = open_page()
+  hold_moon(tab)
+  tab.point_at(css(".piano"), 300.0, 120.0)
+  wait(5s)
+  expect heard() == "twi0" and keys_down(tab) == ["A"] and sounding(tab) == ["Twing"]
+  tab.pointer_up()
+  expect heard() == "twi0ng " and keys_down(tab) == [] and upcoming(tab) == ["kul,"]
+}
+
+test "the right button sings nothing" {
+  tab = open_page()
+  tab.right_click(face)
+  expect heard() == "" and upcoming(tab) == ["Twing"]
+}
+
+test "the sky around the face sings nothing" {
+  tab = open_page()
+  box = tab.bounding_box(face)
+  sky = tab.bounding_box(css(".sky"))
+  tab.point_at(css(".sky"), box.x - sky.x + 10.0, box.y - sky.y + 10.0)
+  tab.pointer_down()
+  expect heard() == ""
+}
+
+test "the dial and the voice work as they do for a key" {
+  tab = open_page()
+  tab.press_in("Generation", "right")
+  tab.click("Deep")
+  tap_moon(tab, times: 2)
+  expect heard() == "twi0ng ko0l " and Speaker.play.calls.all(it => it.args.timbre == :deep)
+}
+
+test "the lips don't close until the moon is let go" {
+  tab = open_with("sleep")
+  hold_moon(tab)
+  expect mouth_shapes(tab) == ["behind_teeth", "l", "ee"]
+  tab.pointer_up()
+  expect mouth_shapes(tab) == ["lips", "rest"]
+}
+
+test "the moon takes over from a tune, on the underlined syllable's note" {
+  tab = open_page()
+  button = each("Listen", "Hand it down")
+  tab.click(button)
+
+  // The first is during "kul", and the second is in the breath after it.
+  wait(each(1s, 1200ms))
+  tap_moon(tab)
+  wait(5s)
+  expect heard() == "twi0ng ku0l twi7ng " and tab.is_visible(button)
+}
+
+test "the moon needs a tune, goes round it, and keeps out of a recording" {
+  tab = open_page()
+  tab.click("My own")
+  write(tab, "guud night")
+  tap_moon(tab)
+  expect heard() == "" and upcoming(tab) == ["guud"]
+  record(tab, "as")
+  tap_moon(tab, times: 3)
+  expect heard().strip_prefix("guu0d nigh2t ") == "guu0d nigh2t guu0d "
+
+  before = (heard(), tab.stored(:local, "songbook"))
+  tab.click(each("Record this line", "Record a tune"))
+  tap_moon(tab)
+  expect upcoming(tab) == ["guud"]
+  tab.click("Done")
+  expect (heard(), tab.stored(:local, "songbook")) == before and listen(tab) == "AS"
+}
+
+test "with no words, the moon hums the tune" {
+  tab = open_with("")
+  tap_moon(tab, times: 3)
+  expect heard() == "m0 m0 m7 "
+}
+
+test "a finger's syllable ends when it lifts or is canceled, or the window is left" {
+  tab = open_page()
+  tab.finger_down(face, 80.0, 80.0)
+  tab.press("meta")
+  expect heard() == "twi0"
+  match each("lift", "cancel", "leave") {
+    "lift" => tab.finger_up()
+    "cancel" => tab.cancel_touch()
+    else => tab.hide()
+  }
+
+  expect heard() == "twi0ng "
+}
