@@ -49,6 +49,7 @@ claim never uses Recording.take_back except [stage.run, lyric.SyllableTile]
 
 spec fn is_from_singer(cue: Cue) -> Bool {
   Singer.press returned cue
+    or Singer.slide returned some(cue)
     or Singer.release returned some(cue)
     or Singer.release_all returned some(cue)
     or Singer.aside returned some(cue)

@@ -1,4 +1,5 @@
 // The singer's face, among the stars. It's also a key, which finds its own notes.
+import ./arrangement { Tone }
 import ./mouth { Mouth }
 import ./performance
 import ./playback
@@ -10,13 +11,29 @@ const stars = [
   (150.0, 105.0, 0.55),
 ]
 
+live touches = performance.singer.touches.filter(it => it.finger is :moon(_))
+
 fn touch(pointer: Int) {
   if not playback.can_play { return }
 
   // A tune lets go first, so that the ★ moves on from its syllable to the underlined one.
   playback.stop()
-  sung = performance.notes_for(performance.current) else return
-  performance.press(:moon(pointer), sung.tones[0].pitch)
+  if @touches.last() is some(held) {
+    // A second finger joins the first, wherever that has got to.
+    performance.press(:moon(pointer), held.pitch)
+  } else if performance.notes_for(performance.current) is some(sung) {
+    performance.press(:moon(pointer), sung.tones[0].pitch)
+    carry_vowel(sung.tones)
+  }
+}
+
+action carry_vowel(tones: List<Tone>) {
+  restart if running
+
+  for at in 1..tones.size {
+    await sleep(Duration.from_ms(tones[at - 1].length))
+    for held in copy @touches { performance.slide(held.finger, tones[at].pitch) }
+  }
 }
 
 fn pointer_up(pointer: Int) { performance.release(:moon(pointer)) }

@@ -1,8 +1,8 @@
 import test_tabs { BrowserTab, css, open_tab, wait }
 import ./speaker { Speaker }
 import ./steps {
-  SilentSpeaker, heard, keys_down, listen, mouth_shapes, open_with, record, sounding, upcoming,
-  write,
+  SilentSpeaker, heard, keys_down, listen, mouth_shapes, open_twinkle, open_with, record, sounding,
+  upcoming, write,
 }
 
 with test_tabs, Speaker = SilentSpeaker {}
@@ -126,4 +126,131 @@ test "a finger's syllable ends when it lifts or is canceled, or the window is le
   }
 
   expect heard() == "twi0ng "
+}
+
+// Here "moon" carries H for two beats, and then G.
+fn open_at_slur() -> BrowserTab {
+  tab = open_twinkle("Twingkul, twingkul, moon,")
+  tab.click(css(".syllable", text: "moon,"))
+  tab
+}
+
+test "a held moon goes through a syllable's notes in time, and stays on the last" {
+  tab = open_at_slur()
+  hold_moon(tab)
+  wait(1270ms)
+  expect heard() == "moo9" and keys_down(tab) == ["H"]
+  wait(20ms)
+  expect heard() == "moo9~7" and keys_down(tab) == ["G"]
+  wait(2710ms)
+  expect heard() == "moo9~7" and keys_down(tab) == ["G"]
+  tab.pointer_up()
+  expect heard() == "moo9~7n "
+}
+
+test "letting go sooner skips the other notes" {
+  tab = open_at_slur()
+  hold_moon(tab)
+  wait(500ms)
+  tab.pointer_up()
+  wait(4s)
+  expect heard() == "moo9n " and upcoming(tab) == ["How"] and keys_down(tab) == []
+  tap_moon(tab)
+  expect heard() == "moo9n how5 "
+}
+
+test "leaving the window skips them too, though the mouse is still down" {
+  tab = open_at_slur()
+  hold_moon(tab)
+  tab.hide()
+  tab.show()
+  wait(4s)
+  expect heard() == "moo9n " and keys_down(tab) == []
+}
+
+test "skipped notes don't stray into the next syllable" {
+  tab = open_at_slur()
+  tap_moon(tab)
+  if each(false, true) { hold_moon(tab) } else { tab.key_down("f") }
+  wait(4s)
+  expect heard() == "moo9n how5"
+}
+
+test "each of a slur's notes has its own length" {
+  tab = open_page()
+  tab.click("My own")
+  write(tab, "moon")
+  tab.click("Record a tune")
+  for (key, time) in [("a", 300ms), ("g", 900ms), ("d", 200ms)] {
+    tab.key_down(key)
+    wait(time)
+  }
+
+  for key in ["a", "g", "d"] { tab.key_up(key) }
+  hold_moon(tab)
+  for (time, key) in [(290ms, "A"), (20ms, "G"), (880ms, "G"), (20ms, "D"), (5s, "D")] {
+    wait(time)
+    expect keys_down(tab) == [key]
+  }
+}
+
+test "a second finger joins the first, and the syllable ends when both have gone" {
+  tab = open_at_slur()
+  tab.finger_down(face, 80.0, 80.0)
+  wait(1s)
+  tab.finger_down(face, 120.0, 120.0, finger: 2)
+  is_first_lifted = each(false, true)
+  if is_first_lifted { tab.finger_up() }
+  wait(300ms)
+  expect keys_down(tab) == ["G"] and sounding(tab) == ["moon,"] and upcoming(tab) == ["How"]
+  if not is_first_lifted { tab.finger_up() }
+  tab.finger_down(face, 80.0, 80.0)
+  tab.finger_up(finger: 2)
+  expect keys_down(tab) == ["G"] and sounding(tab) == ["moon,"]
+  tab.finger_up()
+  expect heard().ends_with("~7n ") and upcoming(tab) == ["How"]
+}
+
+test "the moon doesn't advance the lyric under a held key" {
+  tab = open_at_slur()
+  tab.key_down("k")
+  hold_moon(tab)
+  wait(2s)
+  tab.pointer_up()
+  expect heard() == "moo12~9~7~12" and upcoming(tab) == ["How"]
+  tab.key_up("k")
+  expect heard() == "moo12~9~7~12n "
+}
+
+test "a key bends the moon's note, until the moon moves to another" {
+  tab = open_at_slur()
+  hold_moon(tab)
+  tab.key_down("k")
+  wait(1s)
+  expect heard() == "moo9~12"
+  wait(1s)
+  tab.pointer_up()
+  expect heard() == "moo9~12~7~12" and upcoming(tab) == ["How"]
+}
+
+test "a tune waits for the moon, through all of its notes" {
+  tab = open_at_slur()
+  hold_moon(tab)
+  tab.press_in("Listen", "enter")
+  wait(2s)
+  expect heard() == "moo9~7" and tab.is_visible("Pause")
+  tab.pointer_up()
+  expect heard() == "moo9~7n how5"
+}
+
+test "a recording that starts while the moon is held gets none of its notes" {
+  tab = open_at_slur()
+  tune = tab.stored(:local, "songbook")
+  hold_moon(tab)
+  tab.press_in(each("Record a tune", "Record this line"), "enter")
+  wait(2s)
+  tab.press("k")
+  tab.pointer_up()
+  tab.click("Done")
+  expect heard() == "moo9~7~12~7n " and tab.stored(:local, "songbook") == tune
 }

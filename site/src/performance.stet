@@ -50,6 +50,11 @@ pub fn press(finger: Finger, pitch: Pitch) {
   perform(@singer.press(finger, pitch, @lyric))
 }
 
+// This is no new press, so a tune that's waiting goes on waiting.
+pub fn slide(finger: Finger, pitch: Pitch) {
+  if @singer.slide(finger, pitch) is some(cue) { perform(cue) }
+}
+
 pub fn release(finger: Finger) {
   claim never uses Singer.move_to except [recorder.finish]
 

@@ -92,6 +92,21 @@ pub fn Singer.press(edit self, finger: Finger, pitch: Pitch, lyric: [Parts]) -> 
   :begin(parts.opening, parts.held, pitch)
 }
 
+// Unlike a press, this can't begin a syllable, so it's safe to call after the finger may have gone.
+pub fn Singer.slide(edit self, finger: Finger, pitch: Pitch) -> Cue? {
+  spec moves = old @touches.any(it => it.finger == finger and it.pitch != pitch)
+
+  claim if moves { result == :glide(pitch) } else { result is none and identical(self, old self) }
+  claim if moves {
+    @touches == old @touches.filter(it => it.finger != finger) + [Touch { finger, pitch }]
+  }
+
+  claim @place == old @place and @closing == old @closing
+
+  if not @touches.any(it => it.finger == finger and it.pitch != pitch) { return none }
+  @press(finger, pitch, [])
+}
+
 pub fn Singer.release(edit self, finger: Finger) -> Cue? {
   spec was_down = old @touches.any(it => it.finger == finger)
   spec was_last = old @touches.size > 0 and old @touches.all(it => it.finger == finger)

@@ -33,6 +33,15 @@ test "a finger that slides to another key needs only one release" {
   expect singer.release(thumb) is none
 }
 
+test "a slide moves only a finger that's down, and only to another note" {
+  var singer = Singer()
+  expect singer.slide(thumb, 2) is none and singer == Singer()
+  _ = singer.press(thumb, 0, sleep_tight)
+  expect singer.slide(thumb, 0) is none and singer.slide(pinkie, 2) is none
+  expect singer.slide(thumb, 2) == :glide(2)
+  expect singer.release(thumb) == :finish([:p]) and singer.place == 1
+}
+
 test "with no words, the singer hums" {
   var singer = Singer()
   expect singer.press(thumb, 5, []) == :begin([], :m, 5)
