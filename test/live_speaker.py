@@ -2,6 +2,7 @@
 """Plays the built page in Chromium, and listens to what it sends to the loudspeakers.
 
 Stet's page tests can't hear, so they fake the speaker. This is the one test of the real one.
+Nor do their fingers scroll or zoom, so this also touches the moon on a phone's screen.
 """
 import functools
 import http.server
@@ -82,7 +83,7 @@ class Browser:
             if reply.get("id") == self.last_id:
                 return reply["result"] if "result" in reply else sys.exit(f"{method}: {reply}")
 
-    def open(self, words, setup=""):
+    def open(self, words, setup="", tune=()):
         """Opens the page as for the first time, so that the browser hasn't yet allowed sound."""
         if self.session:
             self.call("Page.close")
@@ -90,7 +91,7 @@ class Browser:
         context = self.call("Target.createBrowserContext")
         tab = self.call("Target.createTarget", url="about:blank", **context)
         self.session = self.call("Target.attachToTarget", flatten=True, **tab)
-        saved = json.dumps({"last_opened": "own", "changed": {"own": {"words": words, "tune": []}}})
+        saved = json.dumps({"last_opened": "own", "changed": {"own": {"words": words, "tune": tune}}})
         self.call("Page.enable")
         self.call(
             "Page.addScriptToEvaluateOnNewDocument",
@@ -107,6 +108,25 @@ class Browser:
         for sign, letter in moves.split():
             kind = "keyDown" if sign == "+" else "keyUp"
             self.call("Input.dispatchKeyEvent", type=kind, key=letter, code=f"Key{letter.upper()}")
+
+    def become_phone(self):
+        self.call("Emulation.setDeviceMetricsOverride",
+                  width=390, height=600, deviceScaleFactor=1, mobile=True)
+        self.call("Emulation.setTouchEmulationEnabled", enabled=True)
+        self.expect("a phone's width", "innerWidth", lambda it: it == 390)
+
+    def box(self, selector):
+        return self.evaluate(f"document.querySelector('{selector}').getBoundingClientRect().toJSON()")
+
+    def touch(self, kind, *points):
+        self.call("Input.dispatchTouchEvent", type=f"touch{kind}",
+                  touchPoints=[{"x": x, "y": y, "id": at} for at, (x, y) in enumerate(points)])
+
+    def drag_up(self, x, y):
+        """Leaves the finger down."""
+        self.touch("Start", (x, y))
+        for rise in range(10, 101, 10):
+            self.touch("Move", (x, y - rise))
 
     def expect(self, what, code, is_right):
         """Waits for an answer that's right, and stays right, so that one in passing won't do."""
@@ -180,6 +200,57 @@ def a_browser_with_no_sound_says_so_and_still_plays(browser):
     browser.expect("moon", "document.querySelector('.sounding')?.textContent", lambda it: it == "moon")
 
 
+def open_on_phone(browser):
+    """Gives the middle of the moon's face. Its one syllable is carried from A to G."""
+    slur = {"notes": [{"pitch": 0, "length": 200}, {"pitch": 7, "length": 200}], "breath": 100}
+    browser.open("moon", tune=[slur], setup="""
+      window.menus = 0
+      addEventListener('contextmenu', event => window.menus += !event.defaultPrevented)
+    """)
+    browser.become_phone()
+    face = browser.box(".face")
+    return face["x"] + face["width"] / 2, face["y"] + face["height"] / 2
+
+
+def the_moon_sings_until_a_drifting_finger_lifts(browser):
+    x, y = open_on_phone(browser)
+    browser.touch("Start", (x, y))  # A browser allows sound only once a first touch has ended.
+    browser.touch("End")
+    browser.expect_silence()
+    browser.drag_up(x, y)
+    browser.expect_note(SO)
+    browser.touch("End")
+    browser.expect_silence()
+
+
+def touching_the_face_leaves_the_page_still(browser):
+    x, y = open_on_phone(browser)
+    for _ in range(4):
+        browser.touch("Start", (x, y))
+        browser.touch("End")
+    browser.touch("Start", (x, y))
+    time.sleep(1.5)
+    browser.touch("End")
+    browser.drag_up(x, y)
+    browser.touch("End")
+    browser.touch("Start", (x - 10, y), (x + 10, y))
+    for spread in range(20, 101, 10):
+        browser.touch("Move", (x - spread, y), (x + spread, y))
+    browser.touch("End")
+    for button in ["mousePressed", "mouseReleased"]:
+        browser.call("Input.dispatchMouseEvent", type=button, x=x, y=y, button="right", clickCount=1)
+    browser.expect(
+        "no scroll, zoom, selection or menu",
+        "[scrollY, visualViewport.scale, String(getSelection()), menus]",
+        lambda it: it == [0, 1, "", 0],
+    )
+
+    # The sky beside the face still scrolls the page.
+    sky = browser.box(".moon svg")
+    browser.drag_up(sky["left"] + 4, sky["bottom"] - 4)
+    browser.expect("a scroll", "scrollY", lambda it: it > 0)
+
+
 def main():
     names = [os.environ.get("CHROME"), os.environ.get("CHROME_PATH"), "chromium", "google-chrome"]
     program = next(filter(None, (shutil.which(name) for name in names if name)), None)
@@ -198,6 +269,8 @@ def main():
                 keys_played_while_the_voice_loads_are_sung_in_order,
                 the_chosen_voice_is_heard,
                 a_browser_with_no_sound_says_so_and_still_plays,
+                the_moon_sings_until_a_drifting_finger_lifts,
+                touching_the_face_leaves_the_page_still,
             ]:
                 print(test.__name__.replace("_", " "), flush=True)
                 test(browser)

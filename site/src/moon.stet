@@ -39,26 +39,29 @@ action carry_vowel(tones: List<Tone>) {
 fn pointer_up(pointer: Int) { performance.release(:moon(pointer)) }
 
 pub view Moon() {
-  <svg viewBox="-120 -125 240 250" role="img" aria-label="The moon, whose mouth forms each sound">
-    <radialGradient id="glow">
-      <stop offset="0.5" stop-color="#f6d58a" stop-opacity="0.55"/>
-      <stop offset="0.75" stop-color="#f6d58a" stop-opacity="0.14"/>
-      <stop offset="1" stop-color="#f6d58a" stop-opacity="0"/>
-    </radialGradient>
-    <radialGradient id="moon-skin" cx="0.4" cy="0.35" r="0.7">
-      <stop offset="0" stop-color="#fff7dc"/>
-      <stop offset="1" stop-color="#f0cb7e"/>
-    </radialGradient>
-    for i, (x, y, size) in stars key i {
-      <path
-        class="star"
-        class.lit={performance.singer.touches.any(it => it.pitch % stars.size == i)}
-        d="M 0 -9 Q 1 -1 9 0 Q 1 1 0 9 Q -1 1 -9 0 Q -1 -1 0 -9"
-        transform="translate({x} {y}) scale({size})"
-      />
-    }
-    <Face/>
-  </svg>
+  <div class="moon" class.pressable={playback.can_play}>
+    <svg viewBox="-120 -125 240 250" role="img" aria-label="The moon, whose mouth forms each sound">
+      <radialGradient id="glow">
+        <stop offset="0.5" stop-color="#f6d58a" stop-opacity="0.55"/>
+        <stop offset="0.75" stop-color="#f6d58a" stop-opacity="0.14"/>
+        <stop offset="1" stop-color="#f6d58a" stop-opacity="0"/>
+      </radialGradient>
+      <radialGradient id="moon-skin" cx="0.4" cy="0.35" r="0.7">
+        <stop offset="0" stop-color="#fff7dc"/>
+        <stop offset="1" stop-color="#f0cb7e"/>
+      </radialGradient>
+      for i, (x, y, size) in stars key i {
+        <path
+          class="star"
+          class.lit={performance.singer.touches.any(it => it.pitch % stars.size == i)}
+          d="M 0 -9 Q 1 -1 9 0 Q 1 1 0 9 Q -1 1 -9 0 Q -1 -1 0 -9"
+          transform="translate({x} {y}) scale({size})"
+        />
+      }
+      <Face/>
+    </svg>
+    if playback.can_play { <p>"Touch the moon to sing"</p> }
+  </div>
 }
 
 // The moon glows as it sings, and tips its head and lifts its brows for the high notes.
@@ -77,6 +80,7 @@ view Face() {
       on.pointermove={}
       on.pointerup={pointer_up(event.id)}
       on.pointercancel={pointer_up(event.id)}
+      on.contextmenu={event.prevent_default()}
     />
     <g fill="#d9ab5c" opacity="0.3">
       <circle cx="42" cy="-72" r="13"/>

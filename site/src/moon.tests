@@ -8,6 +8,7 @@ import ./steps {
 with test_tabs, Speaker = SilentSpeaker {}
 
 const face = css(".face")
+const invitation = "Touch the moon to sing"
 
 fn open_page() -> BrowserTab {
   tab = open_tab("/")
@@ -253,4 +254,44 @@ test "a recording that starts while the moon is held gets none of its notes" {
   tab.pointer_up()
   tab.click("Done")
   expect heard() == "moo9~7~12~7n " and tab.stored(:local, "songbook") == tune
+}
+
+fn invites(tab: BrowserTab) -> Bool {
+  is_said = tab.is_visible(invitation)
+  expect tab.count(css(".pressable .face")) == Int(is_said)
+  is_said
+}
+
+test "the page invites a press just when one would work" {
+  tab = open_with("")
+  tab.set_frame_rate(2)
+  expect invites(tab)
+  tab.click("Listen")
+  expect invites(tab)
+  tab.click("My own")
+  write(tab, "guud night")
+  expect not invites(tab)
+  record(tab, "as")
+  for button in ["Record this line", "Record a tune"] {
+    expect invites(tab)
+    tab.click(button)
+    expect not invites(tab)
+    tab.click("Done")
+  }
+
+  expect invites(tab)
+}
+
+test "the invitation sits under the face at any width, and doesn't move it" {
+  tab = open_page()
+  for width in [320, 340, 360, 390, 520, 768, 1000, 1280] {
+    tab.resize(width, 800)
+    (moon, words) = (tab.bounding_box(face), tab.bounding_box(css(".moon p")))
+    expect words.y >= moon.y + moon.height and not tab.overflows_horizontally(css(".moon p"))
+    expect tab.bounding_boxes(css("#lyric, .voices, .dial")).all(it => not it.overlaps(words))
+  }
+
+  before = tab.bounding_box(face)
+  tab.click("My own")
+  expect not invites(tab) and tab.bounding_box(face) == before
 }
