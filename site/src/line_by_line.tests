@@ -9,6 +9,7 @@ import ./steps {
 with test_tabs, Speaker = SilentSpeaker {}
 
 test "a first line of any length keeps its time, and the other lines keep their melodies" {
+  set_time_limit(120s)
   (last_words, keys) = each(
     ("litul Rohzee,", "A A G G H H G G"),
     ("litul Ohliveeu,", "A A G G H H G G G G"),

@@ -1,13 +1,13 @@
 import test_tabs { BrowserTab, css, open_tab, wait }
+import ./singer { Cue }
 import ./speaker { Speaker }
 import ./steps {
-  SilentSpeaker, heard, keys_down, listen, mouth_shapes, open_twinkle, open_with, record, sounding,
-  upcoming, write,
+  SilentSpeaker, face, heard, keys_down, listen, listen_by_syllable, mouth_shapes, open_twinkle,
+  open_with, record, sounding, upcoming, write,
 }
 
 with test_tabs, Speaker = SilentSpeaker {}
 
-const face = css(".face")
 const invitation = "Touch the moon to sing"
 
 fn open_page() -> BrowserTab {
@@ -129,15 +129,42 @@ test "a finger's syllable ends when it lifts or is canceled, or the window is le
   expect heard() == "twi0ng "
 }
 
-// Here "moon" carries H for two beats, and then G.
-fn open_at_slur() -> BrowserTab {
-  tab = open_twinkle("Twingkul, twingkul, moon,")
+// How each syllable began and ended, without the notes that it was carried to.
+fn outlines_heard(step: fn()) -> List<Cue> {
+  earlier = Speaker.play.calls.size
+  step()
+  Speaker.play.calls[earlier..].map(it => it.args.cue).filter(it => it is not :glide(_))
+}
+
+test "tapping through a song sings what Listen does, starts again, and changes nothing" {
+  set_time_limit(120s)
+  (title, words, count) = each(
+    ("Brahms", none, 45),
+    ("Rock-a-bye", "moon\n\nla la la la la la la la la la la la\nshh!\nguud night\nsleep", 17),
+    ("Twinkle", "", 42),
+  )
+  tab = open_page()
+  tab.click(title)
+  if words is some(typed) { write(tab, typed) }
+  saved = tab.stored(:local, "songbook")
+  listened = outlines_heard(() => _ = listen_by_syllable(tab))
+  expect listened.size == 2 * count
+  expect outlines_heard(() => tap_moon(tab, times: count + 1)) == listened + listened[..2]
+  expect tab.stored(:local, "songbook") == saved
+}
+
+// Here "moon" carries H for two beats, and then G. The whole song takes seconds to type.
+fn open_at_slur(is_whole: Bool = false) -> BrowserTab {
+  line = "Twingkul, twingkul, moon,"
+  tab = if is_whole { open_twinkle(line) } else { open_with("{line}\nHow igh") }
+  tab.set_frame_rate(1)
   tab.click(css(".syllable", text: "moon,"))
   tab
 }
 
 test "a held moon goes through a syllable's notes in time, and stays on the last" {
-  tab = open_at_slur()
+  set_time_limit(120s)
+  tab = open_at_slur(is_whole: true)
   hold_moon(tab)
   wait(1270ms)
   expect heard() == "moo9" and keys_down(tab) == ["H"]
@@ -150,7 +177,8 @@ test "a held moon goes through a syllable's notes in time, and stays on the last
 }
 
 test "letting go sooner skips the other notes" {
-  tab = open_at_slur()
+  set_time_limit(120s)
+  tab = open_at_slur(is_whole: true)
   hold_moon(tab)
   wait(500ms)
   tab.pointer_up()

@@ -1,6 +1,8 @@
 import random
 import test_tabs { BrowserTab, css, wait }
-import ./steps { SilentSpeaker, fit_button, heard, keys_down, open_with, record, write }
+import ./steps {
+  SilentSpeaker, face, fit_button, heard, keys_down, open_with, record, upcoming, write,
+}
 
 with test_tabs, Speaker = SilentSpeaker {}
 
@@ -27,17 +29,18 @@ type Distraction =
   | pause
 
 // A letter goes down if it's up, and up if it's down.
-type Step = play(Letter) | distract(Distraction) | leave_window
+type Step = play(Letter) | distract(Distraction) | tap_moon | leave_window
 
 // A session needs Chromium, which takes seconds to open. So the test draws a few long ones, where
 // generated parameters would give it hundreds of short ones.
 fn draw_session(seed: Int) -> List<Step> {
   var dice = random.new(u64(seed)), steps = List<Step>()
-  for _ in 0..100 {
-    steps.push(match dice.below(20) {
+  for _ in 0..120 {
+    steps.push(match dice.below(22) {
       0 => :leave_window
       1..=5 => :play(:a)
       6 | 7 => :play(Letter.all[dice.below(Letter.all.size)])
+      8 | 9 => :tap_moon
       else => :distract(Distraction.all[dice.below(Distraction.all.size)])
     })
   }
@@ -121,6 +124,20 @@ test "no control or other key ends a syllable that a finger is holding" {
   expect heard() == "moo0~7~0n "
 }
 
+test "no control ends a syllable that's held on the moon" {
+  set_time_limit(120s)
+  tab = open_with("moon sleep tight")
+  tab.set_frame_rate(2)
+  tab.finger_down(face, 80.0, 80.0)
+  for distraction in Distraction.all.repeat(2) {
+    distract(tab, distraction)
+    expect heard() == "moo0" and keys_down(tab) == ["A"]
+  }
+
+  tab.finger_up()
+  expect heard() == "moo0n "
+}
+
 test "bringing back words or a tune doesn't end a syllable that's held" {
   tab = open_with("moon sleep tight")
   record(tab, "jkl")
@@ -168,6 +185,20 @@ test "amid tunes and controls, a syllable lasts from the first press to the last
       :distract(distraction) => {
         sung = heard_during(() => distract(tab, distraction))
         if not down.is_empty() { expect sung == "" }
+      }
+      :tap_moon => {
+        (shown, place) = (tab.texts(css(".upcoming .sung"))[0], upcoming(tab))
+        is_recording = tab.is_visible("Done")
+        sung = heard_during(() => tab.click(face))
+        if is_recording {
+          expect sung == "" and upcoming(tab) == place
+        } else if down.last() is some(newest) {
+          expect sung.starts_with("~") and sung.ends_with("~{newest.pitch}")
+          expect not sung.contains(" ") and upcoming(tab) == place
+        } else {
+          letters = sung.words().list().last()?.split_in(ascii_set("0123456789")).join("")
+          expect letters == shown and keys_down(tab) == [] and upcoming(tab) != place
+        }
       }
       :leave_window => {
         sung = heard_during(() => {

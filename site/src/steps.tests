@@ -28,6 +28,7 @@ pub fn heard() -> Text {
 
 pub const words_field = "Spell the words the way they sound"
 pub const fit_button = "Fit note for note"
+pub const face = css(".face")
 
 pub fn write(tab: BrowserTab, words: Str) { tab.type(words_field, words) }
 
