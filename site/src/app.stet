@@ -47,6 +47,13 @@ claim never uses Singer.move_to except [
 // Notes are taken back only by Escape, Backspace or a click on a syllable, and never by new words.
 claim never uses Recording.take_back except [stage.run, lyric.SyllableTile]
 
+// The moon begins a syllable on the first note that the tune gives to the ★'s syllable.
+claim before performance.press(finger, pitch) {
+  finger is not :moon(_)
+    or performance.singer.is_singing()
+    or (performance.notes_for(performance.current) is some(sung) and pitch == sung.tones[0].pitch)
+}
+
 spec fn is_from_singer(cue: Cue) -> Bool {
   Singer.press returned cue
     or Singer.slide returned some(cue)

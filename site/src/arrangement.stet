@@ -47,6 +47,10 @@ pub proof fn lines_are_sung_apart(tune: [Melody], sizes: [LineSize], line: Size,
 }
 
 pub fn sing_syllable(tune: [Melody], sizes: [LineSize], syllable: Size) -> Sung? {
+  // With a tune, no syllable is left without a note to begin on.
+  claim (result is none) == (tune.is_empty() or syllable >= total(sizes))
+  claim if result is some(sung) { sung.tones.size > 0 }
+
   (line, offset) = try locate(sizes, syllable)
   sing_line(try melody_for(tune, line), sizes[line])[offset]
 }

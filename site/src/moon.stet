@@ -3,6 +3,7 @@ import ./arrangement { Tone }
 import ./mouth { Mouth }
 import ./performance
 import ./playback
+import ./recorder
 
 // Each star's x, y and size. Each note lights one of them.
 const stars = [
@@ -66,6 +67,9 @@ pub view Moon() {
 
 // The moon glows as it sings, and tips its head and lifts its brows for the high notes.
 view Face() {
+  // Only by ending a recording could it change a song, and it can't be pressed during one.
+  claim never uses Storage.set except [recorder.finish]
+
   live is_singing = mouth.motion.shape() != :rest
   live lift = if @is_singing { mouth.motion.pitch.round() - 5.0 } else { 0.0 }
 

@@ -21,6 +21,9 @@ pub var sounding: Size? = none  // The syllable that's being held.
 pub live upcoming = @singer.next(@lyric.size)
 pub live current = @sounding else @upcoming
 
+// Between syllables, the ★ is for the one that's underlined.
+tested claim @singer.is_singing() or @current == @upcoming
+
 // With no words, each of the tune's phrases is hummed.
 pub live lyric = if songbook.syllables.is_empty() {
   List.filled(songbook.song.tune.sum(it => it.size), hum)
