@@ -51,6 +51,9 @@ that Listen gives it. It never changes your words or your tune.
   the page says "Touch the moon to sing", and the moon looks pressable under the mouse.
 - A long press or quick taps on the face don't scroll, zoom, select or open a menu.
 
+A phone's browser allows no sound until your first touch on the page has ended. So if that touch is on
+the moon or the piano, its syllable is sung briefly as you let go. Tapping a song's name first avoids it.
+
 ## Each line keeps its melody
 
 A line is a typed line that has a syllable. A tune has lines too: those of the words that it was
@@ -130,6 +133,8 @@ the word and stays where it is.
 | An overlapping note never advances the lyric | While the singer has a key down, a press only changes the pitch. Any other press begins the next syllable. No release moves the lyric. It's made to jump only by Start over, Back one, a syllable's tile, new words, or a recording's start or end. | Turning keys, pointers, fingers and tunes into presses and releases, and that each jump happens at the right time. |
 | A closing consonant waits for the last key | A syllable's opening, held sound and closing are its spellings' sounds in order, as the dial has them, and all that's typed after the vowel is in the closing. A word with no vowel is held on its first consonant that can be held, or else hummed after its sounds. The singer closes a syllable exactly when its last key is released, with the closing that was kept back. | That the page gives the singer the open song's syllables, and that the voice and the mouth follow the cues. |
 | No control gets around those two | In every handler, the speaker and the mouth get only cues that the singer gave, and the singer lets the chart sound only when no key is down. A single key is released only by the handlers for a key or pointer coming up, and by a tune. Your keys are released together only by the first exception below. | That those run on the right events, that each cue is passed on once and in order, that there's only ever one singer on the stage, and that a tune waits for you and releases only its own keys. |
+| The moon finds the notes | If the song has a tune, every syllable has a note to begin on. The moon begins a syllable only on the first note that the tune gives to the ★'s syllable, and the singer treats it as any key. Sliding to another note can't begin or close a syllable, or move the lyric. | That a press sings, that the ★'s syllable is then the underlined one, that Listen begins on the same note, and the later notes and their timing. |
+| The moon never changes the words or the tune | Its handlers can't reach what's saved, except by ending a recording. | That it doesn't end one or get into one, and does nothing during one. |
 | Each line keeps its melody | For any melody and number of syllables, a line has notes for each syllable, and has every note of its melody in order, with extra syllables on the final pitch. Their shares are even to a millisecond, and the line takes its melody's time, unless a share would be under a quarter of a second. A syllable's notes depend only on its place in its line, that line's number of syllables and its melody. Typing and Respell never change the tune, so the same words are sung as before. | Where the typed lines end, the marks, that Listen, Hand it down and the stars use those notes, and that the saved sound has the same ones. |
 | Recording a line changes no other | If the song has a tune, the line gets its new melody, and every other line of the words or the tune keeps the one that it had, even where the tune was going round. | That the right line is recorded, that no control leaves it, and when the recording ends. |
 | Fit note for note loses nothing | It deals out all the tune's notes in order, going round only as far as the words need, and each line of words gets one for each syllable. | When the button shows, that a tune's lines are saved, and that an old tune is fitted once. |
@@ -152,16 +157,20 @@ The synthesizer, the speaker, the mouth, playback, respelling, saving and the re
 only tested, except that a song is proved to be refused as a file just when its cues and tail pass
 ten minutes.
 Held keys are tried against the stage's controls, the chart and the editor, in long drawn sessions.
+Tapping the moon through three songs is compared with Listen.
 Undo is tried on every pair of changes, in one tab and in two. What a song keeps is compared with a
 model, in drawn sessions over two songs and two tabs, and so are drawn recordings, of a whole tune
 and of one line.
 Respelling is tried on generated lyrics, and on every known word with every placing of hyphens.
 
 test/live_speaker.py listens to the built page in Chromium, and checks the pitch and the silences of
-what it sends to the loudspeakers. It needs Python 3, and as root it runs Chromium with no sandbox.
+what it sends to the loudspeakers. It also taps, holds, drags and pinches the moon on an emulated
+phone. No real phone has been tried. It needs Python 3, and as root it runs Chromium with no sandbox.
 The voice's pitch, loudness and spectrum were measured, but nobody has yet judged it by ear.
 
 ## Choices where the brief is silent
+
+The owner has accepted the ones about lines.
 
 - Capitals don't matter. Spaces and punctuation stay with a neighboring syllable.
 - A flagged spelling is silent. A "y" is flagged unless a vowel follows it, since in "baby" or "sky"
@@ -187,7 +196,9 @@ The voice's pitch, loudness and spectrum were measured, but nobody has yet judge
 - A recording that ends with no notes leaves the old tune, and says nothing. The time that's spent
   taking a note back isn't recorded.
 - A reload drops an unfinished recording, and the old tune stays.
-- A key cuts short a sound from the chart.
+- A key or the moon cuts short a sound from the chart.
+- A syllable that's held on the moon keeps the notes that it began with, even if the words, the tune
+  or the song change. If a recording starts meanwhile, they're sung but not recorded.
 - Respell, Restore, Fit note for note and a recording each offer **Undo** for ten seconds. It puts back
   only the words or the tune that haven't changed since, in any tab, and goes early only if there are
   none. With them it puts back the earlier version that the change pushed out, so an undone recording
@@ -222,7 +233,7 @@ It's all in site/src. Only the files in the last two rows have page state or vie
 | The page's state | songbook, performance, playback, recorder, speaker |
 | Its views | app, stage, moon, mouth, dial, lyric, piano, controls, desk, editor, chart |
 
-app.stet has the claims about every handler.
+app.stet has the claims about every handler. moon.stet and piano.stet turn touches into presses.
 keyboard.stet has the piano's layout, and steps.tests has the steps that page tests share.
 line_by_line.tests and line_recording.tests try a tune's lines on the page.
 
