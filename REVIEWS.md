@@ -21,8 +21,9 @@ measured the sound without hearing it.
      No notice stays, the song has no tune, and there's no Bring back earlier tune, even after a
      reload. It happened in all of seven tries.
    - It needs the piano at the foot of the screen, and a last key where Undo appears. It also happens
-     with L, with all 42 notes of Twinkle, with Record this line, at 375 × 629, and with F at
-     844 × 390 scrolled down 280 px. It didn't with a mouse, or with the piano 20 px higher.
+     with L, with a 42-note recording over Twinkle, with Record this line, at 375 × 629, and with F
+     at 844 × 390 scrolled down 280 px. It didn't with a mouse, with the piano 20 px higher, or when
+     one key was tapped very fast throughout.
 
 2. **A symbol that "won't be sung" is sung, and pushes the words off their notes.**
    - Input: change Twinkle's first line to "Twingkul / twingkul, litul star,", and tap the moon
