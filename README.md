@@ -125,37 +125,46 @@ the word and stays where it is.
 
 ## The rules that it keeps
 
+"Proved" means for every input. Most of the proofs are about how the page works out an answer.
+**The steps on either side are only tested, for every rule:** that your keys, touches and buttons ask
+for the right thing in the open song, and that the answer is then drawn, sounded and saved. The last
+column lists what else is only tested.
+
 | Rule | Proved | Only tested |
 |-|-|-|
-| The syllables reproduce the typed words | For any text, the syllables' texts join up to it byte for byte. | That the page draws them. It draws none for blank text. |
-| Each key sings one syllable | No syllable is empty, has two vowels or spans two words. Inside a word, each has a vowel, so no consonant takes a key of its own. Nor does punctuation, unless it's all that was typed. Here a hyphen ends a word. | Which side of a break a consonant or a quote falls on. |
-| Unknown spellings are flagged | At each place in the text, the longest spelling that can be read there is sung, by the rules for "y" and "r" below. Any other character is flagged, unless it's on a fixed list of punctuation, which has no letter or digit. The editor's list has every flagged spelling, and no other. | That the flags show, their advice, and which are called invisible. |
-| An overlapping note never advances the lyric | While the singer has a key down, a press only changes the pitch. Any other press begins the next syllable. No release moves the lyric. It's made to jump only by Start over, Back one, a syllable's tile, new words, or a recording's start or end. | Turning keys, pointers, fingers and tunes into presses and releases, and that each jump happens at the right time. |
-| A closing consonant waits for the last key | A syllable's opening, held sound and closing are its spellings' sounds in order, as the dial has them, and all that's typed after the vowel is in the closing. A word with no vowel is held on its first consonant that can be held, or else hummed after its sounds. The singer closes a syllable exactly when its last key is released, with the closing that was kept back. | That the page gives the singer the open song's syllables, and that the voice and the mouth follow the cues. |
-| No control gets around those two | In every handler, the speaker and the mouth get only cues that the singer gave, and the singer lets the chart sound only when no key is down. A single key is released only by the handlers for a key or pointer coming up, and by a tune. Your keys are released together only by the first exception below. | That those run on the right events, that each cue is passed on once and in order, that there's only ever one singer on the stage, and that a tune waits for you and releases only its own keys. |
-| The moon finds the notes | If the song has a tune, every syllable has a note to begin on. The moon begins a syllable only on the first note that the tune gives to the ★'s syllable, and the singer treats it as any key. Sliding to another note can't begin or close a syllable, or move the lyric. | That a press sings, that the ★'s syllable is then the underlined one, that Listen begins on the same note, and the later notes and their timing. |
-| The moon never changes the words or the tune | Its handlers can't reach what's saved, except by ending a recording. | That it doesn't end one or get into one, and does nothing during one. |
-| Each line keeps its melody | For any melody and number of syllables, a line has notes for each syllable, and has every note of its melody in order, with extra syllables on the final pitch. Their shares are even to a millisecond, and the line takes its melody's time, unless a share would be under a quarter of a second. A syllable's notes depend only on its place in its line, that line's number of syllables and its melody. Typing and Respell never change the tune, so the same words are sung as before. | Where the typed lines end, the marks, that Listen, Hand it down and the stars use those notes, and that the saved sound has the same ones. |
-| Recording a line changes no other | If the song has a tune, the line gets its new melody, and every other line of the words or the tune keeps the one that it had, even where the tune was going round. | That the right line is recorded, that no control leaves it, and when the recording ends. |
-| Fit note for note loses nothing | It deals out all the tune's notes in order, going round only as far as the words need, and each line of words gets one for each syllable. | When the button shows, that a tune's lines are saved, and that an old tune is fitted once. |
-| What was replaced can be brought back | A recording, Fit note for note or Restore keeps just what it replaces, by the rules above. Bringing that back is a swap, which touches nothing else in the song. Typing and Respell leave what's kept alone. An Undo that comes at once leaves the song just as it was. | That each control asks for the right change to the right song, that it's saved, when the buttons show and can be pressed, and an Undo that follows another change. |
-| A note that's taken back isn't recorded | Taking back erases just the notes from that syllable on, and a key that's still held adds nothing afterwards. Only Back one, Start over and a syllable's tile can take notes back. | That they do, from the right syllable, and that what's left is what's saved. |
-| The dial swaps sounds gradually | With the dial at "You", nothing changes. Each notch exchanges just its own pair of sounds. Vowels stay vowels, consonants stay consonants, and no two sounds merge. A changed sound is written in its own spelling, and the rest stay as typed. | That the page sings and shows the notch that it's at. |
+| The syllables reproduce the typed words | Joined together, they are exactly what you typed. | That none are drawn for blank text. |
+| Each key sings one syllable | No syllable is empty, has two vowels or spans two words, and a hyphen counts as ending a word. If a word is split, each part has a vowel. Plain punctuation takes no key of its own, unless it's all that you typed. A flagged symbol that stands alone isn't covered, and does take one. | Which side of a break a consonant or a quote falls on. |
+| Unknown spellings are flagged | The text is read by the longest spellings that fit, with the rules for "y" and "r" below. Every other character is flagged, except plain punctuation. The editor's list has just the flagged ones. | The advice, and which are called invisible. |
+| An overlapping note never advances the lyric | While a key is down, another press only changes the pitch. Any other press begins the next syllable, and letting go never moves the lyric. Only Start over, Back one, a click on a syllable, new words or another song, and a recording's start or end can make it jump. | That each jump goes to the right place, at the right time. |
+| A closing consonant waits for the last key | A syllable's sounds come in order, as the dial has them. All that follows the vowel waits until the last key is released, and comes then. A word with no vowel is held on its first consonant that can be held, or else hummed. | |
+| No control gets around those two | The voice and the mouth are told only what those two rules decided, and the chart can't sound while a key is down. A key can be let go only when a key or finger is reported to be up, by a tune, or by the first exception below. | That each sound is passed on once and in order, that the page doesn't forget a held key, and that a tune waits for you and lets go of only its own keys. |
+| The moon finds the notes | If the song has a tune, every syllable has a note to begin on. When no key is down and no tune is sounding, the moon can begin only on the first note that the page looks up for the ★'s syllable. Moving on to a ☆ note can't begin or end a syllable. | That the right notes are looked up, for the underlined syllable, and match Listen. The note when it takes over from a tune. The ☆ notes and their timing. |
+| The moon never changes the words or the tune | Pressing it can't save anything, except by ending a recording. | That it does nothing during a recording, and so never ends one. |
+| Each line keeps its melody | Every syllable gets a note, and a line sings all its melody's notes in order, with extra syllables sharing the final pitch evenly. It takes its melody's time, unless a share would be under a quarter of a second. No line's words affect another's notes, while it stays in the same position. | Where the typed lines end, the marks, and that Listen, Hand it down, the stars and the saved sound use those notes. |
+| Recording a line changes no other | If the song has a tune, the line gets its new melody and every other line keeps its own, even where the tune was going round. | That the right line is recorded, that no control leaves it, and when the recording ends. |
+| Fit note for note loses nothing | It deals out all the tune's notes in order, one to a syllable, and goes round only as far as the words need. | When the button shows, and that an old tune is fitted once. |
+| What was replaced can be brought back | A recording, Fit note for note or Restore keeps what it replaces, as "What a song keeps" says. Bringing it back is a swap that touches nothing else. An Undo that comes at once leaves the song just as it was. | When the buttons show and can be pressed, and an Undo that follows another change. |
+| Typing and Respell leave the tune alone | New words change neither the tune nor the earlier versions. But during a recording they also end it, and it then replaces the tune as any recording does. | That they end a recording. |
+| A note that's taken back isn't recorded | Taking back erases just the notes from that syllable on, and a key that's still held adds nothing afterwards. Only Back one, Start over and a click on a syllable can take notes back. | That the notes you play are written down, and that playing one erases no earlier note. |
+| The dial swaps sounds gradually | At "You", nothing changes. Each notch exchanges just its own pair of sounds. Vowels stay vowels, consonants stay consonants, and no two sounds merge. A changed sound is shown in its own spelling, and the rest stay as typed. | |
+
+Plain punctuation is a space, a tab, a line break, a hyphen, a long dash, or one of
+`, . ; : ! ? … ' ‘ ’ " “ ” ( )`. Any other symbol, such as "/", "[" or an emoji, is flagged.
 
 The two rules about keys have two exceptions:
 
 - **Leaving the window counts as releasing your keys,** even if they're still down. The browser might
   never report their release, and the voice would drone on. Command does the same to the computer's
   keys, but not to the mouse or a finger.
-- **Pressing a key while a tune plays stops the tune,** which releases its own key first. So you take
-  over at the next syllable, and don't overlap its note.
+- **Pressing a key or the moon while a tune plays stops the tune,** which releases its own key first.
+  So you take over at the next syllable, and don't overlap its note.
 
-The proofs about handlers assume Stet's model of a page, which is experimental. Only working out a
-change to a song is proved never to panic, and none of these rules is left to a check at run time.
+The proofs about what a control can do assume Stet's model of a page, which is experimental. Only
+working out a change to a song is proved never to crash.
 
-The synthesizer, the speaker, the mouth, playback, respelling, saving and the rest of recording are
-only tested, except that a song is proved to be refused as a file just when its cues and tail pass
-ten minutes.
+The voice, the mouth, Listen, Respell, saving and the rest of recording are only tested. Save the
+sound is proved to call a song too long just when the length that it works out is over ten minutes.
+
 Held keys are tried against the stage's controls, the chart and the editor, in long drawn sessions.
 Tapping the moon through three songs is compared with Listen.
 Undo is tried on every pair of changes, in one tab and in two. What a song keeps is compared with a
