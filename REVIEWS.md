@@ -63,3 +63,50 @@ These follow README.md, or are the browser's usual behavior. I saw each, and eac
 - **Words that are typed over aren't kept.** Select all of My own, type one letter and reload, and the
   lullaby is gone.
 - **Clicking in the words while a letter key is held** types its repeats into the lyric.
+
+## 2027-01-08, at f3a993f
+
+A second look at the same code, in places that the first review left. I read it all, and drove the
+released page in Chromium from a subfolder. I pressed buttons twice, at several scroll positions and
+sizes, and tapped with a fingertip's width. I tried the browser's own undo and redo, an input method,
+Back after another tab's change, full storage, plain http, a server that fails for a while, high
+contrast, and a processor six times slower. Twinkle's saved sound had all 42 pitches right, in each
+voice and at both ends of the dial. Nothing panicked. Touch was emulated, and I didn't hear the sound.
+The four bugs above weren't tried again, as the code hasn't changed.
+
+### Bug
+
+1. **On a phone, Back one moves the page, so a second tap records a wrong note or erases many.**
+   - Input: open Twinkle on a 390 × 844 touch screen, and don't scroll. Tap Record a tune, and play
+     A A G G. Tap the middle of Back one twice, half a second apart, and then Done.
+   - Right: the tune is A A. README.md says that Back one "erases the notes from that syllable on",
+     and going back two syllables takes two taps.
+   - Seen: the first tap scrolls the page by 42 px, which puts the piano under the finger. The second
+     sings "ti" and records it, and the tune is A A G J. The same happened at 390 × 664, 375 × 553
+     and 360 × 640, with the taps up to a second apart.
+   - Worse, the page can jump the other way. At 390 × 664, tap Record a tune, scroll to 250 px from
+     the top, and play 20 notes. Tap Back one twice, a second apart. The second tap lands on "wut" in
+     the line before, so 11 notes are left where 18 should be. The erased notes can't be brought back.
+   - Start over and Record this line move the page too. Two taps worked at 412 × 785, where the jump
+     is only 20 px, and at the tablet and laptop sizes that I tried.
+
+### For the owner to decide
+
+These are the browser's usual behavior, or could be meant. I saw each.
+
+- **A thumb at the piano's top edge can press Start over,** which erases a recording with no Undo. At
+  390 × 844, record six notes, and tap 5 px inside the top of the black key between "fa" and "so",
+  with a touch that's 32 px wide. Chromium gave the tap to the button, 3 times in 3. It didn't at 9 px
+  inside, or with a 24 px touch. At the keys' bottom edge, the same touch presses Listen.
+- **Hand it down loses its place at the last notch.** Pause during the last generation's line, and
+  press it again. The dial jumps to "You" in the middle of that line, and it all begins again.
+- **Hand it down overrules the dial.** Turn it to the sixth notch during the first line, and the
+  second line is sung at the first notch.
+- **One failed download of the voice leaves the page silent,** though the connection has come back.
+  It says "The voice needs Web Audio, and https", and doesn't suggest a reload.
+- **In high contrast (forced colors), no syllable is underlined and no key shows as down.** So the
+  page doesn't show which syllable is next. The ★ still shows.
+- **Redo after Respell can garble the words.** Enter "I love you" in one go, as an input method does,
+  and press Respell. In the field, Ctrl+Z does nothing, and Ctrl+Shift+Z then gives
+  "Igh luv yooI love youI love you", and Respell's Undo goes. These steps did no harm to typed or
+  pasted words.
