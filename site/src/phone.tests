@@ -1,5 +1,5 @@
 // What a finger lands on, on a small touch screen.
-import test_tabs { BoundingBox, BrowserTab, css, open_blank_tab, wait }
+import test_tabs { BoundingBox, BrowserTab, css, open_blank_tab, role, wait }
 import ./keyboard
 import ./speaker { Speaker }
 import ./steps { SilentSpeaker, heard, listen_by_line, record, write }
@@ -43,11 +43,14 @@ fn tap_keys(tab: BrowserTab, letters: Str) {
   }
 }
 
+fn bottom(box: BoundingBox) -> F64 { box.y + box.height }
+
 fn expect_clear_notice(tab: BrowserTab, text: Str, screen_height: Int) {
   expect tab.is_visible(text)
-  notice = tab.bounding_box(css(".toast", showing: text))
-  expect 0.0 <= notice.y and notice.y + notice.height <= F64(screen_height)
-  expect tab.bounding_boxes(css(".toast")).filter(it => it.overlaps(tab.bounding_box(piano))) == []
+  newest = tab.bounding_box(css(".toast:first-child", showing: text))
+  list = tab.bounding_box(css(".toasts"))
+  expect 0.0 <= list.y <= newest.y and bottom(newest) <= bottom(list) <= F64(screen_height)
+  expect not list.overlaps(tab.bounding_box(piano))
 }
 
 test "a tune's last note doesn't press Undo, and nor does the next" {
@@ -75,4 +78,38 @@ test "a line's last note doesn't press Undo" {
   expect listen_by_line(tab) == "G G K"
   tab.tap("Bring back earlier tune")
   expect listen_by_line(tab) == "A S D"
+}
+
+// Phones, upright and on their sides, a tablet and a laptop.
+const screens = [(320, 568), (390, 844), (844, 390), (568, 320), (768, 1024), (1000, 600)]
+
+// The scroll positions that put the piano at the screen's foot, in its middle and at its head.
+fn piano_scrolls(tab: BrowserTab, screen_height: Int) -> List<F64> {
+  box = tab.bounding_box(piano)
+  spare = F64(screen_height) - box.height
+  furthest = tab.bounding_box(css("main")).height.floor() - F64(screen_height)
+  [spare, spare / 2.0, 0.0].map(it => (box.y + scrolled(tab) - it).round().clamp(0.0, furthest))
+}
+
+test "wherever the piano is, the newest notice is in view, and none covers a key" {
+  set_time_limit(120s)
+  (width, height) = each(screens)
+  tab = open_phone(width, height)
+
+  // Each song keeps its own Undo, so these two stay beside the recordings' notices.
+  for song in ["Brahms", "My own"] {
+    tab.press_in(role(:tab, song), "enter")
+    write(tab, "love")
+    tab.press_in("Respell", "enter")
+    expect_clear_notice(tab, "The words are respelled.", height)
+  }
+
+  for top in piano_scrolls(tab, height) {
+    for letter in ["G", "K"] {
+      tab.press_in("Record a tune", "enter")
+      scroll_to(tab, top)
+      tap_keys(tab, letter)
+      expect_clear_notice(tab, "Your tune is recorded.", height)
+    }
+  }
 }
