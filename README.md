@@ -212,6 +212,9 @@ The owner has accepted the ones about lines.
   only the words or the tune that haven't changed since, in any tab, and goes early only if there are
   none. With them it puts back the earlier version that the change pushed out, so an undone recording
   isn't kept.
+- Notices appear at the foot of the window. In a narrow one they go to its top, if there's little
+  room below the piano and more above it. They never cover a key, so Undo takes a press of its own.
+  If several don't fit, the newest shows, and the rest can be scrolled to.
 - Restore can't be pressed during a recording.
 - A pitch's time includes the breath after it. Extra syllables that follow a slur share only its last
   note. Each share is at least a quarter of a second, and at least half of it is sung.
@@ -240,11 +243,12 @@ It's all in site/src. Only the files in the last two rows have page state or vie
 | The voice | shapes, gestures, tract, filters, voice, sound_file |
 | Songs, and help with spelling | lines, tune, arrangement, songs, saved_song, revisions, recording, flags, respelling |
 | The page's state | songbook, performance, playback, recorder, speaker |
-| Its views | app, stage, moon, mouth, dial, lyric, piano, controls, desk, editor, chart |
+| Its views | app, stage, moon, mouth, dial, lyric, piano, controls, notices, desk, editor, chart |
 
 app.stet has the claims about every handler. moon.stet and piano.stet turn touches into presses.
 keyboard.stet has the piano's layout, and steps.tests has the steps that page tests share.
-line_by_line.tests and line_recording.tests try a tune's lines on the page.
+line_by_line.tests and line_recording.tests try a tune's lines on the page, and phone.tests tries
+what a finger lands on.
 
 The page uses Stet's look, tabs, toasts, shortcuts and icons. It leaves extra/data_table, because the
 chart is a set of buttons with no columns to sort, and tooltips, because every control is labeled.

@@ -33,5 +33,16 @@ main {
 
 h1, h2 { font-family: var(--font-heading); font-weight: 500 }
 
-/* Toasts keep clear of the piano and its buttons. */
+/* Toasts keep clear of the piano. Where they share its column, notices.stet finds them room. */
 .toasts { --toasts-inset: auto auto 1rem 1rem }
+
+@media (max-width: 62rem) {
+  /* The newest is first, so any that don't fit are older, and can be scrolled to. */
+  .toasts {
+    max-height: min(80dvh, var(--room) - 1.5rem) !important;
+    overflow-y: auto;
+    scrollbar-width: none;
+  }
+
+  .toasts.at-top { --toasts-inset: 0.5rem auto auto 1rem }
+}

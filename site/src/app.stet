@@ -1,10 +1,10 @@
 import site
 import widgets/shortcuts
-import widgets/toasts
 import ./desk { Desk }
 import ./lyric
 import ./moon
 import ./mouth
+import ./notices { Notices }
 import ./performance
 import ./piano
 import ./recorder
@@ -81,6 +81,6 @@ view Page() {
     </header>
     <section id="stage" aria-label="Sing" tabindex="-1"><Stage/></section>
     <section class="desk" aria-label="Write"><Desk/></section>
-    <toasts.ToastList/>
+    <Notices/>
   </main>
 }

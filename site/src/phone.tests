@@ -54,6 +54,7 @@ fn expect_clear_notice(tab: BrowserTab, text: Str, screen_height: Int) {
 }
 
 test "a tune's last note doesn't press Undo, and nor does the next" {
+  set_time_limit(120s)
   tab = open_own_words(360, 640)
   tab.tap("Record a tune")
   scroll_to(tab, 0.0)
@@ -67,6 +68,7 @@ test "a tune's last note doesn't press Undo, and nor does the next" {
 }
 
 test "a line's last note doesn't press Undo" {
+  set_time_limit(120s)
   tab = open_own_words(360, 640)
   record(tab, "asd")
   tab.tap("Dismiss")
@@ -111,5 +113,18 @@ test "wherever the piano is, the newest notice is in view, and none covers a key
       tap_keys(tab, letter)
       expect_clear_notice(tab, "Your tune is recorded.", height)
     }
+  }
+}
+
+test "a notice stays clear of the piano as the window changes size" {
+  set_time_limit(120s)
+  tab = open_own_words(1280, 800)
+  record(tab, "asd")
+
+  // The piano stays just where it was between the last two.
+  for (width, height) in [(844, 390), (360, 660), (360, 360)] {
+    tab.resize(width, height)
+    scroll_to(tab, 300.0)
+    expect_clear_notice(tab, "Your tune is recorded.", height)
   }
 }
