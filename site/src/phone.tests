@@ -1,8 +1,11 @@
 // What a finger lands on, on a small touch screen.
+import json { Json }
 import test_tabs { BoundingBox, BrowserTab, css, open_blank_tab, role, wait }
 import ./keyboard
+import ./saved_song { SavedSong }
 import ./speaker { Speaker }
-import ./steps { SilentSpeaker, heard, listen_by_line, record, write }
+import ./steps { SilentSpeaker, heard, listen_by_line, record, twinkle_lines, write }
+import ./tune { all_phrases }
 
 with test_tabs, Speaker = SilentSpeaker {}
 
@@ -41,6 +44,16 @@ fn tap_keys(tab: BrowserTab, letters: Str) {
     tab.finger_down(key, box.width / 2.0, box.height - 20.0)
     tab.finger_up()
   }
+}
+
+data Saved { changed: Map<Text, SavedSong> }
+Saved is Json
+
+// The keys of Twinkle's tune itself. Listen would share its notes out among the syllables.
+fn saved_tune(tab: BrowserTab) -> Text {
+  saved = json.decode<Saved>(tab.stored(:local, "songbook") else "")
+  notes = all_phrases(saved.changed["twinkle"].song().tune).flat_map(it => it.notes)
+  notes.map(it => keyboard.keys[it.pitch].cap).join("")
 }
 
 fn bottom(box: BoundingBox) -> F64 { box.y + box.height }
@@ -127,4 +140,44 @@ test "a notice stays clear of the piano as the window changes size" {
     scroll_to(tab, 300.0)
     expect_clear_notice(tab, "Your tune is recorded.", height)
   }
+}
+
+// Taps the middle of a button, and after a pause the same spot on the screen, whatever is there.
+fn tap_twice(tab: BrowserTab, label: Str, pause: Duration) {
+  box = tab.bounding_box(label)
+  for _ in 0..2 {
+    tab.finger_down(css("main"), box.x + box.width / 2.0, box.y + box.height / 2.0 + scrolled(tab))
+    tab.finger_up()
+    wait(pause)
+  }
+}
+
+test "two taps on Back one take back two notes, and play none" {
+  set_time_limit(120s)
+  tab = open_phone(390, 844)
+  tab.tap("Record a tune")
+  tap_keys(tab, "AAGG")
+  tap_twice(tab, "Back one", 500ms)
+  expect heard() == "twi0ng ku0l twi7ng ku7l " and scrolled(tab) == 0.0
+  tab.tap("Done")
+  expect saved_tune(tab) == "AA" and scrolled(tab) == 0.0
+}
+
+test "two taps on Back one don't reach an earlier syllable, on a page that's scrolled down" {
+  set_time_limit(120s)
+  tab = open_phone(390, 664)
+  melody = twinkle_lines.join("").replace(" ", "")
+  tab.tap("Record a tune")
+  scroll_to(tab, 250.0)
+  tap_keys(tab, melody[..20])
+  tap_twice(tab, "Back one", 1s)
+  expect scrolled(tab) == 250.0
+  tab.tap("Done")
+  expect saved_tune(tab) == melody[..18]
+}
+
+test "Start over and Record this line leave the page where it is" {
+  tab = open_phone(390, 844)
+  tab.tap(each("Start over", "Record this line"))
+  expect scrolled(tab) == 0.0
 }
