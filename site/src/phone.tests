@@ -181,3 +181,18 @@ test "Start over and Record this line leave the page where it is" {
   tab.tap(each("Start over", "Record this line"))
   expect scrolled(tab) == 0.0
 }
+
+test "no step of a recording moves the piano, wherever the page is scrolled to" {
+  set_time_limit(120s)
+  tab = open_own_words(390, 664)
+  record(tab, "asd")
+  tab.tap("Dismiss")
+  for top in 90..=450 by 90 {
+    scroll_to(tab, F64(top))
+    place = tab.bounding_box(piano)
+    for label in ["Record this line", "Back one", "Done", "Record a tune", "Start over", "Done"] {
+      tab.tap(label)
+      expect (top, label, tab.bounding_box(piano)) == (top, label, place)
+    }
+  }
+}
