@@ -215,6 +215,7 @@ The owner has accepted the ones about lines.
 - Notices appear at the foot of the window. In a narrow one they go to its top, if there's little
   room below the piano and more above it. They never cover a key, so Undo takes a press of its own.
   If several don't fit, the newest shows, and the rest can be scrolled to.
+- Back one, Start over and Record this line never scroll the page. The lyric's own box may scroll.
 - Restore can't be pressed during a recording.
 - A pitch's time includes the breath after it. Extra syllables that follow a slur share only its last
   note. Each share is at least a quarter of a second, and at least half of it is sung.

@@ -34,6 +34,9 @@ h1 { margin: 0; color: var(--moonlight); font-size: 2rem; font-style: italic }
   gap: 0.5rem;
   height: clamp(36rem, 100dvh - 2.5rem, 60rem);
   outline: none;
+
+  /* Otherwise the browser scrolls the page to follow a hint or a lyric that changes size. */
+  overflow-anchor: none;
 }
 
 @media (max-width: 62rem) {

@@ -10,6 +10,7 @@ import ./playback { Playing }
 import ./recorder
 import ./songbook
 import ./sound_file { sing_to_wav }
+import ./stage
 
 action save_sound() {
   skip if running
@@ -30,7 +31,7 @@ fn record_line() {
   recorder.start(line: line)
 
   // The button is about to be disabled, and can't keep the focus.
-  Window.focus("stage")
+  stage.take_focus()
 }
 
 pub view Controls() {

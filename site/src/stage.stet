@@ -1,4 +1,5 @@
 // Where the song is sung: the moon, the lyric, the piano and their controls.
+import browser
 import widgets/shortcuts
 import ./controls { Controls }
 import ./dial { Dial }
@@ -25,8 +26,13 @@ pub fn run(shortcut: Shortcut) {
     :step_back => performance.go_back_to(max(performance.singer.place - 1, 0))
   }
 
-  // The letter keys play only once the text field has given them up.
-  Window.focus("stage")
+  take_focus()
+}
+
+// The letter keys play only once the text field has given them up.
+pub fn take_focus() {
+  stage = document.get_element_by_id("stage") else panic("the stage is always drawn")
+  stage.focus(prevent_scroll: true)
 }
 
 fn fit_note_for_note() {
