@@ -2,7 +2,8 @@
 """Plays the built page in Chromium, and listens to what it sends to the loudspeakers.
 
 Stet's page tests can't hear, so they fake the speaker. This is the one test of the real one.
-Nor do their fingers scroll or zoom, so this also touches the moon on a phone's screen.
+Nor do their fingers scroll, zoom or have a width, so this also touches the moon and the piano on a
+phone's screen.
 """
 import functools
 import http.server
@@ -109,18 +110,24 @@ class Browser:
             kind = "keyDown" if sign == "+" else "keyUp"
             self.call("Input.dispatchKeyEvent", type=kind, key=letter, code=f"Key{letter.upper()}")
 
-    def become_phone(self):
+    def become_phone(self, width=390, height=600):
         self.call("Emulation.setDeviceMetricsOverride",
-                  width=390, height=600, deviceScaleFactor=1, mobile=True)
+                  width=width, height=height, deviceScaleFactor=1, mobile=True)
         self.call("Emulation.setTouchEmulationEnabled", enabled=True)
-        self.expect("a phone's width", "innerWidth", lambda it: it == 390)
+        self.expect("a phone's width", "innerWidth", lambda it: it == width)
 
     def box(self, selector):
         return self.evaluate(f"document.querySelector('{selector}').getBoundingClientRect().toJSON()")
 
-    def touch(self, kind, *points):
-        self.call("Input.dispatchTouchEvent", type=f"touch{kind}",
-                  touchPoints=[{"x": x, "y": y, "id": at} for at, (x, y) in enumerate(points)])
+    def touch(self, kind, *points, width=2):
+        self.call("Input.dispatchTouchEvent", type=f"touch{kind}", touchPoints=[
+            {"x": x, "y": y, "id": at, "radiusX": width / 2, "radiusY": width / 2}
+            for at, (x, y) in enumerate(points)
+        ])
+
+    def tap(self, x, y, width=2):
+        self.touch("Start", (x, y), width=width)
+        self.touch("End")
 
     def drag_up(self, x, y):
         """Leaves the finger down."""
@@ -208,8 +215,7 @@ def open_on_phone(browser):
       addEventListener('contextmenu', event => window.menus += !event.defaultPrevented)
     """)
     browser.become_phone()
-    face = browser.box(".face")
-    return face["x"] + face["width"] / 2, face["y"] + face["height"] / 2
+    return middle(browser.box(".face"))
 
 
 def the_moon_sings_until_a_drifting_finger_lifts(browser):
@@ -251,6 +257,49 @@ def touching_the_face_leaves_the_page_still(browser):
     browser.expect("a scroll", "scrollY", lambda it: it > 0)
 
 
+RECORD_BUTTON = ".controls button:nth-child(3)"
+
+
+def open_twinkle_on_phone(browser, width=390, height=844):
+    browser.open("moon")
+    browser.evaluate("document.querySelector('[role=tab]').click()")
+    browser.become_phone(width, height)
+
+
+def key(pitch):
+    return f".key:nth-child({pitch + 1})"
+
+
+def middle(box):
+    return box["x"] + box["width"] / 2, box["y"] + box["height"] / 2
+
+
+def a_thumb_at_the_top_of_a_key_is_recorded(browser):
+    open_twinkle_on_phone(browser)
+    browser.tap(*middle(browser.box(RECORD_BUTTON)))
+    browser.expect("a recording", "document.querySelector('.recording')?.textContent", bool)
+    browser.play("+a -a +a -a +g -g +g -g +h -h +h -h")
+    t = browser.box(key(6))
+    browser.tap(middle(t)[0], t["top"] + 5, width=32)
+    browser.tap(*middle(browser.box(RECORD_BUTTON)))
+    browser.expect(
+        "A A G G H H T",
+        "JSON.parse(localStorage.songbook).changed.twinkle?.tune.map(it => it.notes[0].pitch)",
+        lambda it: it == [0, 0, 7, 7, 9, 9, 6],
+    )
+
+
+def a_thumb_at_the_foot_of_a_key_sings_it(browser):
+    open_twinkle_on_phone(browser)
+    browser.tap(*middle(browser.box("h1")))  # This allows sound.
+    a = browser.box(key(0))
+    browser.touch("Start", (middle(a)[0], a["bottom"] - 5), width=32)
+    browser.expect_note(DO)
+    browser.expect("Twing", "document.querySelector('.sounding')?.textContent", lambda it: it == "Twing")
+    browser.touch("End")
+    browser.expect("no tune", "document.querySelector('.primary').textContent", lambda it: it == "Listen")
+
+
 def main():
     names = [os.environ.get("CHROME"), os.environ.get("CHROME_PATH"), "chromium", "google-chrome"]
     program = next(filter(None, (shutil.which(name) for name in names if name)), None)
@@ -271,6 +320,8 @@ def main():
                 a_browser_with_no_sound_says_so_and_still_plays,
                 the_moon_sings_until_a_drifting_finger_lifts,
                 touching_the_face_leaves_the_page_still,
+                a_thumb_at_the_top_of_a_key_is_recorded,
+                a_thumb_at_the_foot_of_a_key_sings_it,
             ]:
                 print(test.__name__.replace("_", " "), flush=True)
                 test(browser)
