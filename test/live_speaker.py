@@ -135,12 +135,14 @@ class Browser:
         for rise in range(10, 101, 10):
             self.touch("Move", (x, y - rise))
 
-    def expect(self, what, code, is_right):
+    def expect(self, what, code, is_right, times=10):
         """Waits for an answer that's right, and stays right, so that one in passing won't do."""
         deadline, streak = time.monotonic() + PATIENCE, 0
-        while streak < 10:
+        while True:
             answer = self.evaluate(code)
             streak = streak + 1 if answer is not None and is_right(answer) else 0
+            if streak == times:
+                return
             if time.monotonic() > deadline:
                 sys.exit(f"expected {what}, and got {answer}")
             time.sleep(0.05)
@@ -300,6 +302,42 @@ def a_thumb_at_the_foot_of_a_key_sings_it(browser):
     browser.expect("no tune", "document.querySelector('.primary').textContent", lambda it: it == "Listen")
 
 
+def a_wide_touch_goes_to_whatever_is_under_its_center(browser):
+    keys_down = "[...document.querySelectorAll('.key')].flatMap((it, at) => it.matches('.down') ? at : [])"
+    for screen in [(390, 844), (320, 568), (844, 390)]:
+        open_twinkle_on_phone(browser, *screen)
+        browser.evaluate("""
+          document.querySelector('.piano').scrollIntoView({ block: 'center' })
+          window.pressed = []
+          addEventListener('click', event => {
+            pressed.push(event.target.closest('button')?.textContent ?? '')
+            event.stopPropagation()
+          }, { capture: true })
+        """)
+
+        def expect_press(what, label):
+            browser.expect(what, "pressed", lambda it: it == [label], times=1)
+            browser.evaluate("pressed = []")
+
+        for pitch in range(18):
+            box = browser.box(key(pitch))
+            x = {0: box["left"] + 3, 17: box["right"] - 3}.get(pitch, middle(box)[0])
+            for y in [box["top"] + 1, box["bottom"] - 1]:
+                browser.touch("Start", (x, y), width=40)
+                browser.expect(f"key {pitch} at {x, y} on {screen}", keys_down,
+                               lambda it: it == [pitch], times=1)
+                browser.touch("End")
+                expect_press(f"no button at {x, y} on {screen}", "")
+
+        for label, box in browser.evaluate("""
+          [...document.querySelectorAll('.hints button, .controls button:nth-child(-n + 2)')]
+            .map(it => [it.textContent, it.getBoundingClientRect().toJSON()])
+        """):
+            for y in [box["top"] + 1, box["bottom"] - 1]:
+                browser.tap(middle(box)[0], y, width=40)
+                expect_press(f"{label} at {y} on {screen}", label)
+
+
 def main():
     names = [os.environ.get("CHROME"), os.environ.get("CHROME_PATH"), "chromium", "google-chrome"]
     program = next(filter(None, (shutil.which(name) for name in names if name)), None)
@@ -322,6 +360,7 @@ def main():
                 touching_the_face_leaves_the_page_still,
                 a_thumb_at_the_top_of_a_key_is_recorded,
                 a_thumb_at_the_foot_of_a_key_sings_it,
+                a_wide_touch_goes_to_whatever_is_under_its_center,
             ]:
                 print(test.__name__.replace("_", " "), flush=True)
                 test(browser)
