@@ -174,7 +174,8 @@ Respelling is tried on generated lyrics, and on every known word with every plac
 
 test/live_speaker.py listens to the built page in Chromium, and checks the pitch and the silences of
 what it sends to the loudspeakers. It also taps, holds, drags and pinches the moon on an emulated
-phone. No real phone has been tried. It needs Python 3, and as root it runs Chromium with no sandbox.
+phone, and puts a 40 px touch on the edges of every key and of the buttons beside them. No real phone
+has been tried. It needs Python 3, and as root it runs Chromium with no sandbox.
 The voice's pitch, loudness and spectrum were measured, but nobody has yet judged it by ear.
 
 ## Choices where the brief is silent
@@ -215,6 +216,8 @@ The owner has accepted the ones about lines.
 - Notices appear at the foot of the window. In a narrow one they go to its top, if there's little
   room below the piano and more above it. They never cover a key, so Undo takes a press of its own.
   If several don't fit, the newest shows, and the rest can be scrolled to.
+- A wide touch that's centered on a key plays that key, and one that's centered on a button presses
+  it. One that's in the gap between them goes to the nearer, and plays no key.
 - Back one, Start over and Record this line never scroll the page. The lyric's own box may scroll.
 - Restore can't be pressed during a recording.
 - A pitch's time includes the breath after it. Extra syllables that follow a slur share only its last

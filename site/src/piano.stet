@@ -40,6 +40,8 @@ pub view Piano() {
     .chunks_by(it => it.pitch)
     .map(run => run[0].pitch)
 
+  // A phone gives a wide touch to the nearest thing that takes a mouse's press. Without a handler
+  // for one, the piano would lose the touches at its edges to the buttons beside it.
   <div
     class="piano"
     role="group"
@@ -48,6 +50,7 @@ pub view Piano() {
     on.pointermove={slide(event)}
     on.pointerup={pointer_up(event)}
     on.pointercancel={pointer_up(event)}
+    on.mousedown={}
     on.contextmenu={event.prevent_default()}
   >
     for key in keys {
