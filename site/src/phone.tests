@@ -1,11 +1,8 @@
 // What a finger lands on, on a small touch screen.
-import json { Json }
 import test_tabs { BoundingBox, BrowserTab, css, open_blank_tab, role, wait }
 import ./keyboard
-import ./saved_song { SavedSong }
 import ./speaker { Speaker }
-import ./steps { SilentSpeaker, heard, listen_by_line, record, twinkle_lines, write }
-import ./tune { all_phrases }
+import ./steps { SilentSpeaker, heard, listen_by_line, record, saved_tune, twinkle_lines, write }
 
 with test_tabs, Speaker = SilentSpeaker {}
 
@@ -44,16 +41,6 @@ fn tap_keys(tab: BrowserTab, letters: Str) {
     tab.finger_down(key, box.width / 2.0, box.height - 20.0)
     tab.finger_up()
   }
-}
-
-data Saved { changed: Map<Text, SavedSong> }
-Saved is Json
-
-// The keys of Twinkle's tune itself. Listen would share its notes out among the syllables.
-fn saved_tune(tab: BrowserTab) -> Text {
-  saved = json.decode<Saved>(tab.stored(:local, "songbook") else "")
-  notes = all_phrases(saved.changed["twinkle"].song().tune).flat_map(it => it.notes)
-  notes.map(it => keyboard.keys[it.pitch].cap).join("")
 }
 
 fn bottom(box: BoundingBox) -> F64 { box.y + box.height }

@@ -3,7 +3,7 @@ import test_tabs { BrowserTab, css, open_tab, wait }
 import ./speaker { Speaker }
 import ./steps {
   SilentSpeaker, carried, heard, listen, listen_by_line, open_my_song, open_recorded, open_with,
-  record, upcoming, words_field, write,
+  record, saved_tune, upcoming, words_field, write,
 }
 
 with test_tabs, Speaker = SilentSpeaker {}
@@ -348,4 +348,27 @@ test "however a line is recorded, it has just the notes that were kept, and no o
     if not model.phrases.is_empty() { middle = model.sung().join(" ") }
     expect listen_by_line(tab) == "K / {middle} / L"
   }
+}
+
+test "Esc in the words leaves them, and the recording goes on" {
+  tab = open_tab("/")
+  tab.set_frame_rate(2)
+  words = tab.value(words_field)
+  record(tab, "asdfgh")
+  tab.click(words_field)
+  tab.press("escape")
+  expect upcoming(tab) == ["star,"]
+  tab.press("j")
+  tab.click("Done")
+  expect saved_tune(tab) == "ASDFGHJ" and tab.value(words_field) == words
+}
+
+test "Esc anywhere else starts a recording over" {
+  tab = open_tab("/")
+  tab.set_frame_rate(2)
+  record(tab, "as")
+  tab.press("escape")
+  tab.press("j")
+  tab.click("Done")
+  expect saved_tune(tab) == "J"
 }

@@ -1,10 +1,13 @@
 // Steps that several files' page tests share.
+import json { Json }
 import test_tabs { BrowserTab, css, open_tab, wait }
 import ./keyboard
 import ./lines { lines_of }
+import ./saved_song { SavedSong }
 import ./singer { Cue }
 import ./sounds { spell }
 import ./speaker { Speaker }
+import ./tune { all_phrases }
 import ./voice { Timbre }
 
 pub data SilentSpeaker {}
@@ -120,6 +123,16 @@ pub fn listen_by_syllable(tab: BrowserTab) -> List<Text> {
 // "G~H" is one vowel that's carried from G to H.
 pub fn carried(notes: Str, key: Str) -> Text {
   if notes.ends_with(key) { notes } else { "{notes}~{key}" }
+}
+
+data Saved { changed: Map<Text, SavedSong> }
+Saved is Json
+
+// The keys of Twinkle's tune itself. Listen would share its notes out among the syllables.
+pub fn saved_tune(tab: BrowserTab) -> Text {
+  saved = json.decode<Saved>(tab.stored(:local, "songbook") else "")
+  notes = all_phrases(saved.changed["twinkle"].song().tune).flat_map(it => it.notes)
+  notes.map(it => keyboard.keys[it.pitch].cap).join("")
 }
 
 pub fn sounding(tab: BrowserTab) -> List<Text> { tab.texts(css(".syllable.sounding")) }
