@@ -372,3 +372,21 @@ test "Esc anywhere else starts a recording over" {
   tab.click("Done")
   expect saved_tune(tab) == "J"
 }
+
+test "leaving the words changes nothing, whatever is going on and however long Esc is held" {
+  set_time_limit(120s)
+  tab = open_my_song()
+  start = each("Record a tune", "Record this line", "Listen", "")
+  if start != "" { tab.click(start) }
+  if start != "Listen" { tab.press("g") }
+  tab.click(words_field)
+  before = (tab.texts(css(".controls")), upcoming(tab), heard())
+  tab.key_down("escape")
+  for _ in 0..3 { tab.key_repeat("escape") }
+  tab.key_up("escape")
+  expect (tab.texts(css(".controls")), upcoming(tab), heard()) == before
+  tab.press("h")
+  if tab.is_visible("Done") { tab.click("Done") }
+  expect heard().ends_with("nigh9t ")
+  expect listen_by_line(tab) == if start.starts_with("Record") { "G H H H" } else { "A S D F" }
+}
