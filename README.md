@@ -17,7 +17,8 @@ sound needs https or localhost.
 - **Listen** sings the open song. Three lullabies are included, and **My own** is blank.
 - **Play** on the piano, or on the keys from A to '. A ★ marks the melody's next note. Overlap two
   keys, or slide between them, to carry one vowel across both, as a ☆ suggests. Backspace goes back
-  a syllable, Escape starts over, and clicking a syllable goes to it.
+  a syllable, Escape starts over, and clicking a syllable goes to it. In the words, Escape only leaves
+  them, so that the letter keys play. It moves and erases nothing, even if it's held down.
 - **Touch the moon** to sing with one thumb. You set the pace, and it finds the notes.
 - **Type** by the chart, whose tiles sing when they're pressed. A hyphen chooses where a word splits.
   **Respell** converts common English words, such as "love" to "luv".

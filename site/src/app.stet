@@ -74,6 +74,8 @@ view Page() {
 
   fn key_down(event: KeyEvent) {
     match @listener.press(event, stage.commands) {
+      // In the words, Escape only leaves them. If it's held, its repeats come from outside.
+      some(:start_over) if event.in_text_field or event.repeat => stage.take_focus()
       some(shortcut) => stage.run(shortcut)
       none => piano.key_down(event)
     }

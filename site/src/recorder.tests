@@ -375,7 +375,8 @@ test "Esc anywhere else starts a recording over" {
 
 test "leaving the words changes nothing, whatever is going on and however long Esc is held" {
   set_time_limit(120s)
-  tab = open_my_song()
+  tab = open_with("guud night migh moon")
+  tab.set_frame_rate(2)
   start = each("Record a tune", "Record this line", "Listen", "")
   if start != "" { tab.click(start) }
   if start != "Listen" { tab.press("g") }
@@ -388,5 +389,5 @@ test "leaving the words changes nothing, whatever is going on and however long E
   tab.press("h")
   if tab.is_visible("Done") { tab.click("Done") }
   expect heard().ends_with("nigh9t ")
-  expect listen_by_line(tab) == if start.starts_with("Record") { "G H H H" } else { "A S D F" }
+  expect listen_by_line(tab) == if start.starts_with("Record") { "G H H H" } else { "A A G G~H~G" }
 }
