@@ -2,8 +2,8 @@
 import test_tabs { BrowserTab, css, open_tab, wait }
 import ./speaker { Speaker }
 import ./steps {
-  SilentSpeaker, fit_button, heard, listen_by_line, marks, open_recorded, open_with, twinkle_with,
-  upcoming, words_field, write,
+  SilentSpeaker, fit_button, heard, listen_by_line, marks, open_recorded, open_with, record,
+  twinkle_with, upcoming, words_field, write,
 }
 
 with test_tabs, Speaker = SilentSpeaker {}
@@ -141,4 +141,25 @@ test "a line's notes outlast another tab's changes to the words, even if the lin
   tab.click("Done")
   write(tab, four_lines)
   expect listen_by_line(tab) == "A S / D F / G H H / D~F"
+}
+
+test "a line of symbols is blank, and a verse's number is drawn on its own line" {
+  set_time_limit(120s)
+  tab = open_tab("/")
+  tab.set_frame_rate(2)
+  tab.click("My own")
+  write(tab, "guud night\n* * *\n2. shh moon")
+  record(tab, "asdf")
+  expect tab.is_visible("Your tune is recorded.") and marks(tab) == []
+  expect listen_by_line(tab) == "A S / D F"
+  expect heard() == "guu0d nigh2t sh4h moo5n ".repeat(2)
+  expect tab.texts(css("br + .syllable")) == ["2. shh"]
+  record_line(tab, "2. shh", "")
+  expect tab.has_text(css(".hints"), "Recording line 2.")
+  tab.click("Done")
+  write(tab, "/ 🌙")
+  expect tab.texts(css(".syllable")) == ["/ 🌙"] and tab.texts(css(".unknown")) == ["/", "🌙"]
+  tab.press("escape")
+  tab.press("g")
+  expect heard().ends_with("moo5n m7 ")
 }

@@ -2,8 +2,8 @@ import test_tabs { BrowserTab, css, open_tab, wait }
 import ./singer { Cue }
 import ./speaker { Speaker }
 import ./steps {
-  SilentSpeaker, face, heard, keys_down, listen, listen_by_syllable, mouth_shapes, open_twinkle,
-  open_with, record, sounding, upcoming, write,
+  SilentSpeaker, face, heard, keys_down, listen, listen_by_syllable, marks, mouth_shapes,
+  open_twinkle, open_with, record, sounding, upcoming, write,
 }
 
 with test_tabs, Speaker = SilentSpeaker {}
@@ -322,4 +322,17 @@ test "the invitation sits under the face at any width, and doesn't move it" {
   before = tab.bounding_box(face)
   tab.click("My own")
   expect not invites(tab) and tab.bounding_box(face) == before
+}
+
+test "a symbol that stands alone takes no tap, and leaves the words on their notes" {
+  (line, flagged) = each(
+    ("Twingkul / twingkul, litul star,", "/"),
+    ("1. Twingkul, twingkul, litul star 🌙", "1 🌙"),
+  )
+  tab = open_twinkle(line)
+  tap_moon(tab, times: 7)
+  expect heard() == "twi0ng ku0l twi7ng ku7l li9 tu9l star7 "
+  expect upcoming(tab) == ["How"] and marks(tab) == []
+  expect tab.texts(css(".unknown")).join(" ") == flagged
+  expect tab.texts(css(".flags b")).join(" ") == flagged
 }
