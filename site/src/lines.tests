@@ -19,3 +19,43 @@ test "each syllable is found in its line" {
   expect [0, 1, 2, 3, 5, 6].map(it => locate([2, 1, 3], it))
     == [some((0, 0)), some((0, 1)), some((1, 0)), some((2, 0)), some((2, 2)), none]
 }
+
+const sung_words: List<Text> = ["moon", "baybee", "shh", "t", "(4get)", "“lah/”"]
+const silent_words: List<Text> = ["/", "🌙", "12", "c", "y", "(*)", "«", "\u{200b}"]
+const all_words: List<Text> = sung_words + silent_words
+const gaps = [" ", " ", ". ", "-", " ( ", "\n", "\n", ",\r\n", "\n\n- "]
+
+type Word = Int where 0 <= it < all_words.size
+type Gap = Int where 0 <= it < gaps.size
+
+fn lyric_of(drawn: [(Word, Gap)], keeps_silent_words: Bool) -> Text {
+  var text = ""
+  for (word, gap) in drawn {
+    if keeps_silent_words or word < sung_words.size { text.add(all_words[word]) }
+    text.add(gaps[gap])
+  }
+
+  text
+}
+
+test "a lyric is sung just as it would be without its silent words" (drawn: List<(Word, Gap)>) {
+  (text, without) = (lyric_of(drawn, true), lyric_of(drawn, false))
+  expect split_syllables(text).map(it => it.sounds())
+    == split_syllables(without).map(it => it.sounds())
+  expect line_sizes(split_syllables(text)) == line_sizes(split_syllables(without))
+}
+
+test "a flag is drawn with a syllable of its own line, if there is one" (drawn: List<(Word, Gap)>) {
+  var line = 0, sounds = List<(Int, Int)>(), flags = List<(Int, Int)>()
+  for at, syllable in split_syllables(lyric_of(drawn, true)) {
+    for spelling in syllable.spellings {
+      if spelling.text == "\n" { line += 1 }
+      if spelling.meaning is :sound(_) { sounds.push((line, at)) }
+      if spelling.meaning == :unknown { flags.push((line, at)) }
+    }
+  }
+
+  for flag in flags {
+    expect sounds.has(flag) or not sounds.any(it => it.0 == flag.0)
+  }
+}

@@ -18,6 +18,8 @@ spec fn vowels(spellings: [Spelling]) -> Int {
 
 spec fn is_letter(spelling: Spelling) -> Bool { spelling.meaning is :sound(_) | :unknown }
 
+spec fn is_sung(spelling: Spelling) -> Bool { spelling.meaning is :sound(_) }
+
 spec fn ends_with_gap(spellings: [Spelling]) -> Bool { spellings.last()?.meaning == :gap }
 
 spec fn may_break(left: [Spelling], right: [Spelling]) -> Bool {
@@ -54,11 +56,11 @@ pub fn split_syllables(text: Str) -> List<Syllable> {
   // Inside a word, a break has a vowel on each side, so no consonant takes a key of its own.
   claim every at in 1..result.size { may_break(result[at - 1].spellings, result[at].spellings) }
 
-  // Nor does punctuation, unless it's all that was typed. And two words never share a key.
+  // Nor does anything silent, unless it's all that was typed. And two words never share a key.
   claim every syllable in result { syllable.spellings.size > 0 }
   claim if result.size > 1 {
     every syllable in result {
-      any it in syllable.spellings { is_letter(it) }
+      any it in syllable.spellings { is_sung(it) }
     }
   }
 
