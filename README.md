@@ -21,7 +21,8 @@ sound needs https or localhost.
   them, so that the letter keys play. It moves and erases nothing, even if it's held down.
 - **Touch the moon** to sing with one thumb. You set the pace, and it finds the notes.
 - **Type** by the chart, whose tiles sing when they're pressed. A hyphen chooses where a word splits.
-  **Respell** converts common English words, such as "love" to "luv".
+  **Respell** converts common English words, such as "love" to "luv". A word with no sound from the
+  chart, such as "/" or "2.", is flagged, and takes no key and no note.
 - **Turn the dial** to hear the song as a descendant would sing it. Each of twelve generations swaps
   one more pair of sounds. **Hand it down** turns it a notch for each line.
 - **Record a tune** keeps the melody that you play, and **Save the sound** downloads a WAV file of
@@ -57,8 +58,9 @@ the moon or the piano, its syllable is sung briefly as you let go. Tapping a son
 
 ## Each line keeps its melody
 
-A line is a typed line that has a syllable. A tune has lines too: those of the words that it was
-recorded on, as far as you played. The included tunes have the lines of their original words.
+A line is a typed line that has a syllable, so one such as "* * *" counts as blank. A tune has lines
+too: those of the words that it was recorded on, as far as you played. The included tunes have the
+lines of their original words.
 
 The first line of words is sung to the tune's first line, and so on. If the tune runs out of lines,
 it goes round again. Notes that were overlapped on one syllable count as one.
@@ -88,7 +90,8 @@ Both buttons replace the tune as any recording does, with Undo and the earlier t
 be pressed during a recording.
 
 A tune or earlier tune that was saved before tunes had lines is fitted note for note to its song's
-saved words, once, so it sounds as it did. An included tune gets its own lines instead.
+saved words, once. An included tune gets its own lines instead. A saved tune that has a note for a
+silent word keeps that note, and is fitted like any other.
 
 ## What a song keeps
 
@@ -134,7 +137,7 @@ column lists what else is only tested.
 | Rule | Proved | Only tested |
 |-|-|-|
 | The syllables reproduce the typed words | Joined together, they are exactly what you typed. | That none are drawn for blank text. |
-| Each key sings one syllable | No syllable is empty, has two vowels or spans two words, and a hyphen counts as ending a word. If a word is split, each part has a vowel. Plain punctuation takes no key of its own, unless it's all that you typed. A flagged symbol that stands alone isn't covered, and does take one. | Which side of a break a consonant or a quote falls on. |
+| Each key sings one syllable | No syllable is empty, has two vowels or has sounds from two words, and a hyphen counts as ending a word. If a word is split, each part has a vowel. Every syllable has a sound from the chart, so punctuation and silent words take no key. If nothing that you typed has a sound, there's at most one syllable. | Which side of a break a consonant, a quote or a silent word falls on, and that silent words change no line's count of syllables. |
 | Unknown spellings are flagged | The text is read by the longest spellings that fit, with the rules for "y" and "r" below. Every other character is flagged, except plain punctuation. The editor's list has just the flagged ones. | The advice, and which are called invisible. |
 | An overlapping note never advances the lyric | While a key is down, another press only changes the pitch. Any other press begins the next syllable, and letting go never moves the lyric. Only Start over, Back one, a click on a syllable, new words or another song, and a recording's start or end can make it jump. | That each jump goes to the right place, at the right time. |
 | A closing consonant waits for the last key | A syllable's sounds come in order, as the dial has them. All that follows the vowel waits until the last key is released, and comes then. A word with no vowel is held on its first consonant that can be held, or else hummed. | |
@@ -171,6 +174,7 @@ Tapping the moon through three songs is compared with Listen.
 Undo is tried on every pair of changes, in one tab and in two. What a song keeps is compared with a
 model, in drawn sessions over two songs and two tabs, and so are drawn recordings, of a whole tune
 and of one line.
+Generated lyrics are split with and without their silent words, and compared.
 Respelling is tried on generated lyrics, and on every known word with every placing of hyphens.
 
 test/live_speaker.py listens to the built page in Chromium, and checks the pitch and the silences of
@@ -193,8 +197,12 @@ The owner has accepted the ones about lines.
   of the word. A double quote or a bracket separates words, but no quote or bracket stops a hyphen
   from joining them, so "rock-'n'-roll" is one word. "Hush" is known by the first rule too, so
   "hu-sh" becomes "hush".
-- A word with no vowel still takes one key, and is held on a consonant or hummed, as in "shh" or
-  "hmm". With no words at all, the moon hums.
+- A word that has a sound but no vowel still takes one key, and is held on a consonant or hummed, as
+  in "shh" or "hmm". With no words at all, the moon hums.
+- A silent word is one with no sound from the chart, even a lone "c" or "y". It's drawn with the
+  syllable before it on its line, or else with that line's first. If its line has none, it's drawn
+  with the syllable before, or else with the song's first. If silent words are all that you typed,
+  they make one hummed syllable.
 - The turn at the end of a vowel such as "igh" waits for the release too.
 - After the last syllable the song starts again, as it does when its words change. A syllable that's
   held while the dial turns ends as it began.

@@ -67,5 +67,6 @@
 .sounding .drifted { color: #0b6353 }
 .sounding .unknown { color: #a3202f }
 
-/* These letters are waiting for the key to come up. */
-.sounding .closing { opacity: 0.4 }
+/* These letters are waiting for the key to come up. An opacity would give each its own layer, which
+   is far too slow for a syllable that has many silent words. */
+.sounding .closing { -webkit-text-fill-color: color-mix(in srgb, currentColor 40%, transparent) }

@@ -74,3 +74,18 @@ test "a song reads back as it was saved, and the old page can read it too" (song
   expect json.decode<SavedSong>(text).song() == song
   expect json.decode<OldSong>(text).tune == all_phrases(song.tune)
 }
+
+test "a tune that gave a symbol a note keeps it" with test_tabs, Speaker = SilentSpeaker {} {
+  own = SavedSong(Song {
+    words: "guud / night\nmoon",
+    tune: cut_into_lines(read_tune("c d e f", 500), [3, 1]),
+  })
+
+  book = json.fill(`{"last_opened": "own", "changed": {"own": ?}}`, own)
+  tab = open_tab("/")
+  tab.set_frame_rate(1)
+  tab.store(:local, "songbook", book)
+  tab.reload()
+  expect listen_by_line(tab) == "A S~D / F" and marks(tab) == ["2 syllables, tune has 3"]
+  expect tab.stored(:local, "songbook") == book
+}

@@ -10,6 +10,8 @@ pub fn Spelling.sound(self) -> Sound? {
   if @meaning is :sound(sound) { sound } else { none }
 }
 
+pub fn Spelling.is_sound(self) -> Bool { @meaning is :sound(_) }
+
 pub fn Spelling.is_vowel(self) -> Bool { @meaning is :sound(sound) and sound.is_vowel() }
 
 pub fn Spelling.is_punctuation(self) -> Bool { @meaning is :gap | :mark }

@@ -2,7 +2,7 @@
 import ./sounds { Sound }
 import ./spelling { Spelling, read_spellings, typed }
 
-// A syllable keeps the spaces and punctuation that follow it, so that nothing typed is lost.
+// A syllable keeps the spaces, punctuation and silent words beside it, so nothing typed is lost.
 pub data Syllable { spellings: List<Spelling> = [] }
 
 // The opening is sung as a key goes down, one sound is held, and the closing waits for the release.
@@ -16,8 +16,6 @@ spec fn vowels(spellings: [Spelling]) -> Int {
   spellings.count(it => it.meaning is :sound(sound) and sound.manner == :vowel)
 }
 
-spec fn is_letter(spelling: Spelling) -> Bool { spelling.meaning is :sound(_) | :unknown }
-
 spec fn is_sung(spelling: Spelling) -> Bool { spelling.meaning is :sound(_) }
 
 spec fn ends_with_gap(spellings: [Spelling]) -> Bool { spellings.last()?.meaning == :gap }
@@ -26,16 +24,16 @@ spec fn may_break(left: [Spelling], right: [Spelling]) -> Bool {
   ends_with_gap(left) or (vowels(left) > 0 and vowels(right) > 0)
 }
 
-// Whether there's a letter, and somewhere after it a gap.
+// Whether there's a sound, and somewhere after it a gap.
 spec fn has_word_ending(spellings: [Spelling]) -> Bool {
   any at in 0..spellings.size {
-    spellings[at].meaning == :gap and any it in spellings[..at] { is_letter(it) }
+    spellings[at].meaning == :gap and any it in spellings[..at] { is_sung(it) }
   }
 }
 
 spec fn is_within_one_word(spellings: [Spelling]) -> Bool {
   every at in 0..spellings.size {
-    if is_letter(spellings[at]) { not has_word_ending(spellings[..at]) }
+    if is_sung(spellings[at]) { not has_word_ending(spellings[..at]) }
   }
 }
 
@@ -56,7 +54,7 @@ pub fn split_syllables(text: Str) -> List<Syllable> {
   // Inside a word, a break has a vowel on each side, so no consonant takes a key of its own.
   claim every at in 1..result.size { may_break(result[at - 1].spellings, result[at].spellings) }
 
-  // Nor does anything silent, unless it's all that was typed. And two words never share a key.
+  // Nor does anything silent, unless it's all that was typed. And two sung words never share a key.
   claim every syllable in result { syllable.spellings.size > 0 }
   claim if result.size > 1 {
     every syllable in result {
@@ -83,19 +81,19 @@ pub fn split_syllables(text: Str) -> List<Syllable> {
     }
 
     invariant every syllable in syllables {
-      any it in syllable.spellings { is_letter(it) }
+      any it in syllable.spellings { is_sung(it) }
     }
 
-    // After any break a letter is on its way, so the last syllable gets one too.
+    // After any break a sound is on its way, so the last syllable gets one too.
     invariant syllables.is_empty()
-      or (any it in current.spellings { is_letter(it) })
-      or any it in spellings[at..] { is_letter(it) }
+      or (any it in current.spellings { is_sung(it) })
+      or any it in spellings[at..] { is_sung(it) }
     invariant every syllable in syllables { is_within_one_word(syllable.spellings) }
     invariant is_within_one_word(current.spellings)
 
     // Once a word has ended, the next one can only begin just after a gap, where there's a break.
     invariant if has_word_ending(current.spellings) {
-      ends_with_gap(current.spellings) or not begins_word(spellings[at..])
+      ends_with_gap(current.spellings) or not is_word_sung(spellings[at..])
     }
 
     if current.ends_before(spellings[at..]) {
@@ -122,10 +120,10 @@ pub fn Syllable.has_space_after(self) -> Bool {
   @ending().any(it => it.text is " " | "\t" | "\u{a0}")
 }
 
-// What follows the last letter. A song's first syllable may have spaces and lines before it too.
+// What follows the last sound. A song's first syllable may have spaces and lines before it too.
 fn Syllable.ending(self) -> [Spelling] {
-  last_letter = @spellings.find_last_where(it => not it.is_punctuation()) else return @spellings
-  @spellings[last_letter + 1..]
+  last_sound = @spellings.find_last_where(it => it.is_sound()) else return @spellings
+  @spellings[last_sound + 1..]
 }
 
 pub spec fn sounds_in(spellings: [Spelling]) -> [Sound] {
@@ -140,12 +138,28 @@ pub fn Syllable.sounds(self) -> List<Sound> {
 
 fn Syllable.vowel_count(self) -> Int { @spellings.count(it => it.is_vowel()) }
 
+// Silent words can make a syllable very long, so it's searched only once the rest allows a break.
 fn Syllable.ends_before(self, rest: [Spelling]) -> Bool {
-  if @vowel_count() > 0 and can_begin_syllable(rest) { return true }
-  @spellings.last()?.meaning == :gap and begins_word(rest) and @has_letters()
+  if can_begin_syllable(rest) and @vowel_count() > 0 { return true }
+  if @spellings.last()?.meaning != :gap or not begins_word(rest) { return false }
+
+  // A silent word stays with the syllable before it, unless it begins a line that has its own.
+  leads_to_sound = is_word_sung(rest) or (@has_fresh_line_break() and is_line_sung(rest))
+  leads_to_sound and @spellings.any(it => it.is_sound())
 }
 
-fn Syllable.has_letters(self) -> Bool { @spellings.any(it => not it.is_punctuation()) }
+// Whether it has a line break that no word has followed yet, not even a silent one.
+fn Syllable.has_fresh_line_break(self) -> Bool {
+  @spellings.last_where(it => it.text == "\n" or not it.is_punctuation())?.text == "\n"
+}
+
+fn is_word_sung(rest: [Spelling]) -> Bool {
+  rest.first_where(it => it.is_sound() or it.meaning == :gap) is some(first) and first.is_sound()
+}
+
+fn is_line_sung(rest: [Spelling]) -> Bool {
+  rest.first_where(it => it.is_sound() or it.text == "\n") is some(first) and first.is_sound()
+}
 
 // An opening quote or bracket goes with the word that follows it.
 fn begins_word(rest: [Spelling]) -> Bool {

@@ -27,7 +27,14 @@ test "punctuation stays with its word, and never takes a key of its own" {
 }
 
 test "an unknown spelling stays where it was typed" {
-  expect split("rocking 42 cats") == "roc|king |42 |cats"
+  expect split("rocking 42 cats") == "roc|king 42 |cats"
+}
+
+test "a word with nothing to sing joins a syllable, on its own line if it can" {
+  expect split("1. oh / lah 🌙\n2. (*) loo") == "1. oh / |lah 🌙\n|2. (*) loo"
+  expect split("* *\noh\n* * *\n\n« shh »\n*") == "* *\noh\n* * *\n\n|« shh »\n*"
+  expect split("sk-y c t") == "sk-y c |t"
+  expect split("/ 🌙\n2.") == "/ 🌙\n2."
 }
 
 test "a syllable is held on its vowel" {
