@@ -4,7 +4,7 @@ Type a lullaby the way it sounds, play its melody, and the moon sings it, one sy
 The page builds the voice from a filtered buzz and hiss, and uses no recordings.
 
 It's written in Stet, whose pages are experimental. It has been tried only in Chromium, and its
-sound needs https or localhost.
+sound needs https or localhost. It has some [known limits](#known-limits).
 
     stet run --watch    # serves the page
     stet prove          # proves the claims
@@ -24,14 +24,15 @@ sound needs https or localhost.
   **Respell** converts common English words, such as "love" to "luv". A word with no sound from the
   chart, such as "/" or "2.", is flagged, and takes no key and no note.
 - **Turn the dial** to hear the song as a descendant would sing it. Each of twelve generations swaps
-  one more pair of sounds. **Hand it down** turns it a notch for each line.
+  one more pair of sounds. **Hand it down**, left to itself, turns it a notch for each line.
 - **Record a tune** keeps the melody that you play, and **Save the sound** downloads a WAV file of
   up to ten minutes. Words and tunes are kept in your browser.
 - **Record this line** replaces the melody of the underlined syllable's line, and of no other.
 - **Fit note for note** deals the tune out afresh, after you've broken the lines differently.
 - **Take back a note** as you record. Back one, Start over or a click on an earlier syllable erases the
   notes from that syllable on. A key that's still held sings on, but isn't recorded.
-- **Bring back earlier words** and **Bring back earlier tune** return what was last replaced.
+- **Bring back earlier words** returns what Restore last replaced, and **Bring back earlier tune**
+  returns the tune before this one.
 
 ## Touch the moon to sing
 
@@ -53,8 +54,7 @@ that Listen gives it. It never changes your words or your tune.
   the page says "Touch the moon to sing", and the moon looks pressable under the mouse.
 - A long press or quick taps on the face don't scroll, zoom, select or open a menu.
 
-A phone's browser allows no sound until your first touch on the page has ended. So if that touch is on
-the moon or the piano, its syllable is sung briefly as you let go. Tapping a song's name first avoids it.
+On a phone, the very first touch is silent until you let go (see Known limits).
 
 ## Each line keeps its melody
 
@@ -127,6 +127,32 @@ A suggestion shows the whole word, as in "ba-by → baybee". A long dash, or a h
 beside it, separates two words. A single quote at the end of a word, straight or curly, is no part of
 the word and stays where it is.
 
+## Known limits
+
+REVIEWS.md has the steps for all but the last.
+
+These can lose work:
+
+- Any change to the words ends a recording, and what you've played so far replaces the tune. Ctrl+Z
+  does it too, even outside the words, since it undoes typing. Undo or the earlier tune gets it back.
+- A second try at a line pushes out the tune from before the first.
+- Words that you type over aren't kept.
+- Clicking in the words while a letter key is held types its repeats there.
+- If words were entered in one go by an input method, Redo after Respell can garble them, and
+  Respell's Undo then goes.
+
+These don't:
+
+- A phone allows no sound until your first touch on the page has ended. If that's on the moon or the
+  piano, its syllable is sung briefly as you let go. Tapping a song's name first avoids it.
+- Undoing a song's first tune during Hand it down throws the dial to its end.
+- Pausing Hand it down at the last notch, and pressing it again, sends the dial back to "You".
+- Hand it down overrules a turn of the dial at the next line.
+- Respell misses a word in square brackets, or in quotes such as «love» or „love“.
+- If the voice fails to download, the page stays silent until you reload, and blames Web Audio.
+- In high contrast (forced colors), no syllable is underlined and no key shows as down.
+- On a narrow phone, a wide touch on the moon's left edge can press the voice's button beside it.
+
 ## The rules that it keeps
 
 "Proved" means for every input. Most of the proofs are about how the page works out an answer.
@@ -137,7 +163,7 @@ column lists what else is only tested.
 | Rule | Proved | Only tested |
 |-|-|-|
 | The syllables reproduce the typed words | Joined together, they are exactly what you typed. | That none are drawn for blank text. |
-| Each key sings one syllable | No syllable is empty, has two vowels or has sounds from two words, and a hyphen counts as ending a word. If a word is split, each part has a vowel. Every syllable has a sound from the chart, so punctuation and silent words take no key. If nothing that you typed has a sound, there's at most one syllable. | Which side of a break a consonant, a quote or a silent word falls on, and that silent words change no line's count of syllables. |
+| Each key sings one syllable | No syllable is empty, has two vowels or has sounds from two words, and a hyphen counts as ending a word. If a word is split, each part has a vowel. If you typed any sound from the chart, every syllable has one, so punctuation and silent words take no key. If you typed none, there's at most one syllable. | Which side of a break a consonant, a quote or a silent word falls on, and that silent words change no line's count of syllables. |
 | Unknown spellings are flagged | The text is read by the longest spellings that fit, with the rules for "y" and "r" below. Every other character is flagged, except plain punctuation. The editor's list has just the flagged ones. | The advice, and which are called invisible. |
 | An overlapping note never advances the lyric | While a key is down, another press only changes the pitch. Any other press begins the next syllable, and letting go never moves the lyric. Only Start over, Back one, a click on a syllable, new words or another song, and a recording's start or end can make it jump. | That each jump goes to the right place, at the right time. |
 | A closing consonant waits for the last key | A syllable's sounds come in order, as the dial has them. All that follows the vowel waits until the last key is released, and comes then. A word with no vowel is held on its first consonant that can be held, or else hummed. | |
@@ -169,6 +195,9 @@ working out a change to a song is proved never to crash.
 The voice, the mouth, Listen, Respell, saving and the rest of recording are only tested. Save the
 sound is proved to call a song too long just when the length that it works out is over ten minutes.
 
+Where a touch lands is only tested, on emulated screens: that a key plays and presses no button, that
+no notice covers one, and that a recording's buttons don't scroll the page. So is Escape in the words.
+
 Held keys are tried against the stage's controls, the chart and the editor, in long drawn sessions.
 Tapping the moon through three songs is compared with Listen.
 Undo is tried on every pair of changes, in one tab and in two. What a song keeps is compared with a
@@ -194,9 +223,9 @@ The owner has accepted the ones about lines.
   as it does a soft hyphen or a zero-width space. The editor lists it by its number, such as U+00AD.
 - "Ar", "er" and "or" are each one vowel, unless a vowel follows. In "veree", the "r" is a consonant.
 - To Respell, "--" is a long dash and a line break is a space. A single quote between letters is part
-  of the word. A double quote or a bracket separates words, but no quote or bracket stops a hyphen
-  from joining them, so "rock-'n'-roll" is one word. "Hush" is known by the first rule too, so
-  "hu-sh" becomes "hush".
+  of the word. Round brackets and the quotes `" “ ”` separate words, but neither they nor a single
+  quote stop a hyphen from joining them, so "rock-'n'-roll" is one word. "Hush" is known by the first
+  rule too, so "hu-sh" becomes "hush".
 - A word that has a sound but no vowel still takes one key, and is held on a consonant or hummed, as
   in "shh" or "hmm". With no words at all, the moon hums.
 - A silent word is one with no sound from the chart, even a lone "c" or "y". It's drawn with the

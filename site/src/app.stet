@@ -49,7 +49,7 @@ claim never uses Singer.move_to except [
 // Notes are taken back only by Escape, Backspace or a click on a syllable, and never by new words.
 claim never uses Recording.take_back except [stage.run, lyric.SyllableTile]
 
-// This scrolls the page to what it focuses, and so would move a button from under a finger.
+// `Window.focus` scrolls the page to its target, which would move a button from under a finger.
 claim never uses Window.focus except [shortcuts.KeyCaps, tabs.Tabs, toasts.ToastList]
 
 // The moon begins a syllable on the first note that the tune gives to the ★'s syllable.
