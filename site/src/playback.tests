@@ -148,3 +148,56 @@ test "a blank line at the top doesn't turn the dial in the middle of the first w
   wait(1s)
   expect heard() == "bu0 bu0"
 }
+
+test "a slide to another key stops a waiting tune, and a move within a key doesn't" {
+  tab = open_with("moon sun star")
+  tab.set_frame_rate(2)
+  white = tab.bounding_box(css(".piano")).width / 11.0
+  tab.point_at(css(".piano"), white * 0.3, 120.0)
+  tab.pointer_down()
+  tab.press_in("Listen", "enter")
+  expect heard() == "moo0" and tab.is_visible("Pause")
+  tab.point_at(css(".piano"), white * 0.7, 120.0)
+  expect heard() == "moo0" and tab.is_visible("Pause")
+  tab.point_at(css(".piano"), white * 1.5, 120.0)
+  expect heard() == "moo0~2" and tab.is_visible("Listen")
+  tab.pointer_up()
+  wait(2s)
+  expect heard() == "moo0~2n " and upcoming(tab) == ["sun"]
+}
+
+test "the chart stops a tune, which then goes on from the next syllable" {
+  tab = open_with("guud night moon")
+  tab.set_frame_rate(2)
+  tab.click("Listen")
+  tab.click("oo as in moon")
+  wait(2s)
+  expect heard() == "guu0d oo4 " and upcoming(tab) == ["night"]
+  tab.click("Listen")
+  expect heard() == "guu0d oo4 nigh0"
+}
+
+test "handing it down begins at the dial's generation, and stops after the last" {
+  tab = open_recorded("star\nlah", "as")
+  for _ in 0..10 { tab.press_in("Generation", "right") }
+
+  expect tab.is_visible("Your 8× great-grandchild")
+  tab.click("Hand it down")
+  wait(10s)
+  expect heard().strip_prefix("star0 lah2 ") == "shdar0 lah2 shdor0 "
+  expect tab.is_visible("Your 10× great-grandchild") and tab.is_visible("Hand it down")
+  expect tab.texts(css(".upcoming .typed")) == ["lah"]
+}
+
+test "Listen takes over from Hand it down at the next syllable, and leaves the dial" {
+  tab = open_with("tuk\nhush up\nsun")
+  tab.set_frame_rate(2)
+  tab.click("Hand it down")
+  wait(5300ms)
+  expect heard().ends_with("k ho5") and tab.texts(css(".sounding .sung")) == ["hosh"]
+  expect tab.is_visible("Your child")
+  tab.click("Listen")
+  wait(15s)
+  expect heard().split_in(ascii_set("~0123456789")).join("") == "tuk hosh op son "
+  expect tab.is_visible("Your child") and tab.is_visible("Listen")
+}

@@ -391,3 +391,13 @@ test "leaving the words changes nothing, whatever is going on and however long E
   expect heard().ends_with("nigh9t ")
   expect listen_by_line(tab) == if start.starts_with("Record") { "G H H H" } else { "A A G G~H~G" }
 }
+
+test "clicking the song that's already open doesn't end a recording" {
+  tab = open_my_song()
+  record(tab, "gh")
+  tab.click("My own")
+  expect tab.is_visible("Done") and upcoming(tab) == ["migh"]
+  tab.press("j")
+  tab.press("k")
+  expect listen(tab) == "GHJK"
+}

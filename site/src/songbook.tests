@@ -445,3 +445,14 @@ test "a tab that missed a recording doesn't lose either tune by typing" {
   tab.click(tune_button)
   expect listen(tab) == "AS~D~F"
 }
+
+test "the dial and the voice outlast a change of song, but only the song outlasts a reload" {
+  tab = open_tab("/")
+  chosen = css(".voices [aria-pressed=true], .dial h2, [role=tab][aria-selected=true]")
+  tab.press_in("Generation", "right")
+  tab.click("Deep")
+  tab.click("Brahms")
+  expect tab.texts(chosen) == ["Deep", "Your child", "Brahms"]
+  tab.reload()
+  expect tab.texts(chosen) == ["Warm", "You", "Brahms"] and upcoming(tab) == ["Lu"]
+}

@@ -2,7 +2,7 @@ import test_tabs { becomes_true }
 import ./arrangement { sing_song }
 import ./lines { LineSize }
 import ./speaker { Speaker }
-import ./steps { SilentSpeaker, open_with, words_field }
+import ./steps { SilentSpeaker, open_recorded, open_with, words_field }
 import ./tune { read_tune }
 
 fn song_of(score: Str, beat: Int, sizes: [LineSize]) -> List<Sung> {
@@ -80,4 +80,16 @@ test "with no words, the page saves the whole tune" with test_tabs, Speaker = Si
 
   // Twinkle has 49 beats of 640 ms, and the tail is a second.
   expect tab.downloads()[0].body.size == 44 + 32_360 * 64
+}
+
+test "the page saves a file in the chosen voice" with test_tabs, Speaker = SilentSpeaker {} {
+  tab = open_recorded("guud night", "as")
+  tab.click("Save the sound")
+  expect becomes_true(5s, () => tab.downloads().size == 1)
+  tab.click("Deep")
+  tab.click("Save the sound")
+  expect becomes_true(5s, () => tab.downloads().size == 2)
+  files = tab.downloads()
+  expect files.map(it => it.name) == ["My own.wav", "My own.wav"]
+  expect files[0].body.size == files[1].body.size and files[0].body != files[1].body
 }
