@@ -1,9 +1,10 @@
 // The page sings each line to its own melody.
-import test_tabs { BrowserTab, becomes_true, css, wait }
+import test_tabs { becomes_true, css, wait }
 import ./speaker { Speaker }
 import ./steps {
-  SilentSpeaker, fit_button, heard, listen_by_line, listen_by_syllable, marks, open_recorded,
-  open_twinkle, open_with, record, twinkle_lines, twinkle_with, words_field, write,
+  SilentSpeaker, fit_button, heard, hollow_starred, listen_by_line, listen_by_syllable, marks,
+  open_recorded, open_twinkle, open_with, record, starred, twinkle_lines, twinkle_with, words_field,
+  write,
 }
 
 with test_tabs, Speaker = SilentSpeaker {}
@@ -33,18 +34,14 @@ test "a closing consonant waits for the last note that's carried" {
   expect heard() == "twi0ng ku0l twi7ng ku7l moo9~9~9~7~7n "
 }
 
-fn stars(tab: BrowserTab) -> (List<Text>, List<Text>) {
-  (tab.texts(css(".key.due b")), tab.texts(css(".key.carried b")))
-}
-
 test "the stars show the notes that a short line's last syllable carries" {
   tab = open_twinkle("Twingkul, twingkul, moon,")
   tab.click(css(".syllable", text: "moon,"))
-  expect stars(tab) == (["H"], ["G"])
+  expect starred(tab) == ["H"] and hollow_starred(tab) == ["G"]
   tab.key_down("h")
-  expect stars(tab) == (["H"], ["G"])
+  expect starred(tab) == ["H"] and hollow_starred(tab) == ["G"]
   tab.key_up("h")
-  expect stars(tab) == (["F"], [])
+  expect starred(tab) == ["F"] and hollow_starred(tab) == []
 }
 
 test "a recording has the lines of its words, and goes round for more" {

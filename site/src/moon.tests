@@ -2,8 +2,8 @@ import test_tabs { BrowserTab, css, open_tab, wait }
 import ./singer { Cue }
 import ./speaker { Speaker }
 import ./steps {
-  SilentSpeaker, face, heard, keys_down, listen, listen_by_syllable, marks, mouth_shapes,
-  open_twinkle, open_with, record, sounding, upcoming, write,
+  SilentSpeaker, cues_during, face, heard, keys_down, listen, listen_to_the_end, marks,
+  mouth_shapes, open_twinkle, open_with, record, sounding, stored_songbook, upcoming, write,
 }
 
 with test_tabs, Speaker = SilentSpeaker {}
@@ -101,12 +101,12 @@ test "the moon needs a tune, goes round it, and keeps out of a recording" {
   tap_moon(tab, times: 3)
   expect heard().strip_prefix("guu0d nigh2t ") == "guu0d nigh2t guu0d "
 
-  before = (heard(), tab.stored(:local, "songbook"))
+  before = (heard(), stored_songbook(tab))
   tab.click(each("Record this line", "Record a tune"))
   tap_moon(tab)
   expect upcoming(tab) == ["guud"]
   tab.click("Done")
-  expect (heard(), tab.stored(:local, "songbook")) == before and listen(tab) == "AS"
+  expect (heard(), stored_songbook(tab)) == before and listen(tab) == "AS"
 }
 
 test "with no words, the moon hums the tune" {
@@ -130,11 +130,7 @@ test "a finger's syllable ends when it lifts or is canceled, or the window is le
 }
 
 // How each syllable began and ended, without the notes that it was carried to.
-fn outlines_heard(step: fn()) -> List<Cue> {
-  earlier = Speaker.play.calls.size
-  step()
-  Speaker.play.calls[earlier..].map(it => it.args.cue).filter(it => it is not :glide(_))
-}
+fn outlines(cues: [Cue]) -> List<Cue> { cues.filter(it => it is not :glide(_)) }
 
 test "tapping through a song sings what Listen does, starts again, and changes nothing" {
   set_time_limit(120s)
@@ -146,11 +142,11 @@ test "tapping through a song sings what Listen does, starts again, and changes n
   tab = open_page()
   tab.click(title)
   if words is some(typed) { write(tab, typed) }
-  saved = tab.stored(:local, "songbook")
-  listened = outlines_heard(() => _ = listen_by_syllable(tab))
+  saved = stored_songbook(tab)
+  listened = outlines(cues_during(() => listen_to_the_end(tab)))
   expect listened.size == 2 * count
-  expect outlines_heard(() => tap_moon(tab, times: count + 1)) == listened + listened[..2]
-  expect tab.stored(:local, "songbook") == saved
+  expect outlines(cues_during(() => tap_moon(tab, times: count + 1))) == listened + listened[..2]
+  expect stored_songbook(tab) == saved
 }
 
 // Here "moon" carries H for two beats, and then G. The whole song takes seconds to type.
@@ -274,14 +270,14 @@ test "a tune waits for the moon, through all of its notes" {
 
 test "a recording that starts while the moon is held gets none of its notes" {
   tab = open_at_slur()
-  tune = tab.stored(:local, "songbook")
+  tune = stored_songbook(tab)
   hold_moon(tab)
   tab.press_in(each("Record a tune", "Record this line"), "enter")
   wait(2s)
   tab.press("k")
   tab.pointer_up()
   tab.click("Done")
-  expect heard() == "moo9~7~12~7n " and tab.stored(:local, "songbook") == tune
+  expect heard() == "moo9~7~12~7n " and stored_songbook(tab) == tune
 }
 
 fn invites(tab: BrowserTab) -> Bool {

@@ -1,7 +1,8 @@
 import random
 import test_tabs { BrowserTab, css, wait }
 import ./steps {
-  SilentSpeaker, face, fit_button, heard, keys_down, open_with, record, upcoming, write,
+  SilentSpeaker, face, fit_button, heard, heard_during, keys_down, open_with, record, upcoming,
+  write,
 }
 
 with test_tabs, Speaker = SilentSpeaker {}
@@ -76,12 +77,6 @@ fn distract(tab: BrowserTab, distraction: Distraction) {
 fn click_control(tab: BrowserTab, place: Int) {
   control = css(".controls button:nth-of-type({place})")
   if tab.is_enabled(control) { tab.click(control) }
-}
-
-fn heard_during(step: fn()) -> Text {
-  before = heard().size
-  step()
-  heard()[before..]
 }
 
 test "nothing that's done while a key is held ends its syllable, or begins another" {

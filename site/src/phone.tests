@@ -2,7 +2,7 @@
 import test_tabs { BoundingBox, BrowserTab, css, open_blank_tab, role, wait }
 import ./keyboard
 import ./speaker { Speaker }
-import ./steps { SilentSpeaker, heard, listen_by_line, record, saved_tune, twinkle_lines, write }
+import ./steps { SilentSpeaker, heard, listen_by_line, record, stored_keys, twinkle_lines, write }
 
 with test_tabs, Speaker = SilentSpeaker {}
 
@@ -147,7 +147,7 @@ test "two taps on Back one take back two notes, and play none" {
   tap_twice(tab, "Back one", 500ms)
   expect heard() == "twi0ng ku0l twi7ng ku7l " and scrolled(tab) == 0.0
   tab.tap("Done")
-  expect saved_tune(tab) == "AA" and scrolled(tab) == 0.0
+  expect stored_keys(tab, :twinkle) == "AA" and scrolled(tab) == 0.0
 }
 
 test "two taps on Back one don't reach an earlier syllable, on a page that's scrolled down" {
@@ -160,7 +160,7 @@ test "two taps on Back one don't reach an earlier syllable, on a page that's scr
   tap_twice(tab, "Back one", 1s)
   expect scrolled(tab) == 250.0
   tab.tap("Done")
-  expect saved_tune(tab) == melody[..18]
+  expect stored_keys(tab, :twinkle) == melody[..18]
 }
 
 test "Start over and Record this line leave the page where it is" {

@@ -1,6 +1,8 @@
 import test_tabs { css, open_tab, wait }
 import ./speaker { Speaker }
-import ./steps { SilentSpeaker, heard, keys_down, open_recorded, open_with, upcoming, write }
+import ./steps {
+  SilentSpeaker, heard, keys_down, open_recorded, open_with, starred, upcoming, write,
+}
 
 with test_tabs, Speaker = SilentSpeaker {}
 
@@ -63,7 +65,7 @@ test "following the star, and then Listen from there, plays the tune, however ma
   )
   tab = open_with(words)
   tab.set_frame_rate(4)
-  for _ in 0..3 { tab.press(tab.texts(css(".key.due b"))[0].lower_ascii()) }
+  for _ in 0..3 { tab.press(starred(tab)[0].lower_ascii()) }
 
   tab.click("Listen")
   wait(1200ms)

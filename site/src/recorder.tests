@@ -3,12 +3,10 @@ import test_tabs { BrowserTab, css, open_tab, wait }
 import ./speaker { Speaker }
 import ./steps {
   SilentSpeaker, carried, heard, listen, listen_by_line, open_my_song, open_recorded, open_with,
-  record, saved_tune, upcoming, words_field, write,
+  record, starred, stored_keys, upcoming, words_field, write,
 }
 
 with test_tabs, Speaker = SilentSpeaker {}
-
-fn starred(tab: BrowserTab) -> List<Text> { tab.texts(css(".key.due b")) }
 
 test "a parent types a song, records its tune, and hears it the next night" {
   tab = open_tab("/")
@@ -360,7 +358,7 @@ test "Esc in the words leaves them, and the recording goes on" {
   expect upcoming(tab) == ["star,"]
   tab.press("j")
   tab.click("Done")
-  expect saved_tune(tab) == "ASDFGHJ" and tab.value(words_field) == words
+  expect stored_keys(tab, :twinkle) == "ASDFGHJ" and tab.value(words_field) == words
 }
 
 test "Esc anywhere else starts a recording over" {
@@ -370,7 +368,7 @@ test "Esc anywhere else starts a recording over" {
   tab.press("escape")
   tab.press("j")
   tab.click("Done")
-  expect saved_tune(tab) == "J"
+  expect stored_keys(tab, :twinkle) == "J"
 }
 
 test "leaving the words changes nothing, whatever is going on and however long Esc is held" {

@@ -1,6 +1,6 @@
 import test_tabs { BrowserTab, open_tab }
 import ./speaker { Speaker }
-import ./steps { SilentSpeaker, listen_by_line, marks, twinkle_with, write }
+import ./steps { SilentSpeaker, listen_by_line, marks, stored_songbook, twinkle_with, write }
 import ./tune { read_tune }
 
 // A song as the page saved it before tunes had lines.
@@ -87,5 +87,5 @@ test "a tune that gave a symbol a note keeps it" with test_tabs, Speaker = Silen
   tab.store(:local, "songbook", book)
   tab.reload()
   expect listen_by_line(tab) == "A S~D / F" and marks(tab) == ["2 syllables, tune has 3"]
-  expect tab.stored(:local, "songbook") == book
+  expect stored_songbook(tab) == book
 }

@@ -10,8 +10,8 @@ import ./saved_song { SavedSong }
 import ./songs { Song, Title, original }
 import ./syllables { Syllable, split_syllables }
 
-data Saved { last_opened: Title = :twinkle, changed: Map<Text, SavedSong> = Map() }
-Saved is Json
+pub data Saved { last_opened: Title = :twinkle, changed: Map<Text, SavedSong> = Map() }
+pub Saved is Json
 
 live saved = storage.slot("songbook", Saved {})
 

@@ -2,7 +2,8 @@ import random
 import test_tabs { BrowserTab, css, open_tab, wait }
 import ./speaker { Speaker }
 import ./steps {
-  SilentSpeaker, fit_button, listen, open_my_song, open_with, record, upcoming, words_field, write,
+  SilentSpeaker, fit_button, hollow_starred, listen, open_my_song, open_with, record, starred,
+  stored_song, stored_songbook, upcoming, words_field, write,
 }
 import ./tune { Tune }
 
@@ -53,20 +54,20 @@ test "words can still be sung when the browser can't save them" {
 test "a star marks the keys for the next syllable" {
   tab = open_tab("/")
   for key in ["A", "A", "G", "G", "H"] {
-    expect tab.texts(css(".key.due b")) == [key]
+    expect starred(tab) == [key]
     tab.press("s")
   }
 
   tab.click("Brahms")
   tab.click(css(".syllable", text: "dight,"))
-  expect tab.texts(css(".key.due b")) == ["H"] and tab.texts(css(".key.carried b")) == ["G"]
+  expect starred(tab) == ["H"] and hollow_starred(tab) == ["G"]
 }
 
 test "the star moves on when the tune is hummed with no words" {
   tab = open_with("")
   tab.press("a")
   tab.press("a")
-  expect tab.texts(css(".key.due b")) == ["G"]
+  expect starred(tab) == ["G"]
 }
 
 test "Undo doesn't erase a verse that was typed in another tab" {
@@ -110,11 +111,6 @@ fn open_two_tabs(browser: Str = "laptop") -> (BrowserTab, BrowserTab) {
   changed = Map.of([Title.twinkle, Title.brahms], it => (Text(it.name), SavedSong(own)))
   first.store(:local, "songbook", json.encode(Saved { changed }))
   (first, second)
-}
-
-fn stored_song(tab: BrowserTab, title: Title) -> Song {
-  text = tab.stored(:local, "songbook") else panic("the songbook is saved")
-  json.decode<Saved>(text).changed[title.name].song()
 }
 
 // A recording is of one note, on this key.
@@ -190,7 +186,7 @@ test "a tab that's left alone saves nothing, whatever it was in the middle of" {
 
   // The same change is made to the same songbook in a browser where nothing else is going on.
   (quiet, _) = open_two_tabs(browser: "phone")
-  quiet.store(:local, "songbook", tab.stored(:local, "songbook"))
+  quiet.store(:local, "songbook", stored_songbook(tab))
   change = each(Change.all)
   make(tab, change, "k")
   make(quiet, change, "k")
@@ -432,10 +428,10 @@ test "whatever is done in two tabs, each song offers just what was last replaced
 
 test "a tab that missed a recording doesn't lose either tune by typing" {
   tab = open_my_song()
-  missed = tab.stored(:local, "songbook")
+  missed = stored_songbook(tab)
   record(tab, "k")
   tab.click("Done")
-  newest = tab.stored(:local, "songbook")
+  newest = stored_songbook(tab)
 
   // A frozen tab isn't told what the others save.
   tab.store(:local, "songbook", missed)

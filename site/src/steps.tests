@@ -1,10 +1,11 @@
 // Steps that several files' page tests share.
-import json { Json }
+import json
 import test_tabs { BrowserTab, css, open_tab, wait }
 import ./keyboard
 import ./lines { lines_of }
-import ./saved_song { SavedSong }
 import ./singer { Cue }
+import ./songbook { Saved }
+import ./songs { Song, Title }
 import ./sounds { spell }
 import ./speaker { Speaker }
 import ./tune { all_phrases }
@@ -18,16 +19,29 @@ pub SilentSpeaker is Speaker {
   fn play(self, _cue: Cue, _timbre: Timbre) {}
 }
 
-// All that the speaker has been sent. "moo0~7n " is "moon", begun on key 0 and carried to key 7.
-pub fn heard() -> Text {
-  Speaker.play.calls
-    .map(call => match call.args.cue {
+fn cues_after(count: Size) -> List<Cue> { Speaker.play.calls[count..].map(it => it.args.cue) }
+
+pub fn cues_during(step: fn()) -> List<Cue> {
+  earlier = Speaker.play.calls.size
+  step()
+  cues_after(earlier)
+}
+
+// "moo0~7n " is "moon", begun on key 0 and carried to key 7.
+fn transcribe(cues: [Cue]) -> Text {
+  cues
+    .map(cue => match cue {
       :begin(opening, held, pitch) => "{spell(opening)}{held.spelling}{pitch}"
       :glide(pitch) => "~{pitch}"
       :finish(closing) => "{spell(closing)} "
     })
     .join("")
 }
+
+// All that the speaker has been sent.
+pub fn heard() -> Text { transcribe(cues_after(0)) }
+
+pub fn heard_during(step: fn()) -> Text { transcribe(cues_during(step)) }
 
 pub const words_field = "Spell the words the way they sound"
 pub const fit_button = "Fit note for note"
@@ -100,17 +114,19 @@ pub fn listen_by_line(tab: BrowserTab) -> Text {
   lines.join(" / ")
 }
 
-pub fn listen_by_syllable(tab: BrowserTab) -> List<Text> {
-  earlier = Speaker.play.calls.size
+pub fn listen_to_the_end(tab: BrowserTab) {
   tab.click("Listen")
   for _ in 0..60 {
     if not tab.is_visible("Listen") { wait(1s) }
   }
 
   expect tab.is_visible("Listen")
+}
+
+pub fn listen_by_syllable(tab: BrowserTab) -> List<Text> {
   var sung = List<Text>()
-  for call in Speaker.play.calls[earlier..] {
-    match call.args.cue {
+  for cue in cues_during(() => listen_to_the_end(tab)) {
+    match cue {
       :begin(_, _, pitch) => sung.push(keyboard.keys[pitch].cap)
       :glide(pitch) => sung[sung.size - 1] = carried(sung[sung.size - 1], keyboard.keys[pitch].cap)
       :finish(_) => {}
@@ -125,15 +141,24 @@ pub fn carried(notes: Str, key: Str) -> Text {
   if notes.ends_with(key) { notes } else { "{notes}~{key}" }
 }
 
-data Saved { changed: Map<Text, SavedSong> }
-Saved is Json
+pub fn stored_songbook(tab: BrowserTab) -> Text? { tab.stored(:local, "songbook") }
 
-// The keys of Twinkle's tune itself. Listen would share its notes out among the syllables.
-pub fn saved_tune(tab: BrowserTab) -> Text {
-  saved = json.decode<Saved>(tab.stored(:local, "songbook") else "")
-  notes = all_phrases(saved.changed["twinkle"].song().tune).flat_map(it => it.notes)
+pub fn stored_song(tab: BrowserTab, title: Title) -> Song {
+  text = stored_songbook(tab) else panic("the songbook is saved")
+  json.decode<Saved>(text).changed[title.name].song()
+}
+
+// The keys of a song's tune itself. Listen would share its notes out among the syllables.
+pub fn stored_keys(tab: BrowserTab, title: Title) -> Text {
+  notes = all_phrases(stored_song(tab, title).tune).flat_map(it => it.notes)
   notes.map(it => keyboard.keys[it.pitch].cap).join("")
 }
+
+// The keys that have a ★.
+pub fn starred(tab: BrowserTab) -> List<Text> { tab.texts(css(".key.due b")) }
+
+// The keys that have a ☆.
+pub fn hollow_starred(tab: BrowserTab) -> List<Text> { tab.texts(css(".key.carried b")) }
 
 pub fn sounding(tab: BrowserTab) -> List<Text> { tab.texts(css(".syllable.sounding")) }
 
