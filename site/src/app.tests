@@ -1,7 +1,7 @@
 import test_tabs { css, open_tab, wait }
 import ./steps { sounding, write }
 
-// These tests use the browser's own audio.
+// These tests use the browser's own audio, and its full frame rate.
 with test_tabs
 
 test "the voice loads, and the first key sings the first syllable" {

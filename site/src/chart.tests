@@ -1,11 +1,11 @@
 import test_tabs { css, wait }
 import ./speaker { Speaker }
-import ./steps { SilentSpeaker, heard, open_with, upcoming }
+import ./steps { SilentSpeaker, heard, open_with_twinkles_tune, upcoming }
 
 with test_tabs, Speaker = SilentSpeaker {}
 
 test "the chart sings its sounds without moving the lyric" {
-  tab = open_with("hush now")
+  tab = open_with_twinkles_tune("hush now")
   expect tab.count(css(".tile")) == 42
   tab.click("oo as in moon")
   wait(1s)
@@ -18,7 +18,7 @@ test "the chart sings its sounds without moving the lyric" {
 }
 
 test "the chart never cuts off a key that's held" {
-  tab = open_with("hush now")
+  tab = open_with_twinkles_tune("hush now")
   tab.click("oo as in moon")
   tab.key_down("a")
   wait(1s)

@@ -1,11 +1,11 @@
 import test_tabs { css }
 import ./speaker { Speaker }
-import ./steps { SilentSpeaker, heard, open_with, words_field }
+import ./steps { SilentSpeaker, heard, open_with_twinkles_tune, words_field }
 
 with test_tabs, Speaker = SilentSpeaker {}
 
 test "the dial changes what's shown and sung, and never what was typed" {
-  tab = open_with("Tuk mee")
+  tab = open_with_twinkles_tune("Tuk mee")
   tab.press_in("Generation", "right")
   expect tab.texts(css(".dial")) == ["As sung by Your child u and o swap."]
   tab.press("right")
@@ -19,7 +19,7 @@ test "the dial changes what's shown and sung, and never what was typed" {
 }
 
 test "the dial stops at each end, and turning it back restores the song" {
-  tab = open_with("sleep")
+  tab = open_with_twinkles_tune("sleep")
   tab.press_in("Generation", "end")
   tab.press("right")
   expect tab.texts(css(".sung")) == ["shrayf"] and tab.count(css(".passed")) == 13
@@ -29,7 +29,7 @@ test "the dial stops at each end, and turning it back restores the song" {
 }
 
 test "a syllable that's held while the dial turns ends as it began" {
-  tab = open_with("sleep")
+  tab = open_with_twinkles_tune("sleep")
   tab.key_down("a")
   tab.press_in("Generation", "end")
   tab.key_up("a")
@@ -38,7 +38,7 @@ test "a syllable that's held while the dial turns ends as it began" {
 }
 
 test "the dial follows a drag, and stops when it's let go" {
-  tab = open_with("sleep")
+  tab = open_with_twinkles_tune("sleep")
   tab.point_at("Generation", 0.0, -30.0)
   tab.pointer_down()
   expect tab.attribute("Generation", "aria-valuenow") == "6"

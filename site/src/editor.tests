@@ -1,11 +1,11 @@
-import test_tabs { css, open_tab }
+import test_tabs { css }
 import ./speaker { Speaker }
-import ./steps { SilentSpeaker, words_field, write }
+import ./steps { SilentSpeaker, open_page, words_field, write }
 
 with test_tabs, Speaker = SilentSpeaker {}
 
 test "typed words are shown as syllables, and counted" {
-  tab = open_tab("/")
+  tab = open_page()
   write(tab, "Sleep, baybee,\nsleep")
   expect tab.texts(css(".syllable")) == ["Sleep,", "bay", "bee,", "sleep"]
   expect tab.texts(css(".verdict")) == ["4 syllables, all on the chart."]
@@ -13,7 +13,7 @@ test "typed words are shown as syllables, and counted" {
 }
 
 test "the lyric's lines and spaces fall between the words, just where they were typed" {
-  tab = open_tab("/")
+  tab = open_page()
   for before in ["", " ", "\n", "\t", "\n \n", "…\n", "(\n "] {
     for between in ["-", ",", " ", "\t", "\u{a0}", "\n", ",\n\n", "”\n"] {
       write(tab, "{before}baybee{between}moon")
@@ -27,7 +27,7 @@ test "the lyric's lines and spaces fall between the words, just where they were 
 }
 
 test "unknown spellings are marked where they stand, and explained once each" {
-  tab = open_tab("/")
+  tab = open_page()
   write(tab, "Cozy cat é")
   expect tab.texts(css(".unknown")) == ["C", "y", "c", "é"]
   expect tab.texts(css(".flags li")) == [
@@ -41,7 +41,7 @@ test "unknown spellings are marked where they stand, and explained once each" {
 }
 
 test "a flag takes up room in the lyric, even on a character that's drawn as nothing" {
-  tab = open_tab("/")
+  tab = open_page()
 
   // A zero-width space, a soft hyphen, a word joiner, an accent and a mark of direction.
   write(tab, "moo\u{200b}n bay\u{ad}bee su\u{2060}n bebe\u{301} star\u{200e}")
@@ -49,13 +49,13 @@ test "a flag takes up room in the lyric, even on a character that's drawn as not
 }
 
 test "an empty lyric says what will happen" {
-  tab = open_tab("/")
+  tab = open_page()
   write(tab, each("", " \n"))
   expect tab.is_visible("There are no words yet, so the moon will hum.")
 }
 
 test "English words are respelled only when the parent asks" {
-  tab = open_tab("/")
+  tab = open_page()
   write(tab, "I love you, my moon")
   expect tab.texts(css(".suggestion p"))
     == ["Sounds better as: i → igh, love → luv, you → yoo, and 1 more"]
@@ -67,7 +67,7 @@ test "English words are respelled only when the parent asks" {
 }
 
 test "a songbook's hyphenated words are suggested and respelled whole" {
-  tab = open_tab("/")
+  tab = open_page()
   write(tab, "Hush, lit-tle ba-by, mom-my loves you")
   expect tab.texts(css(".suggestion p"))
     == ["Sounds better as: lit-tle → litul, ba-by → baybee, mom-my → momee, and 2 more"]
@@ -78,13 +78,13 @@ test "a songbook's hyphenated words are suggested and respelled whole" {
 }
 
 test "nothing is suggested for hyphenated words that are spelled by the chart" {
-  tab = open_tab("/")
+  tab = open_page()
   write(tab, "dhu be-ter a-pul")
   expect tab.count(css(".suggestion")) == 0 and not tab.is_visible("Respell")
 }
 
 test "a hyphenated name is left alone, and Undo brings back the hyphens" {
-  tab = open_tab("/")
+  tab = open_page()
   write(tab, "I-o-na, my ba-by")
   tab.click("Respell")
   expect tab.value(words_field) == "I-o-na, migh baybee"
@@ -93,7 +93,7 @@ test "a hyphenated name is left alone, and Undo brings back the hyphens" {
 }
 
 test "Undo isn't left to erase what's typed after a respelling" {
-  tab = open_tab("/")
+  tab = open_page()
   write(tab, "my")
   tab.click("Respell")
   expect tab.is_visible("Undo")
@@ -102,7 +102,7 @@ test "Undo isn't left to erase what's typed after a respelling" {
 }
 
 test "an invisible character is listed by its number" {
-  tab = open_tab("/")
+  tab = open_page()
   write(tab, "")
   tab.paste(words_field, "bay\u{ad}bee sleep\u{200b}")
   expect tab.texts(css(".flags li")) == [
@@ -117,7 +117,7 @@ test "an invisible character is listed by its number" {
 }
 
 test "a soft hyphen's flag stays on the line with its letters" {
-  tab = open_tab("/")
+  tab = open_page()
   write(tab, "bay\u{ad}bee sleep\u{200b}")
   heights = tab.bounding_boxes(css(".syllable")).map(it => it.height)
   expect heights == [heights[1]; 3]
@@ -133,7 +133,7 @@ fn numbered(number: Str) -> Char {
 }
 
 test "every kind of invisible character is listed by its number, and no visible one is" {
-  tab = open_tab("/")
+  tab = open_page()
   for number in invisible_numbers.words() {
     write(tab, "{numbered(number)}moo{numbered(number)}n")
     expect tab.texts(css(".flags li"))
@@ -148,7 +148,7 @@ test "every kind of invisible character is listed by its number, and no visible 
 
 test "an invisible character's flag shows on its tile's one line, wherever it stands" {
   set_time_limit(120s)
-  tab = open_tab("/")
+  tab = open_page()
   tab.resize(each(340, 1280), 800)
   if each(false, true) { tab.press_in("Generation", "end") }
   for number in invisible_numbers.words() {

@@ -1,11 +1,11 @@
-import test_tabs { css, open_tab }
+import test_tabs { css }
 import ./speaker { Speaker }
-import ./steps { SilentSpeaker, write }
+import ./steps { SilentSpeaker, open_page, write }
 
 with test_tabs, Speaker = SilentSpeaker {}
 
 test "the hint says what to do with a tune, without one, and while recording one" {
-  tab = open_tab("/")
+  tab = open_page()
   shown = css(".hints p")
   expect tab.texts(shown) == ["Follow the ★, a key to a syllable. Overlap keys to carry a vowel."]
   tab.click("My own")

@@ -1,9 +1,10 @@
 // Record this line.
-import test_tabs { BrowserTab, css, open_tab, wait }
+import test_tabs { BrowserTab, css, wait }
 import ./speaker { Speaker }
 import ./steps {
-  SilentSpeaker, fit_button, heard, listen_by_line, marks, open_recorded, open_with, record,
-  twinkle_with, upcoming, words_field, write,
+  SilentSpeaker, click_syllable, fit_button, heard, listen_by_line, marks, open_own_song, open_page,
+  open_with_twinkles_tune, play_keys, record, twinkle_with, upcoming, words_field, write,
+  write_own_words,
 }
 
 with test_tabs, Speaker = SilentSpeaker {}
@@ -13,15 +14,15 @@ const four_lines = "guud night\nmigh moon\n\nhush now dhen\nsleep"
 const going_round = "A S / D F / A S S / D~F"
 
 fn open_four_lines() -> BrowserTab {
-  tab = open_recorded("guud night\nmigh moon", "asdf")
+  tab = open_own_song("guud night\nmigh moon", "asdf")
   write(tab, four_lines)
   tab
 }
 
 fn record_line(tab: BrowserTab, syllable: Str, letters: Str) {
-  tab.click(css(".syllable", text: syllable))
+  click_syllable(tab, syllable)
   tab.click(line_button)
-  for letter in letters.chars { tab.press("{letter}") }
+  play_keys(tab, letters)
 }
 
 fn lit(tab: BrowserTab) -> Text { tab.texts(css(".in-recorded-line")).join(" ") }
@@ -42,20 +43,17 @@ test "one line is recorded from its start, even where the tune was going round" 
 
 test "a line's notes can be taken back, and a short melody is shared out" {
   set_time_limit(120s)
-  tab = open_tab("/")
-  tab.set_frame_rate(1)
+  tab = open_page()
   tab.click(css(".syllable:nth-of-type(10)", text: "wun"))
   tab.click(line_button)
-  tab.press("k")
-  tab.press("l")
+  play_keys(tab, "kl")
   tab.press("escape")
   tab.press("backspace")
   expect tab.count(css(".syllable.upcoming:nth-of-type(8)")) == 1 and upcoming(tab) == ["How"]
   tab.click("Done")
   expect tab.count(css(".toast")) == 0 and not tab.is_visible("Restore the original")
   tab.click(line_button)
-  tab.press("k")
-  tab.press("l")
+  play_keys(tab, "kl")
   tab.click("Done")
   expect upcoming(tab) == ["How"] and marks(tab) == ["7 syllables, tune has 2"]
   expect listen_by_line(tab) == twinkle_with(1, "K L L L L L L")
@@ -64,9 +62,9 @@ test "a line's notes can be taken back, and a short melody is shared out" {
 test "a click can't leave the line, and one before it takes back all its notes" {
   tab = open_four_lines()
   record_line(tab, "hush", "g")
-  tab.click(css(".syllable", text: "sleep"))
+  click_syllable(tab, "sleep")
   expect upcoming(tab) == ["now"]
-  tab.click(css(".syllable", text: "moon"))
+  click_syllable(tab, "moon")
   expect upcoming(tab) == ["hush"]
   tab.click("Done")
   expect tab.count(css(".toast")) == 0
@@ -81,21 +79,20 @@ test "a line's recording can be undone" {
 }
 
 test "the button needs words and a tune, and nothing being recorded" {
-  tab = open_with("")
+  tab = open_with_twinkles_tune("")
   expect tab.is_disabled(line_button)
   write(tab, "lah")
   tab.click(each("Record a tune", line_button))
   expect tab.is_disabled(line_button) and tab.is_disabled(fit_button)
   tab.click("Done")
   expect tab.is_enabled(line_button)
-  tab.click("My own")
-  write(tab, "lah")
+  write_own_words(tab, "lah")
   expect tab.is_disabled(line_button)
 }
 
 test "a syllable that's held as a line's recording starts goes on, and isn't recorded" {
   tab = open_four_lines()
-  tab.click(css(".syllable", text: each("moon", "now")))
+  click_syllable(tab, each("moon", "now"))
   tab.key_down("k")
   held = heard()
   tab.click(line_button)
@@ -124,16 +121,16 @@ test "typing ends a line's recording, and the lines that it adds or removes keep
 test "a line's recording keeps a line that another tab has recorded meanwhile" {
   tab = open_four_lines()
   record_line(tab, "hush", "g")
-  record_line(open_tab("/"), "migh", "kl")
+  record_line(open_page(), "migh", "kl")
   tab.click("Done")
   expect listen_by_line(tab) == "A S / K L / G G G / D~F"
 }
 
 test "a line's notes outlast another tab's changes to the words, even if the line goes" {
-  (tab, other_tab) = (open_four_lines(), open_tab("/"))
+  (tab, other_tab) = (open_four_lines(), open_page())
   record_line(tab, "hush", "gh")
   write(other_tab, "guud\nmoon\nhush\nsleep")
-  tab.click(css(".syllable", text: "sleep"))
+  click_syllable(tab, "sleep")
   expect upcoming(tab) == ["hush"]
   write(other_tab, "guud night")
   expect tab.is_visible("Line 3 has gone from the words. Press Done.")
@@ -145,10 +142,8 @@ test "a line's notes outlast another tab's changes to the words, even if the lin
 
 test "a line of symbols is blank, and a verse's number is drawn on its own line" {
   set_time_limit(120s)
-  tab = open_tab("/")
-  tab.set_frame_rate(2)
-  tab.click("My own")
-  write(tab, "guud night\n* * *\n2. shh moon")
+  tab = open_page()
+  write_own_words(tab, "guud night\n* * *\n2. shh moon")
   record(tab, "asdf")
   expect tab.is_visible("Your tune is recorded.") and marks(tab) == []
   expect listen_by_line(tab) == "A S / D F"

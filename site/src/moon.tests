@@ -1,20 +1,15 @@
-import test_tabs { BrowserTab, css, open_tab, wait }
+import test_tabs { BrowserTab, css, wait }
 import ./singer { Cue }
 import ./speaker { Speaker }
 import ./steps {
-  SilentSpeaker, cues_during, face, heard, keys_down, listen, listen_to_the_end, marks,
-  mouth_shapes, open_twinkle, open_with, record, sounding, stored_songbook, upcoming, write,
+  SilentSpeaker, click_syllable, cues_during, draw_every_frame, face, heard, keys_down, listen,
+  listen_to_the_end, marks, mouth_shapes, open_page, open_twinkle_with_first_line,
+  open_with_twinkles_tune, record, sounding, stored_songbook, upcoming, write, write_own_words,
 }
 
 with test_tabs, Speaker = SilentSpeaker {}
 
 const invitation = "Touch the moon to sing"
-
-fn open_page() -> BrowserTab {
-  tab = open_tab("/")
-  tab.set_frame_rate(2)
-  tab
-}
 
 fn tap_moon(tab: BrowserTab, times: Int = 1) {
   for _ in 0..times { tab.click(face) }
@@ -72,7 +67,8 @@ test "the dial and the voice work as they do for a key" {
 }
 
 test "the lips don't close until the moon is let go" {
-  tab = open_with("sleep")
+  tab = open_with_twinkles_tune("sleep")
+  draw_every_frame(tab)
   hold_moon(tab)
   expect mouth_shapes(tab) == ["behind_teeth", "l", "ee"]
   tab.pointer_up()
@@ -93,8 +89,7 @@ test "the moon takes over from a tune, on the underlined syllable's note" {
 
 test "the moon needs a tune, goes round it, and keeps out of a recording" {
   tab = open_page()
-  tab.click("My own")
-  write(tab, "guud night")
+  write_own_words(tab, "guud night")
   tap_moon(tab)
   expect heard() == "" and upcoming(tab) == ["guud"]
   record(tab, "as")
@@ -110,7 +105,7 @@ test "the moon needs a tune, goes round it, and keeps out of a recording" {
 }
 
 test "with no words, the moon hums the tune" {
-  tab = open_with("")
+  tab = open_with_twinkles_tune("")
   tap_moon(tab, times: 3)
   expect heard() == "m0 m0 m7 "
 }
@@ -152,9 +147,13 @@ test "tapping through a song sings what Listen does, starts again, and changes n
 // Here "moon" carries H for two beats, and then G. The whole song takes seconds to type.
 fn open_at_slur(is_whole: Bool = false) -> BrowserTab {
   line = "Twingkul, twingkul, moon,"
-  tab = if is_whole { open_twinkle(line) } else { open_with("{line}\nHow igh") }
-  tab.set_frame_rate(1)
-  tab.click(css(".syllable", text: "moon,"))
+  tab = if is_whole {
+    open_twinkle_with_first_line(line)
+  } else {
+    open_with_twinkles_tune("{line}\nHow igh")
+  }
+
+  click_syllable(tab, "moon,")
   tab
 }
 
@@ -203,8 +202,7 @@ test "skipped notes don't stray into the next syllable" {
 
 test "each of a slur's notes has its own length" {
   tab = open_page()
-  tab.click("My own")
-  write(tab, "moon")
+  write_own_words(tab, "moon")
   tab.click("Record a tune")
   for (key, time) in [("a", 300ms), ("g", 900ms), ("d", 200ms)] {
     tab.key_down(key)
@@ -287,13 +285,11 @@ fn invites(tab: BrowserTab) -> Bool {
 }
 
 test "the page invites a press just when one would work" {
-  tab = open_with("")
-  tab.set_frame_rate(2)
+  tab = open_with_twinkles_tune("")
   expect invites(tab)
   tab.click("Listen")
   expect invites(tab)
-  tab.click("My own")
-  write(tab, "guud night")
+  write_own_words(tab, "guud night")
   expect not invites(tab)
   record(tab, "as")
   for button in ["Record this line", "Record a tune"] {
@@ -325,7 +321,7 @@ test "a symbol that stands alone takes no tap, and leaves the words on their not
     ("Twingkul / twingkul, litul star,", "/"),
     ("1. Twingkul, twingkul, litul star 🌙", "1 🌙"),
   )
-  tab = open_twinkle(line)
+  tab = open_twinkle_with_first_line(line)
   tap_moon(tab, times: 7)
   expect heard() == "twi0ng ku0l twi7ng ku7l li9 tu9l star7 "
   expect upcoming(tab) == ["How"] and marks(tab) == []

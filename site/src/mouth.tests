@@ -1,6 +1,6 @@
 import test_tabs { BoundingBox, BrowserTab, css, wait }
 import ./speaker { Speaker }
-import ./steps { SilentSpeaker, heard, mouth_shapes, open_with }
+import ./steps { SilentSpeaker, draw_every_frame, heard, mouth_shapes, open_with_twinkles_tune }
 
 with test_tabs, Speaker = SilentSpeaker {}
 
@@ -13,7 +13,8 @@ fn opening_for_next_syllable(tab: BrowserTab) -> BoundingBox {
 }
 
 test "the lips don't close on the p of sleep until the last key is up" {
-  tab = open_with("sleep")
+  tab = open_with_twinkles_tune("sleep")
+  draw_every_frame(tab)
   tab.key_down("a")
   expect mouth_shapes(tab) == ["behind_teeth", "l", "ee"]
   tab.key_down("g")
@@ -26,7 +27,8 @@ test "the lips don't close on the p of sleep until the last key is up" {
 }
 
 test "the mouth is tall for ah, wide for ee and small for oo" {
-  tab = open_with("ah ee oo")
+  tab = open_with_twinkles_tune("ah ee oo")
+  draw_every_frame(tab)
   ah = opening_for_next_syllable(tab)
   ee = opening_for_next_syllable(tab)
   oo = opening_for_next_syllable(tab)
@@ -36,7 +38,8 @@ test "the mouth is tall for ah, wide for ee and small for oo" {
 
 test "a flagged spelling isn't sung, and no words are hummed" {
   (words, shape) = each(("coo", "oo"), ("", "lips"))
-  tab = open_with(words)
+  tab = open_with_twinkles_tune(words)
+  draw_every_frame(tab)
   tab.key_down("a")
   expect mouth_shapes(tab) == [shape]
 }

@@ -1,8 +1,8 @@
 import random
 import test_tabs { BrowserTab, css, wait }
 import ./steps {
-  SilentSpeaker, face, fit_button, heard, heard_during, keys_down, open_with, record, upcoming,
-  write,
+  SilentSpeaker, face, fit_button, heard, heard_during, keys_down, open_with_twinkles_tune, record,
+  upcoming, write,
 }
 
 with test_tabs, Speaker = SilentSpeaker {}
@@ -81,8 +81,7 @@ fn click_control(tab: BrowserTab, place: Int) {
 
 test "nothing that's done while a key is held ends its syllable, or begins another" {
   set_time_limit(120s)
-  tab = open_with("moon sleep tight")
-  tab.set_frame_rate(2)
+  tab = open_with_twinkles_tune("moon sleep tight")
   if each(false, true) { tab.click("Record a tune") }
   tab.key_down("a")
 
@@ -98,8 +97,7 @@ test "nothing that's done while a key is held ends its syllable, or begins anoth
 
 test "no control or other key ends a syllable that a finger is holding" {
   set_time_limit(120s)
-  tab = open_with("moon sleep tight")
-  tab.set_frame_rate(2)
+  tab = open_with_twinkles_tune("moon sleep tight")
   tab.finger_down(css(".piano"), 10.0, 120.0)
   for distraction in Distraction.all {
     distract(tab, distraction)
@@ -121,8 +119,7 @@ test "no control or other key ends a syllable that a finger is holding" {
 
 test "no control ends a syllable that's held on the moon" {
   set_time_limit(120s)
-  tab = open_with("moon sleep tight")
-  tab.set_frame_rate(2)
+  tab = open_with_twinkles_tune("moon sleep tight")
   tab.finger_down(face, 80.0, 80.0)
   for distraction in Distraction.all.repeat(2) {
     distract(tab, distraction)
@@ -134,7 +131,7 @@ test "no control ends a syllable that's held on the moon" {
 }
 
 test "bringing back words or a tune doesn't end a syllable that's held" {
-  tab = open_with("moon sleep tight")
+  tab = open_with_twinkles_tune("moon sleep tight")
   record(tab, "jkl")
   tab.click("Restore the original")
   is_finger = each(false, true)
@@ -149,8 +146,7 @@ test "bringing back words or a tune doesn't end a syllable that's held" {
 
 test "amid tunes and controls, a syllable lasts from the first press to the last release" {
   set_time_limit(120s)
-  tab = open_with("moon sleep tight")
-  tab.set_frame_rate(2)
+  tab = open_with_twinkles_tune("moon sleep tight")
   var down = List<Letter>(), owed = ""
   for step in draw_session(each(0..4)) {
     match step {

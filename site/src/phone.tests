@@ -2,7 +2,10 @@
 import test_tabs { BoundingBox, BrowserTab, css, open_blank_tab, role, wait }
 import ./keyboard
 import ./speaker { Speaker }
-import ./steps { SilentSpeaker, heard, listen_by_line, record, stored_keys, twinkle_lines, write }
+import ./steps {
+  SilentSpeaker, heard, listen_by_line, record, skip_frames, stored_keys, twinkle_lines, write,
+  write_own_words,
+}
 
 with test_tabs, Speaker = SilentSpeaker {}
 
@@ -13,14 +16,7 @@ fn open_phone(width: Int, height: Int) -> BrowserTab {
   tab.add_touch_screen()
   tab.resize(width, height)
   tab.visit("/")
-  tab.set_frame_rate(4)
-  tab
-}
-
-fn open_own_words(width: Int, height: Int) -> BrowserTab {
-  tab = open_phone(width, height)
-  tab.tap("My own")
-  write(tab, "guud night moon")
+  skip_frames(tab)
   tab
 }
 
@@ -55,7 +51,9 @@ fn expect_clear_notice(tab: BrowserTab, text: Str, screen_height: Int) {
 
 test "a tune's last note doesn't press Undo, and nor does the next" {
   set_time_limit(120s)
-  tab = open_own_words(360, 640)
+  tab = open_phone(360, 640)
+  tab.tap("My own")
+  write(tab, "guud night moon")
   tab.tap("Record a tune")
   scroll_to(tab, 0.0)
   last = each("K", "A")
@@ -69,7 +67,8 @@ test "a tune's last note doesn't press Undo, and nor does the next" {
 
 test "a line's last note doesn't press Undo" {
   set_time_limit(120s)
-  tab = open_own_words(360, 640)
+  tab = open_phone(360, 640)
+  write_own_words(tab, "guud night moon")
   record(tab, "asd")
   tab.tap("Dismiss")
   tab.tap("Record this line")
@@ -118,7 +117,8 @@ test "wherever the piano is, the newest notice is in view, and none covers a key
 
 test "a notice stays clear of the piano as the window changes size" {
   set_time_limit(120s)
-  tab = open_own_words(1280, 800)
+  tab = open_phone(1280, 800)
+  write_own_words(tab, "guud night moon")
   record(tab, "asd")
 
   // The piano stays just where it was between the last two.
@@ -171,7 +171,8 @@ test "Start over and Record this line leave the page where it is" {
 
 test "no step of a recording moves the piano, wherever the page is scrolled to" {
   set_time_limit(120s)
-  tab = open_own_words(390, 664)
+  tab = open_phone(390, 664)
+  write_own_words(tab, "guud night moon")
   record(tab, "asd")
   tab.tap("Dismiss")
   for top in 90..=450 by 90 {

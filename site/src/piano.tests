@@ -1,13 +1,14 @@
-import test_tabs { css, open_tab, wait }
+import test_tabs { css, wait }
 import ./speaker { Speaker }
 import ./steps {
-  SilentSpeaker, heard, keys_down, open_with, sounding, upcoming, words_field, write,
+  SilentSpeaker, click_syllable, heard, keys_down, open_with_twinkles_tune, sounding, upcoming,
+  words_field, write,
 }
 
 with test_tabs, Speaker = SilentSpeaker {}
 
 test "each press sings the next syllable, and the song goes round" {
-  tab = open_with("hush baybee")
+  tab = open_with_twinkles_tune("hush baybee")
   for syllable in ["hush", "bay", "bee", "hush"] {
     expect upcoming(tab) == [syllable] and sounding(tab) == []
     tab.key_down("g")
@@ -17,7 +18,7 @@ test "each press sings the next syllable, and the song goes round" {
 }
 
 test "overlapping and repeating keys stay on one syllable" {
-  tab = open_with("hush baybee")
+  tab = open_with_twinkles_tune("hush baybee")
   tab.key_down("a")
   tab.key_repeat("a")
   tab.key_down("e")
@@ -29,7 +30,7 @@ test "overlapping and repeating keys stay on one syllable" {
 }
 
 test "typing and the browser's shortcuts don't play" {
-  tab = open_with("hush baybee")
+  tab = open_with_twinkles_tune("hush baybee")
   tab.press("ctrl+a")
   expect upcoming(tab) == ["hush"]
   tab.focus(words_field)
@@ -38,7 +39,7 @@ test "typing and the browser's shortcuts don't play" {
 }
 
 test "a key that's released in the text field still comes up" {
-  tab = open_with("hush baybee")
+  tab = open_with_twinkles_tune("hush baybee")
   tab.key_down("a")
   tab.focus(words_field)
   tab.key_up("a")
@@ -46,7 +47,7 @@ test "a key that's released in the text field still comes up" {
 }
 
 test "leaving the window lets go of the keys" {
-  tab = open_with("hush baybee")
+  tab = open_with_twinkles_tune("hush baybee")
   tab.key_down("a")
   tab.hide()
   tab.show()
@@ -54,8 +55,8 @@ test "leaving the window lets go of the keys" {
 }
 
 test "Backspace, Escape, a click and new words each move the place" {
-  tab = open_with("hush now baybee")
-  tab.click(css(".syllable", text: "bee"))
+  tab = open_with_twinkles_tune("hush now baybee")
+  click_syllable(tab, "bee")
   expect upcoming(tab) == ["bee"]
   tab.press("a")
   tab.press("backspace")
@@ -69,7 +70,7 @@ test "Backspace, Escape, a click and new words each move the place" {
 }
 
 test "a pointer slides from key to key on one syllable" {
-  tab = open_with("hush baybee")
+  tab = open_with_twinkles_tune("hush baybee")
   white = tab.bounding_box(css(".piano")).width / 11.0
   tab.point_at(css(".piano"), white * 0.9, 120.0)
   expect keys_down(tab) == []
@@ -83,7 +84,7 @@ test "a pointer slides from key to key on one syllable" {
 }
 
 test "two fingers and a key hold a syllable until the last lets go" {
-  tab = open_with("hush baybee")
+  tab = open_with_twinkles_tune("hush baybee")
   tab.finger_down(css(".piano"), 10.0, 120.0)
   tab.finger_down(css(".piano"), 30.0, 120.0, finger: 2)
   tab.key_down("d")
@@ -95,9 +96,7 @@ test "two fingers and a key hold a syllable until the last lets go" {
 }
 
 test "a long lyric scrolls to keep the next syllable in view" {
-  tab = open_tab("/")
-  write(tab, "ah\n".repeat(20))
-  tab.press("escape")
+  tab = open_with_twinkles_tune("ah\n".repeat(20))
   for _ in 0..18 { tab.press("a") }
 
   wait(100ms)
@@ -105,7 +104,7 @@ test "a long lyric scrolls to keep the next syllable in view" {
 }
 
 test "the two rows of letters climb a semitone at a time" {
-  tab = open_with("ah")
+  tab = open_with_twinkles_tune("ah")
   var expected = ""
   for pitch, letter in "awsedftgyhujkolp;'".char_list() {
     tab.press("{letter}")
@@ -116,7 +115,7 @@ test "the two rows of letters climb a semitone at a time" {
 }
 
 test "Command lets go of a key, and its repeats don't start another syllable" {
-  tab = open_with("hush")
+  tab = open_with_twinkles_tune("hush")
   tab.key_down("a")
   tab.key_down("meta")
   tab.key_up("meta")
@@ -125,7 +124,7 @@ test "Command lets go of a key, and its repeats don't start another syllable" {
 }
 
 test "Command doesn't let go of a key that the mouse is holding" {
-  tab = open_with("hush")
+  tab = open_with_twinkles_tune("hush")
   tab.point_at(css(".piano"), 10.0, 120.0)
   tab.pointer_down()
   tab.press("meta")

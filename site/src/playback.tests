@@ -1,14 +1,14 @@
-import test_tabs { css, open_tab, wait }
+import test_tabs { css, wait }
 import ./speaker { Speaker }
 import ./steps {
-  SilentSpeaker, heard, keys_down, open_recorded, open_with, starred, upcoming, write,
+  SilentSpeaker, click_syllable, heard, keys_down, open_own_song, open_page,
+  open_with_twinkles_tune, starred, upcoming, write,
 }
 
 with test_tabs, Speaker = SilentSpeaker {}
 
 test "Listen sings the words to the tune, in time, and stops when they end" {
-  tab = open_with("guud night moon")
-  tab.set_frame_rate(4)
+  tab = open_with_twinkles_tune("guud night moon")
   tab.click("Listen")
   wait(1500ms)
   expect heard() == "guu0d nigh0t moo7" and keys_down(tab) == ["G"]
@@ -17,18 +17,16 @@ test "Listen sings the words to the tune, in time, and stops when they end" {
 }
 
 test "a slur in the tune stays on one syllable" {
-  tab = open_tab("/")
-  tab.set_frame_rate(4)
+  tab = open_page()
   tab.click("Brahms")
-  tab.click(css(".syllable", text: "dight,"))
+  click_syllable(tab, "dight,")
   tab.click("Listen")
   wait(1800ms)
   expect heard() == "digh9~7~7t wi2"
 }
 
 test "whatever interrupts the tune closes its word, and ends it" {
-  tab = open_with("guud night moon")
-  tab.set_frame_rate(4)
+  tab = open_with_twinkles_tune("guud night moon")
   tab.click("Listen")
   match each("Pause", "Start over", "Brahms", "typing") {
     "typing" => write(tab, "o")
@@ -40,8 +38,7 @@ test "whatever interrupts the tune closes its word, and ends it" {
 }
 
 test "a player takes over from the tune at the next syllable" {
-  tab = open_with("guud night moon")
-  tab.set_frame_rate(4)
+  tab = open_with_twinkles_tune("guud night moon")
   tab.click("Listen")
   tab.key_down("d")
   wait(2s)
@@ -49,8 +46,7 @@ test "a player takes over from the tune at the next syllable" {
 }
 
 test "with no words, the whole tune is hummed" {
-  tab = open_with("")
-  tab.set_frame_rate(4)
+  tab = open_with_twinkles_tune("")
   tab.click("Listen")
   wait(40s)
   expect heard().starts_with("m0 m0 m7 ") and heard().count("m") == 42
@@ -63,8 +59,7 @@ test "following the star, and then Listen from there, plays the tune, however ma
     ("m m", "0 0 0 0~7~7"),
     ("m m m m", "0 0 7 7~9~9"),
   )
-  tab = open_with(words)
-  tab.set_frame_rate(4)
+  tab = open_with_twinkles_tune(words)
   for _ in 0..3 { tab.press(starred(tab)[0].lower_ascii()) }
 
   tab.click("Listen")
@@ -73,7 +68,7 @@ test "following the star, and then Listen from there, plays the tune, however ma
 }
 
 test "handed down, each generation sings a line" {
-  tab = open_recorded("tuk\nsleep", "aa")
+  tab = open_own_song("tuk\nsleep", "aa")
   tab.click("Hand it down")
   wait(10s)
   expect heard().strip_prefix("tu0k slee0p ")
@@ -82,14 +77,14 @@ test "handed down, each generation sings a line" {
 }
 
 test "the chosen voice is the one that sings" {
-  tab = open_with("ah")
+  tab = open_with_twinkles_tune("ah")
   tab.click("Deep")
   tab.press("a")
   expect Speaker.play.calls[0].args.timbre == :deep
 }
 
 test "the tune goes on when the person leaves the window" {
-  tab = open_with("moon sun")
+  tab = open_with_twinkles_tune("moon sun")
   tab.click("Listen")
   tab.hide()
   expect heard() == "moo0"
@@ -98,8 +93,7 @@ test "the tune goes on when the person leaves the window" {
 }
 
 test "a tune waits for a held key, and then begins at the next syllable" {
-  tab = open_with("moon sun star")
-  tab.set_frame_rate(4)
+  tab = open_with_twinkles_tune("moon sun star")
   tab.key_down("a")
   tab.click(each("Listen", "Hand it down"))
   wait(2s)
@@ -109,8 +103,7 @@ test "a tune waits for a held key, and then begins at the next syllable" {
 }
 
 test "a waiting tune can be stopped without ending the held syllable" {
-  tab = open_with("moon sun star")
-  tab.set_frame_rate(4)
+  tab = open_with_twinkles_tune("moon sun star")
   tab.key_down("a")
   tab.click("Listen")
   tab.click(each("Pause", "Start over", "Brahms", "oo as in moon"))
@@ -121,7 +114,7 @@ test "a waiting tune can be stopped without ending the held syllable" {
 }
 
 test "a key that overlaps a held one stops a waiting tune, and carries the vowel" {
-  tab = open_with("moon sun star")
+  tab = open_with_twinkles_tune("moon sun star")
   tab.key_down("a")
   tab.click("Listen")
   tab.key_down("s")
@@ -129,7 +122,7 @@ test "a key that overlaps a held one stops a waiting tune, and carries the vowel
 }
 
 test "leaving the window lets go of the key that a tune is waiting for" {
-  tab = open_with("moon sun star")
+  tab = open_with_twinkles_tune("moon sun star")
   tab.key_down("a")
   tab.click("Listen")
   tab.hide()
@@ -137,23 +130,21 @@ test "leaving the window lets go of the key that a tune is waiting for" {
 }
 
 test "handing it down from the last generation starts again from the first" {
-  tab = open_with("tuk")
+  tab = open_with_twinkles_tune("tuk")
   tab.press_in("Generation", "end")
   tab.click("Hand it down")
   expect heard() == "tu0" and tab.is_visible("You")
 }
 
 test "a blank line at the top doesn't turn the dial in the middle of the first word" {
-  tab = open_with("\nbubu")
-  tab.set_frame_rate(2)
+  tab = open_with_twinkles_tune("\nbubu")
   tab.click("Hand it down")
   wait(1s)
   expect heard() == "bu0 bu0"
 }
 
 test "a slide to another key stops a waiting tune, and a move within a key doesn't" {
-  tab = open_with("moon sun star")
-  tab.set_frame_rate(2)
+  tab = open_with_twinkles_tune("moon sun star")
   white = tab.bounding_box(css(".piano")).width / 11.0
   tab.point_at(css(".piano"), white * 0.3, 120.0)
   tab.pointer_down()
@@ -169,8 +160,7 @@ test "a slide to another key stops a waiting tune, and a move within a key doesn
 }
 
 test "the chart stops a tune, which then goes on from the next syllable" {
-  tab = open_with("guud night moon")
-  tab.set_frame_rate(2)
+  tab = open_with_twinkles_tune("guud night moon")
   tab.click("Listen")
   tab.click("oo as in moon")
   wait(2s)
@@ -180,7 +170,7 @@ test "the chart stops a tune, which then goes on from the next syllable" {
 }
 
 test "handing it down begins at the dial's generation, and stops after the last" {
-  tab = open_recorded("star\nlah", "as")
+  tab = open_own_song("star\nlah", "as")
   for _ in 0..10 { tab.press_in("Generation", "right") }
 
   expect tab.is_visible("Your 8× great-grandchild")
@@ -192,8 +182,7 @@ test "handing it down begins at the dial's generation, and stops after the last"
 }
 
 test "Listen takes over from Hand it down at the next syllable, and leaves the dial" {
-  tab = open_with("tuk\nhush up\nsun")
-  tab.set_frame_rate(2)
+  tab = open_with_twinkles_tune("tuk\nhush up\nsun")
   tab.click("Hand it down")
   wait(5300ms)
   expect heard().ends_with("k ho5") and tab.texts(css(".sounding .sung")) == ["hosh"]

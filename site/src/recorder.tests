@@ -1,21 +1,19 @@
 import random
-import test_tabs { BrowserTab, css, open_tab, wait }
+import test_tabs { BrowserTab, css, wait }
 import ./speaker { Speaker }
 import ./steps {
-  SilentSpeaker, carried, heard, listen, listen_by_line, open_my_song, open_recorded, open_with,
-  record, starred, stored_keys, upcoming, words_field, write,
+  SilentSpeaker, carried, click_syllable, heard, listen, listen_by_line, open_own_song, open_page,
+  open_with_twinkles_tune, play_keys, record, starred, stored_keys, upcoming, words_field, write,
 }
 
 with test_tabs, Speaker = SilentSpeaker {}
 
 test "a parent types a song, records its tune, and hears it the next night" {
-  tab = open_tab("/")
-  tab.set_frame_rate(4)
+  tab = open_page()
   tab.click("My own")
   expect tab.is_disabled("Listen") and tab.is_disabled("Record a tune")
   write(tab, "guud night")
-  tab.click("Record a tune")
-  tab.press("g")
+  record(tab, "g")
   tab.key_down("d")
   tab.key_down("a")
   tab.key_up("d")
@@ -34,7 +32,7 @@ test "a parent types a song, records its tune, and hears it the next night" {
 }
 
 test "a recording of nothing keeps the old tune" {
-  tab = open_with("guud night")
+  tab = open_with_twinkles_tune("guud night")
   tab.click("Record a tune")
   tab.click("oo as in moon")
   tab.click("Done")
@@ -42,9 +40,8 @@ test "a recording of nothing keeps the old tune" {
 }
 
 test "undoing a recording brings back the old tune, and keeps newer words" {
-  tab = open_with("night")
-  tab.click("Record a tune")
-  tab.press("j")
+  tab = open_with_twinkles_tune("night")
+  record(tab, "j")
   expect starred(tab) == ["J"]
   write(tab, "moon")
   tab.click("Undo")
@@ -52,19 +49,18 @@ test "undoing a recording brings back the old tune, and keeps newer words" {
 }
 
 test "a wrong note can be taken back, but a syllable can't be skipped" {
-  tab = open_with("guud night moon")
-  tab.click("Record a tune")
-  tab.press("j")
+  tab = open_with_twinkles_tune("guud night moon")
+  record(tab, "j")
   tab.press("backspace")
   tab.press("k")
-  tab.click(css(".syllable", text: "moon"))
+  click_syllable(tab, "moon")
   expect upcoming(tab) == ["night"]
   tab.click("Done")
   expect starred(tab) == ["K"]
 }
 
 test "opening another song ends the recording, which stays with its own song" {
-  tab = open_with("guud night")
+  tab = open_with_twinkles_tune("guud night")
   tab.click("Record a tune")
   tab.key_down("j")
   tab.click("Brahms")
@@ -74,18 +70,16 @@ test "opening another song ends the recording, which stays with its own song" {
 }
 
 test "a tune that has fewer lines than the words goes round again" {
-  tab = open_with("guud night\nmoon")
-  tab.click("Record a tune")
-  tab.press("j")
-  tab.press("k")
+  tab = open_with_twinkles_tune("guud night\nmoon")
+  record(tab, "jk")
   tab.click("Done")
-  tab.click(css(".syllable", text: "moon"))
+  click_syllable(tab, "moon")
   expect starred(tab) == ["J"]
 }
 
 test "a syllable that's held when recording starts goes on, and isn't recorded" {
-  tab = open_with("moon sun")
-  tab.click(css(".syllable", text: "sun"))
+  tab = open_with_twinkles_tune("moon sun")
+  click_syllable(tab, "sun")
   tab.key_down("a")
   tab.click("Record a tune")
   tab.key_down("s")
@@ -99,8 +93,7 @@ test "a syllable that's held when recording starts goes on, and isn't recorded" 
 }
 
 test "a syllable that's held when recording ends goes on, and is recorded up to then" {
-  tab = open_with("moon sun")
-  tab.set_frame_rate(4)
+  tab = open_with_twinkles_tune("moon sun")
   tab.click("Record a tune")
   tab.key_down("j")
   wait(2s)
@@ -116,36 +109,31 @@ test "a syllable that's held when recording ends goes on, and is recorded up to 
 }
 
 test "a recording that's left open doesn't replace a tune that's made in another tab" {
-  forgotten = open_with("moon sun")
-  forgotten.click("Record a tune")
-  forgotten.press("j")
-  tab = open_tab("/")
-  tab.click("Record a tune")
-  tab.press("k")
-  tab.press("l")
+  forgotten = open_with_twinkles_tune("moon sun")
+  record(forgotten, "j")
+  tab = open_page()
+  record(tab, "kl")
   write(tab, "moon star")
   expect starred(tab) == ["K"]
 }
 
 test "typing ends a recording, and keeps what was played" {
-  tab = open_with("moon sun")
-  tab.click("Record a tune")
-  tab.press("j")
+  tab = open_with_twinkles_tune("moon sun")
+  record(tab, "j")
   write(tab, "moon star")
   expect tab.is_visible("Your tune is recorded.") and starred(tab) == ["J"]
 }
 
 test "a recording can still be finished after another tab has erased the words" {
-  tab = open_with("moon sun")
-  tab.click("Record a tune")
-  tab.press("j")
-  write(open_tab("/"), "")
+  tab = open_with_twinkles_tune("moon sun")
+  record(tab, "j")
+  write(open_page(), "")
   tab.click("Done")
   expect starred(tab) == ["J"]
 }
 
 test "a reload drops an unfinished recording, and the old tune stays" {
-  tab = open_my_song()
+  tab = open_own_song("guud night migh moon", "asdf")
   record(tab, "k")
   tab.reload()
   expect listen(tab) == "ASDF" and not tab.is_visible("Bring back earlier tune")
@@ -155,14 +143,14 @@ test "a reload drops an unfinished recording, and the old tune stays" {
 type WayBack = backspace | escape | back_one | start_over | tile
 
 test "a recording whose only note is taken back leaves the tune alone, and says nothing" {
-  tab = open_my_song()
+  tab = open_own_song("guud night migh moon", "asdf")
   record(tab, "k")
   match each(WayBack.all) {
     :backspace => tab.press("backspace")
     :escape => tab.press("escape")
     :back_one => tab.click("Back one")
     :start_over => tab.click("Start over")
-    :tile => tab.click(css(".syllable", text: "guud"))
+    :tile => click_syllable(tab, "guud")
   }
 
   tab.click("Done")
@@ -173,19 +161,19 @@ test "a recording whose only note is taken back leaves the tune alone, and says 
 }
 
 test "going back erases the notes from that syllable on" {
-  tab = open_my_song()
+  tab = open_own_song("guud night migh moon", "asdf")
   record(tab, "ghk")
   tab.press("backspace")
   tab.click("Done")
   expect listen(tab) == "GHHH"
   record(tab, "ghk")
-  tab.click(css(".syllable", text: "night"))
+  click_syllable(tab, "night")
   tab.click("Done")
   expect listen(tab) == "GGGG"
 }
 
 test "a held note that's taken back sings on until it's released, and isn't recorded" {
-  tab = open_my_song()
+  tab = open_own_song("guud night migh moon", "asdf")
   record(tab, "g")
   tab.key_down("h")
   tab.press("backspace")
@@ -198,7 +186,7 @@ test "a held note that's taken back sings on until it's released, and isn't reco
 }
 
 test "taking back the last syllable while it's held keeps the recording open" {
-  tab = open_my_song()
+  tab = open_own_song("guud night migh moon", "asdf")
   record(tab, "ghj")
   tab.key_down("k")
   tab.press("backspace")
@@ -209,11 +197,11 @@ test "taking back the last syllable while it's held keeps the recording open" {
 }
 
 test "a change of words in another tab erases no notes, not even one that's held" {
-  tab = open_my_song()
+  tab = open_own_song("guud night migh moon", "asdf")
   record(tab, "g")
   tab.key_down("h")
   wait(2s)
-  write(open_tab("/"), "lah loo")
+  write(open_page(), "lah loo")
   tab.key_up("h")
   tab.click("Done")
   tab.click("Listen")
@@ -310,8 +298,7 @@ fn take_drawn_step(tab: BrowserTab, other_tab: BrowserTab, roll: Int, edit model
 
 test "however a recording is played, its tune is just the notes that weren't taken back" {
   set_time_limit(120s)
-  (tab, other_tab) = (open_my_song(), open_tab("/"))
-  other_tab.set_frame_rate(2)
+  (tab, other_tab) = (open_own_song("guud night migh moon", "asdf"), open_page())
   var dice = random.new(u64(each(0..3))), tune = "ASDF"
   for _ in 0..8 {
     tab.click("Record a tune")
@@ -329,8 +316,7 @@ test "however a recording is played, its tune is just the notes that weren't tak
 
 test "however a line is recorded, it has just the notes that were kept, and no other line changes" {
   set_time_limit(120s)
-  (tab, other_tab) = (open_recorded("oh\nguud night migh moon\noh", "kasdfl"), open_tab("/"))
-  other_tab.set_frame_rate(2)
+  (tab, other_tab) = (open_own_song("oh\nguud night migh moon\noh", "kasdfl"), open_page())
   var dice = random.new(u64(each(0..3))), middle = "A S D F"
   for _ in 0..5 {
     tab.click(css(".syllable:nth-of-type({2 + dice.below(4)})"))
@@ -349,8 +335,7 @@ test "however a line is recorded, it has just the notes that were kept, and no o
 }
 
 test "Esc in the words leaves them, and the recording goes on" {
-  tab = open_tab("/")
-  tab.set_frame_rate(2)
+  tab = open_page()
   words = tab.value(words_field)
   record(tab, "asdfgh")
   tab.click(words_field)
@@ -362,8 +347,7 @@ test "Esc in the words leaves them, and the recording goes on" {
 }
 
 test "Esc anywhere else starts a recording over" {
-  tab = open_tab("/")
-  tab.set_frame_rate(2)
+  tab = open_page()
   record(tab, "as")
   tab.press("escape")
   tab.press("j")
@@ -373,8 +357,7 @@ test "Esc anywhere else starts a recording over" {
 
 test "leaving the words changes nothing, whatever is going on and however long Esc is held" {
   set_time_limit(120s)
-  tab = open_with("guud night migh moon")
-  tab.set_frame_rate(2)
+  tab = open_with_twinkles_tune("guud night migh moon")
   start = each("Record a tune", "Record this line", "Listen", "")
   if start != "" { tab.click(start) }
   if start != "Listen" { tab.press("g") }
@@ -391,11 +374,10 @@ test "leaving the words changes nothing, whatever is going on and however long E
 }
 
 test "clicking the song that's already open doesn't end a recording" {
-  tab = open_my_song()
+  tab = open_own_song("guud night migh moon", "asdf")
   record(tab, "gh")
   tab.click("My own")
   expect tab.is_visible("Done") and upcoming(tab) == ["migh"]
-  tab.press("j")
-  tab.press("k")
+  play_keys(tab, "jk")
   expect listen(tab) == "GHJK"
 }

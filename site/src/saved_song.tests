@@ -1,6 +1,8 @@
-import test_tabs { BrowserTab, open_tab }
+import test_tabs { BrowserTab }
 import ./speaker { Speaker }
-import ./steps { SilentSpeaker, listen_by_line, marks, stored_songbook, twinkle_with, write }
+import ./steps {
+  SilentSpeaker, listen_by_line, marks, open_with_songbook, stored_songbook, twinkle_with, write,
+}
 import ./tune { read_tune }
 
 // A song as the page saved it before tunes had lines.
@@ -22,12 +24,8 @@ fn open_old_songbook(title: Title) -> BrowserTab {
   }
 
   own = OldSong { words: "guud night\nmigh moon", tune: read_tune("g a b", 500) }
-  tab = open_tab("/")
-  tab.set_frame_rate(1)
   book = json.fill(`{"last_opened": ?, "changed": {"own": ?, "twinkle": ?}}`, title, own, rohzee)
-  tab.store(:local, "songbook", book)
-  tab.reload()
-  tab
+  open_with_songbook(book)
 }
 
 test "an old tune is fitted note for note, just once" with test_tabs, Speaker = SilentSpeaker {} {
@@ -82,10 +80,7 @@ test "a tune that gave a symbol a note keeps it" with test_tabs, Speaker = Silen
   })
 
   book = json.fill(`{"last_opened": "own", "changed": {"own": ?}}`, own)
-  tab = open_tab("/")
-  tab.set_frame_rate(1)
-  tab.store(:local, "songbook", book)
-  tab.reload()
+  tab = open_with_songbook(book)
   expect listen_by_line(tab) == "A S~D / F" and marks(tab) == ["2 syllables, tune has 3"]
   expect stored_songbook(tab) == book
 }

@@ -1,17 +1,17 @@
 import random
-import test_tabs { BrowserTab, css, open_tab, wait }
+import test_tabs { BrowserTab, css, wait }
 import ./speaker { Speaker }
 import ./steps {
-  SilentSpeaker, fit_button, hollow_starred, listen, open_my_song, open_with, record, starred,
-  stored_song, stored_songbook, upcoming, words_field, write,
+  SilentSpeaker, click_syllable, fit_button, hollow_starred, listen, open_own_song, open_page,
+  open_with_songbook, open_with_twinkles_tune, play_keys, record, starred, stored_song,
+  stored_songbook, upcoming, words_field, write, write_own_words,
 }
 import ./tune { Tune }
 
 with test_tabs, Speaker = SilentSpeaker {}
 
 test "each song keeps its own words, even after a reload" {
-  tab = open_tab("/")
-  write(tab, "lah lah")
+  tab = open_with_twinkles_tune("lah lah")
   tab.click("My own")
   expect tab.value(words_field) == ""
   write(tab, "guud night")
@@ -22,7 +22,7 @@ test "each song keeps its own words, even after a reload" {
 }
 
 test "two tabs can write different songs at once" {
-  (first, second) = (open_tab("/"), open_tab("/"))
+  (first, second) = (open_page(), open_page())
   second.click("My own")
   write(first, "lah")
   write(second, "loo")
@@ -32,7 +32,7 @@ test "two tabs can write different songs at once" {
 }
 
 test "a song can be restored, and that can be undone" {
-  tab = open_tab("/")
+  tab = open_page()
   expect not tab.is_visible("Restore the original")
   write(tab, "lah lah")
   tab.click("Restore the original")
@@ -45,33 +45,32 @@ test "a song can be restored, and that can be undone" {
 }
 
 test "words can still be sung when the browser can't save them" {
-  tab = open_tab("/")
+  tab = open_page()
   tab.set_storage_full(true)
   write(tab, "lah loo")
   expect tab.texts(css(".syllable")) == ["lah", "loo"]
 }
 
 test "a star marks the keys for the next syllable" {
-  tab = open_tab("/")
+  tab = open_page()
   for key in ["A", "A", "G", "G", "H"] {
     expect starred(tab) == [key]
     tab.press("s")
   }
 
   tab.click("Brahms")
-  tab.click(css(".syllable", text: "dight,"))
+  click_syllable(tab, "dight,")
   expect starred(tab) == ["H"] and hollow_starred(tab) == ["G"]
 }
 
 test "the star moves on when the tune is hummed with no words" {
-  tab = open_with("")
-  tab.press("a")
-  tab.press("a")
+  tab = open_with_twinkles_tune("")
+  play_keys(tab, "aa")
   expect starred(tab) == ["G"]
 }
 
 test "Undo doesn't erase a verse that was typed in another tab" {
-  (first, second) = (open_tab("/"), open_tab("/"))
+  (first, second) = (open_page(), open_page())
   write(first, "my moon")
   first.click("Respell")
   expect first.is_visible("Undo")
@@ -81,19 +80,16 @@ test "Undo doesn't erase a verse that was typed in another tab" {
 }
 
 test "words that Restore replaced can be got back after typing in another song" {
-  tab = open_tab("/")
-  write(tab, "lah lah")
+  tab = open_with_twinkles_tune("lah lah")
   tab.click("Restore the original")
-  tab.click("My own")
-  write(tab, "loo")
+  write_own_words(tab, "loo")
   tab.click("Undo")
   tab.click("Twinkle")
   expect tab.value(words_field) == "lah lah"
 }
 
 test "Restore during a recording doesn't lose the parent's words" {
-  tab = open_tab("/")
-  write(tab, "lah lah")
+  tab = open_with_twinkles_tune("lah lah")
   tab.click("Record a tune")
   tab.key_down("j")
   if tab.is_enabled("Restore the original") { tab.click("Restore the original") }
@@ -106,7 +102,7 @@ type Change = type_words | respell | restore | record | record_line | fit
 
 // Both songs have words and a tune of the parent's own, so that any change has something to lose.
 fn open_two_tabs(browser: Str = "laptop") -> (BrowserTab, BrowserTab) {
-  (first, second) = (open_tab("/", browser: browser), open_tab("/", browser: browser))
+  (first, second) = (open_page(browser: browser), open_page(browser: browser))
   own = Song { words: "my moon", tune: [original(:rock_a_bye).tune[0][..3].list()] }
   changed = Map.of([Title.twinkle, Title.brahms], it => (Text(it.name), SavedSong(own)))
   first.store(:local, "songbook", json.encode(Saved { changed }))
@@ -201,7 +197,7 @@ fn offered(tab: BrowserTab) -> List<Text> {
 }
 
 test "a tune that was recorded over can be brought back after a reload, and swapped again" {
-  tab = open_my_song()
+  tab = open_own_song("guud night migh moon", "asdf")
   expect offered(tab) == []
   record(tab, "k")
   tab.click("Done")
@@ -216,8 +212,7 @@ test "a tune that was recorded over can be brought back after a reload, and swap
 }
 
 test "the words and the tune that Restore replaced come back one at a time" {
-  tab = open_with("lah loo")
-  tab.set_frame_rate(2)
+  tab = open_with_twinkles_tune("lah loo")
   record(tab, "jk")
   tab.click("Restore the original")
   tab.reload()
@@ -232,7 +227,7 @@ test "the words and the tune that Restore replaced come back one at a time" {
 }
 
 test "bringing back earlier words keeps the ones that were typed since" {
-  tab = open_with("lah loo")
+  tab = open_with_twinkles_tune("lah loo")
   tab.click("Restore the original")
   expect offered(tab) == [words_button]
   write(tab, "star")
@@ -243,21 +238,18 @@ test "bringing back earlier words keeps the ones that were typed since" {
 }
 
 test "a songbook from before earlier versions were kept opens as it was" {
-  tab = open_tab("/")
-  tab.set_frame_rate(2)
   text = `{"last_opened":"own","changed":{"own":{"words":"guud night migh moon","tune":[`
     + `{"notes":[{"pitch":0,"length":300}],"breath":100},`
     + `{"notes":[{"pitch":2,"length":300}],"breath":100},`
     + `{"notes":[{"pitch":4,"length":300}],"breath":100},`
     + `{"notes":[{"pitch":5,"length":300}],"breath":400}]}}}`
-  tab.store(:local, "songbook", text)
-  tab.reload()
+  tab = open_with_songbook(text)
   expect tab.value(words_field) == "guud night migh moon" and listen(tab) == "ASDF"
   expect offered(tab) == []
 }
 
 test "blank words aren't kept, and don't push out the words that are" {
-  tab = open_with("lah loo")
+  tab = open_with_twinkles_tune("lah loo")
   tab.click("Restore the original")
   write(tab, each("", " \n"))
   is_restored = each(false, true)
@@ -277,7 +269,7 @@ test "words that come back start from the top, and neither button works during a
 }
 
 test "a button stays under the finger for a second press, though the words change size" {
-  tab = open_with("lah loo")
+  tab = open_with_twinkles_tune("lah loo")
   tab.click("Restore the original")
   place = tab.bounding_box(words_button)
   tab.click(words_button)
@@ -295,8 +287,7 @@ test "an Undo that's too late for the words leaves the earlier ones to be brough
 }
 
 test "words and a tune that the browser couldn't save can still be brought back" {
-  tab = open_tab("/")
-  tab.set_frame_rate(2)
+  tab = open_page()
   tab.set_storage_full(true)
   write(tab, "lah loo")
   record(tab, "jk")
@@ -398,8 +389,6 @@ fn take_step(tab: BrowserTab, title: Title, step: Step, key: Str, edit model: Mo
 test "whatever is done in two tabs, each song offers just what was last replaced in it" {
   set_time_limit(120s)
   (first, second) = open_two_tabs()
-  first.set_frame_rate(2)
-  second.set_frame_rate(2)
   titles = [Title.twinkle, Title.brahms]
   start = stored_song(first, :twinkle)
   var models = List.filled(2, Model { words: start.words, tune: start.tune })
@@ -427,7 +416,7 @@ test "whatever is done in two tabs, each song offers just what was last replaced
 }
 
 test "a tab that missed a recording doesn't lose either tune by typing" {
-  tab = open_my_song()
+  tab = open_own_song("guud night migh moon", "asdf")
   missed = stored_songbook(tab)
   record(tab, "k")
   tab.click("Done")
@@ -443,7 +432,7 @@ test "a tab that missed a recording doesn't lose either tune by typing" {
 }
 
 test "the dial and the voice outlast a change of song, but only the song outlasts a reload" {
-  tab = open_tab("/")
+  tab = open_page()
   chosen = css(".voices [aria-pressed=true], .dial h2, [role=tab][aria-selected=true]")
   tab.press_in("Generation", "right")
   tab.click("Deep")

@@ -2,7 +2,7 @@ import test_tabs { becomes_true }
 import ./arrangement { sing_song }
 import ./lines { LineSize }
 import ./speaker { Speaker }
-import ./steps { SilentSpeaker, open_recorded, open_with, words_field }
+import ./steps { SilentSpeaker, open_own_song, open_with_twinkles_tune, words_field }
 import ./tune { read_tune }
 
 fn song_of(score: Str, beat: Int, sizes: [LineSize]) -> List<Sung> {
@@ -46,7 +46,7 @@ test "a file has each syllable once, with a slur on one vowel, and goes round a 
 }
 
 test "the page says when a song is too long to save" with test_tabs, Speaker = SilentSpeaker {} {
-  tab = open_with("")
+  tab = open_with_twinkles_tune("")
   tab.paste(words_field, "lah\n".repeat(120))
   tab.click("Save the sound")
   expect becomes_true(
@@ -58,7 +58,7 @@ test "the page says when a song is too long to save" with test_tabs, Speaker = S
 
 test "the page saves a file as long as the song, as the dial has it"
     with test_tabs, Speaker = SilentSpeaker {} {
-  tab = open_with("sleep tight")
+  tab = open_with_twinkles_tune("sleep tight")
   tab.click("Save the sound")
   expect becomes_true(5s, () => tab.downloads().size == 1)
   tab.press_in("Generation", "end")
@@ -74,7 +74,7 @@ test "the page saves a file as long as the song, as the dial has it"
 }
 
 test "with no words, the page saves the whole tune" with test_tabs, Speaker = SilentSpeaker {} {
-  tab = open_with("")
+  tab = open_with_twinkles_tune("")
   tab.click("Save the sound")
   expect becomes_true(5s, () => tab.downloads().size == 1)
 
@@ -83,7 +83,7 @@ test "with no words, the page saves the whole tune" with test_tabs, Speaker = Si
 }
 
 test "the page saves a file in the chosen voice" with test_tabs, Speaker = SilentSpeaker {} {
-  tab = open_recorded("guud night", "as")
+  tab = open_own_song("guud night", "as")
   tab.click("Save the sound")
   expect becomes_true(5s, () => tab.downloads().size == 1)
   tab.click("Deep")

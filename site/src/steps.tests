@@ -5,11 +5,15 @@ import ./keyboard
 import ./lines { lines_of }
 import ./singer { Cue }
 import ./songbook { Saved }
-import ./songs { Song, Title }
+import ./songs { Song, Title, original }
 import ./sounds { spell }
 import ./speaker { Speaker }
 import ./tune { all_phrases }
 import ./voice { Timbre }
+
+pub const words_field = "Spell the words the way they sound"
+pub const fit_button = "Fit note for note"
+pub const face = css(".face")
 
 pub data SilentSpeaker {}
 
@@ -18,6 +22,76 @@ pub SilentSpeaker is Speaker {
 
   fn play(self, _cue: Cue, _timbre: Timbre) {}
 }
+
+// Opening the page.
+
+// A wait has to run every frame of the mouth's animation, which few tests look at.
+pub fn skip_frames(tab: BrowserTab) { tab.set_frame_rate(1) }
+
+// For the tests that do watch the mouth.
+pub fn draw_every_frame(tab: BrowserTab) { tab.set_frame_rate(60) }
+
+// Tabs of the same browser share a songbook.
+pub fn open_page(browser: Str = "laptop") -> BrowserTab {
+  tab = open_tab("/", browser: browser)
+  skip_frames(tab)
+  tab
+}
+
+// Twinkle's words are replaced by these, and the letter keys are ready to play.
+pub fn open_with_twinkles_tune(words: Str) -> BrowserTab {
+  tab = open_page()
+  write(tab, words)
+  tab.press("escape")
+  tab
+}
+
+pub fn open_twinkle_with_first_line(line: Str) -> BrowserTab {
+  (_, rest) = original(:twinkle).words.cut('\n')
+  open_with_twinkles_tune("{line}\n{rest else panic("it has six lines")}")
+}
+
+// Opens My own, once these letters have been recorded on these words and that can't be undone.
+pub fn open_own_song(words: Str, letters: Str) -> BrowserTab {
+  tab = open_page()
+  write_own_words(tab, words)
+  record(tab, letters)
+  if tab.is_visible("Done") { tab.click("Done") }
+  tab.click("Dismiss")
+  tab
+}
+
+pub fn open_with_songbook(stored: Str) -> BrowserTab {
+  tab = open_page()
+  tab.store(:local, "songbook", stored)
+  tab.reload()
+  tab
+}
+
+// Typing and playing.
+
+pub fn write(tab: BrowserTab, words: Str) { tab.type(words_field, words) }
+
+pub fn write_own_words(tab: BrowserTab, words: Str) {
+  tab.click("My own")
+  write(tab, words)
+}
+
+pub fn click_syllable(tab: BrowserTab, syllable: Str) {
+  tab.click(css(".syllable", text: syllable))
+}
+
+pub fn play_keys(tab: BrowserTab, letters: Str) {
+  for letter in letters.chars { tab.press("{letter}") }
+}
+
+// Starts a recording, and plays these letters' keys.
+pub fn record(tab: BrowserTab, letters: Str) {
+  tab.click("Record a tune")
+  play_keys(tab, letters)
+}
+
+// What's heard.
 
 fn cues_after(count: Size) -> List<Cue> { Speaker.play.calls[count..].map(it => it.args.cue) }
 
@@ -43,61 +117,6 @@ pub fn heard() -> Text { transcribe(cues_after(0)) }
 
 pub fn heard_during(step: fn()) -> Text { transcribe(cues_during(step)) }
 
-pub const words_field = "Spell the words the way they sound"
-pub const fit_button = "Fit note for note"
-pub const face = css(".face")
-
-pub fn write(tab: BrowserTab, words: Str) { tab.type(words_field, words) }
-
-// Opens the page with these words, ready to play.
-pub fn open_with(words: Str) -> BrowserTab {
-  tab = open_tab("/")
-  write(tab, words)
-  tab.press("escape")
-  tab
-}
-
-pub const twinkle_lines: List<Text> = [
-  "A A G G H H G", "F F D D S S A", "G G F F D D S",
-  "G G F F D D S", "A A G G H H G", "F F D D S S A",
-]
-
-// What `listen_by_line` gives for Twinkle, if one line is sung differently.
-pub fn twinkle_with(line: Size, keys: Str) -> Text {
-  var lines = copy twinkle_lines
-  lines[line] = keys
-  lines.join(" / ")
-}
-
-pub fn open_twinkle(first_line: Str) -> BrowserTab {
-  tab = open_tab("/")
-  tab.set_frame_rate(1)
-  lines = tab.value(words_field).lines()
-  write(tab, "{first_line}\n{lines[1..].map(it => Text(it)).join("\n")}")
-  tab.press("escape")
-  tab
-}
-
-// Opens My own, once these letters have been recorded on these words and that can't be undone.
-pub fn open_recorded(words: Str, letters: Str) -> BrowserTab {
-  tab = open_tab("/")
-  tab.set_frame_rate(2)
-  tab.click("My own")
-  write(tab, words)
-  record(tab, letters)
-  if tab.is_visible("Done") { tab.click("Done") }
-  tab.click("Dismiss")
-  tab
-}
-
-// Starts a recording, and plays these letters' keys.
-pub fn record(tab: BrowserTab, letters: Str) {
-  tab.click("Record a tune")
-  for letter in letters.chars { tab.press("{letter}") }
-}
-
-pub fn open_my_song() -> BrowserTab { open_recorded("guud night migh moon", "asdf") }
-
 // Presses Listen, and gives the keys of all the notes that it sings.
 pub fn listen(tab: BrowserTab) -> Text { listen_by_syllable(tab).join("") }
 
@@ -111,6 +130,18 @@ pub fn listen_by_line(tab: BrowserTab) -> Text {
   }
 
   expect sung == []
+  lines.join(" / ")
+}
+
+pub const twinkle_lines: List<Text> = [
+  "A A G G H H G", "F F D D S S A", "G G F F D D S",
+  "G G F F D D S", "A A G G H H G", "F F D D S S A",
+]
+
+// What `listen_by_line` gives for Twinkle, if one line is sung differently.
+pub fn twinkle_with(line: Size, keys: Str) -> Text {
+  var lines = copy twinkle_lines
+  lines[line] = keys
   lines.join(" / ")
 }
 
@@ -141,6 +172,8 @@ pub fn carried(notes: Str, key: Str) -> Text {
   if notes.ends_with(key) { notes } else { "{notes}~{key}" }
 }
 
+// What's stored.
+
 pub fn stored_songbook(tab: BrowserTab) -> Text? { tab.stored(:local, "songbook") }
 
 pub fn stored_song(tab: BrowserTab, title: Title) -> Song {
@@ -153,6 +186,8 @@ pub fn stored_keys(tab: BrowserTab, title: Title) -> Text {
   notes = all_phrases(stored_song(tab, title).tune).flat_map(it => it.notes)
   notes.map(it => keyboard.keys[it.pitch].cap).join("")
 }
+
+// What's drawn.
 
 // The keys that have a ★.
 pub fn starred(tab: BrowserTab) -> List<Text> { tab.texts(css(".key.due b")) }
@@ -168,7 +203,7 @@ pub fn marks(tab: BrowserTab) -> List<Text> { tab.texts(css(".mismatch")) }
 
 pub fn keys_down(tab: BrowserTab) -> List<Text> { tab.texts(css(".key.down b")) }
 
-// The shapes that the mouth goes through in the next while.
+// The shapes that the mouth goes through in the next while. It needs `draw_every_frame`.
 pub fn mouth_shapes(tab: BrowserTab, time: Duration = 600ms) -> List<Text> {
   var seen = List<Text>()
   for _ in 0..time.ms() / 20 {
