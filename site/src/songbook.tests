@@ -97,8 +97,19 @@ test "Restore during a recording doesn't lose the parent's words" {
   expect tab.value(words_field) == "lah lah"
 }
 
-// Each way to change a song. All but typing offer an Undo.
-type Change = type_words | respell | restore | record | record_line | fit
+// Each way to change a song.
+type Change =
+  | write(Text)
+  | respell
+  | restore
+  | record
+  | record_line
+  | fit
+  | bring_back_words
+  | bring_back_tune
+
+const undoable_changes: List<Change> = [:respell, :restore, :record, :record_line, :fit]
+const typed_or_undoable_changes: List<Change> = [Change.write("my star")].list() + undoable_changes
 
 // Both songs have words and a tune of the parent's own, so that any change has something to lose.
 fn open_two_tabs(browser: Str = "laptop") -> (BrowserTab, BrowserTab) {
@@ -112,7 +123,7 @@ fn open_two_tabs(browser: Str = "laptop") -> (BrowserTab, BrowserTab) {
 // A recording is of one note, on this key.
 fn make(tab: BrowserTab, change: Change, key: Str) {
   match change {
-    :type_words => write(tab, "my star")
+    :write(words) => write(tab, words)
     :respell => if tab.is_visible("Respell") { tab.click("Respell") }
     :restore => if tab.is_visible("Restore the original") { tab.click("Restore the original") }
     :fit => if tab.is_visible(fit_button) { tab.click(fit_button) }
@@ -122,6 +133,8 @@ fn make(tab: BrowserTab, change: Change, key: Str) {
       tab.click("Done")
       tab.key_up(key)
     }
+    :bring_back_words => tab.click(words_button)
+    :bring_back_tune => tab.click(tune_button)
   }
 }
 
@@ -134,11 +147,11 @@ fn press_undo(tab: BrowserTab, is_oldest: Bool = true) {
 test "Undo puts back what its change replaced, unless that would erase later work" {
   (tab, other_tab) = open_two_tabs()
   before = stored_song(tab, :twinkle)
-  make(tab, each(Change.all.filter(it => it != :type_words)), "j")
+  make(tab, each(undoable_changes), "j")
   first = stored_song(tab, :twinkle)
 
   // A second change follows, of any kind, in either tab and to either song.
-  (change, which) = (each(Change.all), each(Title.twinkle, Title.brahms))
+  (change, which) = (each(typed_or_undoable_changes), each(Title.twinkle, Title.brahms))
   later_tab = if each(true, false) { tab } else { other_tab }
   later_tab.click(which.label)
   unchanged = stored_song(tab, which)
@@ -146,7 +159,7 @@ test "Undo puts back what its change replaced, unless that would erase later wor
   (second, brahms) = (stored_song(tab, :twinkle), stored_song(tab, :brahms))
 
   has_later_undo =
-    later_tab == tab and change != :type_words and stored_song(tab, which) != unchanged
+    later_tab == tab and undoable_changes.has(change) and stored_song(tab, which) != unchanged
   if tab.count(css(".toast")) > Int(has_later_undo) { press_undo(tab) }
 
   last = stored_song(tab, :twinkle)
@@ -183,7 +196,7 @@ test "a tab that's left alone saves nothing, whatever it was in the middle of" {
   // The same change is made to the same songbook in a browser where nothing else is going on.
   (quiet, _) = open_two_tabs(browser: "phone")
   quiet.store(:local, "songbook", stored_songbook(tab))
-  change = each(Change.all)
+  change = each(typed_or_undoable_changes)
   make(tab, change, "k")
   make(quiet, change, "k")
   expect stored_song(tab, :twinkle) == stored_song(quiet, :twinkle)
@@ -314,18 +327,8 @@ fn Model.offered(self) -> List<Text> {
   labels
 }
 
-type Step =
-  | write(Text)
-  | respell
-  | restore
-  | record
-  | record_line
-  | fit
-  | bring_back_words
-  | bring_back_tune
-  | reload
-
-const drawn_steps: List<Step> = [
+// A change that's listed twice is drawn twice as often.
+const drawn_changes: List<Change> = [
   :write("my star"),
   :write("my moon"),
   :write(" "),
@@ -340,49 +343,32 @@ const drawn_steps: List<Step> = [
   :bring_back_words,
   :bring_back_tune,
   :bring_back_tune,
-  :reload,
 ]
 
-// Takes a step on the page and in the model, if the page allows it.
-fn take_step(tab: BrowserTab, title: Title, step: Step, key: Str, edit model: Model) {
-  match step {
-    :write(words) => {
-      write(tab, words)
-      model.words = words
-    }
-    :respell => {
-      make(tab, :respell, key)
-      model.words = model.words.replace("my ", "migh ")
-    }
-    :restore => {
-      make(tab, :restore, key)
-      model.replace(original(title).words, original(title).tune)
-    }
-    :record => if not model.words.is_blank() {
-      make(tab, :record, key)
-      model.replace(copy model.words, stored_song(tab, title).tune)
-    }
-    :record_line => if not model.words.is_blank() {
-      make(tab, :record_line, key)
-      model.replace(copy model.words, stored_song(tab, title).tune)
-    }
-    :fit => if tab.is_visible(fit_button) {
-      tab.click(fit_button)
-      model.replace(copy model.words, stored_song(tab, title).tune)
-    }
-    :bring_back_words => if model.kept_words is some(words) and words != model.words {
-      tab.click(words_button)
-      model.replace(copy words, copy model.tune)
-    }
-    :bring_back_tune => if model.kept_tune is some(tune) and tune != model.tune {
-      tab.click(tune_button)
-      model.replace(copy model.words, copy tune)
-    }
-    :reload => {
-      // A reload opens the song that was last picked, which may have been in the other tab.
-      tab.reload()
-      tab.click(title.label)
-    }
+// Gives none for a reload.
+fn draw_change(edit dice: random.Rng) -> Change? {
+  drawn_changes.get(dice.below(drawn_changes.size + 1))
+}
+
+fn can_make(tab: BrowserTab, change: Change, model: Model) -> Bool {
+  match change {
+    :write(_) | :respell | :restore => true
+    :record | :record_line => not model.words.is_blank()
+    :fit => tab.is_visible(fit_button)
+    :bring_back_words => model.offered().has(words_button)
+    :bring_back_tune => model.offered().has(tune_button)
+  }
+}
+
+// The model knows only what's kept, so it takes a new tune's notes from the page.
+fn Model.follow(edit self, change: Change, title: Title, stored_tune: Tune) {
+  match change {
+    :write(words) => @words = words
+    :respell => @words = @words.replace("my ", "migh ")
+    :restore => @replace(original(title).words, original(title).tune)
+    :record | :record_line | :fit => @replace(copy @words, stored_tune)
+    :bring_back_words => if @kept_words is some(words) { @replace(copy words, copy @tune) }
+    :bring_back_tune => if @kept_tune is some(tune) { @replace(copy @words, copy tune) }
   }
 }
 
@@ -397,8 +383,19 @@ test "whatever is done in two tabs, each song offers just what was last replaced
     (tab, at) = (if dice.below(2) == 0 { first } else { second }, dice.below(2))
     tab.click(titles[at].label)
     before = copy models[at]
-    step = drawn_steps[dice.below(drawn_steps.size)]
-    take_step(tab, titles[at], step, if dice.below(2) == 0 { "j" } else { "k" }, edit models[at])
+    drawn = draw_change(edit dice)
+    key = if dice.below(2) == 0 { "j" } else { "k" }
+    match drawn {
+      some(change) => if can_make(tab, change, models[at]) {
+        make(tab, change, key)
+        models[at].follow(change, titles[at], stored_song(tab, titles[at]).tune)
+      }
+      none => {
+        // A reload opens the song that was last picked, which may have been in the other tab.
+        tab.reload()
+        tab.click(titles[at].label)
+      }
+    }
 
     // A change that's undone is as though it had never been made. Any other is past undoing.
     if tab.is_visible("Undo") and dice.below(3) == 0 {
