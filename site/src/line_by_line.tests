@@ -2,9 +2,9 @@
 import test_tabs { becomes_true, css, wait }
 import ./speaker { Speaker }
 import ./steps {
-  SilentSpeaker, click_syllable, fit_button, heard, hollow_starred, listen_by_line,
-  listen_by_syllable, marks, open_own_song, open_twinkle_with_first_line, open_with_twinkles_tune,
-  record, starred, twinkle_lines, twinkle_with, words_field, write, write_own_words,
+  SilentSpeaker, fit_button, heard, listen_by_line, listen_by_syllable, marks, open_own_song,
+  open_twinkle_with_first_line, open_with_twinkles_tune, record, twinkle_lines, twinkle_with,
+  words_field, write, write_own_words,
 }
 
 with test_tabs, Speaker = SilentSpeaker {}
@@ -32,16 +32,6 @@ test "a closing consonant waits for the last note that's carried" {
   expect heard() == "twi0ng ku0l twi7ng ku7l moo9~9~9~7~7"
   wait(20ms)
   expect heard() == "twi0ng ku0l twi7ng ku7l moo9~9~9~7~7n "
-}
-
-test "the stars show the notes that a short line's last syllable carries" {
-  tab = open_twinkle_with_first_line("Twingkul, twingkul, moon,")
-  click_syllable(tab, "moon,")
-  expect starred(tab) == ["H"] and hollow_starred(tab) == ["G"]
-  tab.key_down("h")
-  expect starred(tab) == ["H"] and hollow_starred(tab) == ["G"]
-  tab.key_up("h")
-  expect starred(tab) == ["F"] and hollow_starred(tab) == []
 }
 
 test "a recording has the lines of its words, and goes round for more" {

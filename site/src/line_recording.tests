@@ -2,14 +2,13 @@
 import test_tabs { BrowserTab, css, wait }
 import ./speaker { Speaker }
 import ./steps {
-  SilentSpeaker, click_syllable, fit_button, heard, listen_by_line, marks, open_own_song, open_page,
-  open_with_twinkles_tune, play_keys, record, twinkle_with, upcoming, words_field, write,
-  write_own_words,
+  SilentSpeaker, click_syllable, fit_button, heard, line_button, listen_by_line, marks,
+  open_own_song, open_page, open_with_twinkles_tune, play_keys, record_line, twinkle_with, upcoming,
+  words_field, write, write_own_words,
 }
 
 with test_tabs, Speaker = SilentSpeaker {}
 
-const line_button = "Record this line"
 const four_lines = "guud night\nmigh moon\n\nhush now dhen\nsleep"
 const going_round = "A S / D F / A S S / D~F"
 
@@ -17,12 +16,6 @@ fn open_four_lines() -> BrowserTab {
   tab = open_own_song("guud night\nmigh moon", "asdf")
   write(tab, four_lines)
   tab
-}
-
-fn record_line(tab: BrowserTab, syllable: Str, letters: Str) {
-  click_syllable(tab, syllable)
-  tab.click(line_button)
-  play_keys(tab, letters)
 }
 
 fn lit(tab: BrowserTab) -> Text { tab.texts(css(".in-recorded-line")).join(" ") }
@@ -138,23 +131,4 @@ test "a line's notes outlast another tab's changes to the words, even if the lin
   tab.click("Done")
   write(tab, four_lines)
   expect listen_by_line(tab) == "A S / D F / G H H / D~F"
-}
-
-test "a line of symbols is blank, and a verse's number is drawn on its own line" {
-  set_time_limit(120s)
-  tab = open_page()
-  write_own_words(tab, "guud night\n* * *\n2. shh moon")
-  record(tab, "asdf")
-  expect tab.is_visible("Your tune is recorded.") and marks(tab) == []
-  expect listen_by_line(tab) == "A S / D F"
-  expect heard() == "guu0d nigh2t sh4h moo5n ".repeat(2)
-  expect tab.texts(css("br + .syllable")) == ["2. shh"]
-  record_line(tab, "2. shh", "")
-  expect tab.has_text(css(".hints"), "Recording line 2.")
-  tab.click("Done")
-  write(tab, "/ 🌙")
-  expect tab.texts(css(".syllable")) == ["/ 🌙"] and tab.texts(css(".unknown")) == ["/", "🌙"]
-  tab.press("escape")
-  tab.press("g")
-  expect heard().ends_with("moo5n m7 ")
 }

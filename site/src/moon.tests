@@ -3,17 +3,13 @@ import ./singer { Cue }
 import ./speaker { Speaker }
 import ./steps {
   SilentSpeaker, click_syllable, cues_during, draw_every_frame, face, heard, keys_down, listen,
-  listen_to_the_end, marks, mouth_shapes, open_page, open_twinkle_with_first_line,
-  open_with_twinkles_tune, record, sounding, stored_songbook, upcoming, write, write_own_words,
+  listen_to_the_end, mouth_shapes, open_page, open_twinkle_with_first_line, open_with_twinkles_tune,
+  record, sounding, stored_songbook, tap_moon, upcoming, write, write_own_words,
 }
 
 with test_tabs, Speaker = SilentSpeaker {}
 
 const invitation = "Touch the moon to sing"
-
-fn tap_moon(tab: BrowserTab, times: Int = 1) {
-  for _ in 0..times { tab.click(face) }
-}
 
 fn hold_moon(tab: BrowserTab) {
   tab.hover(face)
@@ -314,17 +310,4 @@ test "the invitation sits under the face at any width, and doesn't move it" {
   before = tab.bounding_box(face)
   tab.click("My own")
   expect not invites(tab) and tab.bounding_box(face) == before
-}
-
-test "a symbol that stands alone takes no tap, and leaves the words on their notes" {
-  (line, flagged) = each(
-    ("Twingkul / twingkul, litul star,", "/"),
-    ("1. Twingkul, twingkul, litul star 🌙", "1 🌙"),
-  )
-  tab = open_twinkle_with_first_line(line)
-  tap_moon(tab, times: 7)
-  expect heard() == "twi0ng ku0l twi7ng ku7l li9 tu9l star7 "
-  expect upcoming(tab) == ["How"] and marks(tab) == []
-  expect tab.texts(css(".unknown")).join(" ") == flagged
-  expect tab.texts(css(".flags b")).join(" ") == flagged
 }

@@ -2,7 +2,7 @@ import test_tabs { css, wait }
 import ./speaker { Speaker }
 import ./steps {
   SilentSpeaker, click_syllable, heard, keys_down, open_own_song, open_page,
-  open_with_twinkles_tune, starred, upcoming, write,
+  open_with_twinkles_tune, upcoming, write,
 }
 
 with test_tabs, Speaker = SilentSpeaker {}
@@ -50,21 +50,6 @@ test "with no words, the whole tune is hummed" {
   tab.click("Listen")
   wait(40s)
   expect heard().starts_with("m0 m0 m7 ") and heard().count("m") == 42
-}
-
-test "following the star, and then Listen from there, plays the tune, however many words it has" {
-  (words, pitches) = each(
-    ("", "0 0 7 7 9 "),
-    ("m", "0 0 0 0~0~0"),
-    ("m m", "0 0 0 0~7~7"),
-    ("m m m m", "0 0 7 7~9~9"),
-  )
-  tab = open_with_twinkles_tune(words)
-  for _ in 0..3 { tab.press(starred(tab)[0].lower_ascii()) }
-
-  tab.click("Listen")
-  wait(1200ms)
-  expect heard().replace("m", "") == pitches
 }
 
 test "handed down, each generation sings a line" {

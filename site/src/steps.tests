@@ -13,6 +13,7 @@ import ./voice { Timbre }
 
 pub const words_field = "Spell the words the way they sound"
 pub const fit_button = "Fit note for note"
+pub const line_button = "Record this line"
 pub const face = css(".face")
 
 pub data SilentSpeaker {}
@@ -89,6 +90,17 @@ pub fn play_keys(tab: BrowserTab, letters: Str) {
 pub fn record(tab: BrowserTab, letters: Str) {
   tab.click("Record a tune")
   play_keys(tab, letters)
+}
+
+// The same for the line that this syllable is on.
+pub fn record_line(tab: BrowserTab, syllable: Str, letters: Str) {
+  click_syllable(tab, syllable)
+  tab.click(line_button)
+  play_keys(tab, letters)
+}
+
+pub fn tap_moon(tab: BrowserTab, times: Int = 1) {
+  for _ in 0..times { tab.click(face) }
 }
 
 // What's heard.
