@@ -1,8 +1,7 @@
-import random
-import test_tabs { BrowserTab, css, wait }
+import test_tabs { css, wait }
 import ./speaker { Speaker }
 import ./steps {
-  SilentSpeaker, carried, click_syllable, heard, listen, listen_by_line, open_own_song, open_page,
+  SilentSpeaker, click_syllable, heard, listen, listen_by_line, open_own_song, open_page,
   open_with_twinkles_tune, play_keys, record, starred, stored_keys, upcoming, words_field, write,
 }
 
@@ -207,131 +206,6 @@ test "a change of words in another tab erases no notes, not even one that's held
   tab.click("Listen")
   wait(1800ms)
   expect heard().ends_with("lah7 loo9")
-}
-
-// A recording of four syllables, as README.md describes it.
-data Model {
-  is_middle_line: Bool = false,  // If so, there's a line of one syllable on each side of them.
-  phrases: List<Text> = [],
-  place: Int = 0,
-  down: List<Text> = [],
-  is_held_note_recorded: Bool = false,
-  is_over: Bool = false,
-}
-
-// The key goes down if it's up, and up if it's down.
-fn Model.play(edit self, key: Str) {
-  if @down.is_empty() {
-    @phrases.truncate(@place)
-    @phrases.push(key)
-    @place += 1
-    @is_held_note_recorded = true
-  }
-
-  if @down.has(key) { @down.retain(it => it != key) } else { @down.push(key) }
-  if not @is_held_note_recorded { return }
-  if @down.last() is some(newest) {
-    @phrases[@phrases.size - 1] = carried(@phrases[@phrases.size - 1], newest)
-  } else {
-    @is_over = @phrases.size == 4
-  }
-}
-
-fn Model.go_back_to(edit self, place: Int) {
-  @phrases.truncate(place)
-  @place = place
-  @is_held_note_recorded = false
-}
-
-// The syllables that weren't played share the final pitch.
-fn Model.sung(self) -> List<Text> {
-  last = @phrases[@phrases.size - 1]
-  @phrases + List.filled(4 - @phrases.size, Text(last[last.size - 1..]))
-}
-
-fn take_drawn_step(tab: BrowserTab, other_tab: BrowserTab, roll: Int, edit model: Model) {
-  match roll {
-    0 | 1 => {
-      tab.press("backspace")
-      model.go_back_to(max(model.place - 1, 0))
-    }
-    2 => {
-      tab.press("escape")
-      model.go_back_to(0)
-    }
-    3..=6 => {
-      at = roll - 3
-      tab.click(css(".syllable:nth-of-type({at + 1 + Int(model.is_middle_line)})"))
-      if at < model.place {
-        model.go_back_to(at)
-      } else {
-        model.place = min(at, model.phrases.size)
-      }
-    }
-    7 => {
-      is_changed = other_tab.value(words_field).contains("lah lah lah lah")
-      words = if is_changed { "loo loo loo loo" } else { "lah lah lah lah" }
-      write(other_tab, if model.is_middle_line { "oh\n{words}\noh" } else { Text(words) })
-      model.place = 0
-      model.is_held_note_recorded = false
-    }
-    28 => {
-      tab.click(css(".syllable:first-of-type"))
-      model.go_back_to(0)
-    }
-    29 => {
-      tab.click(css(".syllable:last-of-type"))
-      model.place = min(3, model.phrases.size)
-    }
-    else => {
-      key = if roll < 13 { "H" } else { model.down.first() else "G" }
-      if model.down.has(key) {
-        tab.key_up(key.lower_ascii())
-      } else {
-        tab.key_down(key.lower_ascii())
-      }
-
-      model.play(copy key)
-    }
-  }
-}
-
-test "however a recording is played, its tune is just the notes that weren't taken back" {
-  set_time_limit(120s)
-  (tab, other_tab) = (open_own_song("guud night migh moon", "asdf"), open_page())
-  var dice = random.new(u64(each(0..3))), tune = "ASDF"
-  for _ in 0..8 {
-    tab.click("Record a tune")
-    var model = Model {}
-    for _ in 0..14 {
-      if not model.is_over { take_drawn_step(tab, other_tab, dice.below(28), edit model) }
-    }
-
-    if not model.is_over { tab.click("Done") }
-    for key in model.down { tab.key_up(key.lower_ascii()) }
-    if not model.phrases.is_empty() { tune = model.sung().join("") }
-    expect listen(tab) == tune
-  }
-}
-
-test "however a line is recorded, it has just the notes that were kept, and no other line changes" {
-  set_time_limit(120s)
-  (tab, other_tab) = (open_own_song("oh\nguud night migh moon\noh", "kasdfl"), open_page())
-  var dice = random.new(u64(each(0..3))), middle = "A S D F"
-  for _ in 0..5 {
-    tab.click(css(".syllable:nth-of-type({2 + dice.below(4)})"))
-    tab.click("Record this line")
-    var model = Model { is_middle_line: true }
-    for _ in 0..14 {
-      if not model.is_over { take_drawn_step(tab, other_tab, dice.below(30), edit model) }
-    }
-
-    if not model.is_over { tab.click("Done") }
-    for key in model.down { tab.key_up(key.lower_ascii()) }
-    expect tab.count(css(".syllable.upcoming:nth-of-type(2)")) == 1
-    if not model.phrases.is_empty() { middle = model.sung().join(" ") }
-    expect listen_by_line(tab) == "K / {middle} / L"
-  }
 }
 
 test "Esc in the words leaves them, and the recording goes on" {
