@@ -24,12 +24,7 @@ claim before Speaker.play(cue, _) { is_from_singer(cue) }
 claim before mouth.follow(cue) { is_from_singer(cue) }
 
 // A person's key is released only when the browser says that it's up, or can no longer say.
-claim never uses Singer.release except [
-  piano.key_up,
-  piano.pointer_up,
-  moon.pointer_up,
-  performance.release_tune_note,
-]
+claim never uses Singer.release except [piano.key_up, piano.pointer_up, moon.pointer_up]
 
 claim before Singer.release_all(_, group) {
   group == :tune

@@ -29,9 +29,9 @@ test "a closing consonant waits for the last note that's carried" {
   tab = open_twinkle_with_first_line("Twingkul, twingkul, moon,")
   tab.click(each("Listen", "Hand it down"))
   wait(4980ms)
-  expect heard() == "twi0ng ku0l twi7ng ku7l moo9~9~9~7~7"
+  expect heard() == "twi0ng ku0l twi7ng ku7l moo9~9~7"
   wait(20ms)
-  expect heard() == "twi0ng ku0l twi7ng ku7l moo9~9~9~7~7n "
+  expect heard() == "twi0ng ku0l twi7ng ku7l moo9~9~7n "
 }
 
 test "a recording has the lines of its words, and goes round for more" {

@@ -28,6 +28,8 @@ fn touch(pointer: Int) {
   }
 }
 
+// Only the moon slides, where others press again. A timer moves its fingers, so they may have been
+// lifted, and the person has done nothing that should stop a waiting tune.
 action carry_vowel(tones: List<Tone>) {
   restart if running
 

@@ -48,7 +48,7 @@ pub fn press(finger: Finger, pitch: Pitch) {
   claim never uses Singer.move_to except [recorder.finish]
 
   demonstrate.stop()
-  if finger is not :tune(_) { playback.stop() }
+  if finger is not :tune { playback.stop() }
   if not @singer.is_singing() { @sounding = @upcoming }
   perform(@singer.press(finger, pitch, @lyric))
 }
@@ -63,8 +63,6 @@ pub fn release(finger: Finger) {
 
   if @singer.release(finger) is some(cue) { perform(cue) }
 }
-
-pub fn release_tune_note(note: Int) { release(:tune(note)) }
 
 pub fn release_all(group: Group) {
   if @singer.release_all(group) is some(cue) { perform(cue) }

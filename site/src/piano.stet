@@ -1,7 +1,7 @@
 // The piano, which is played by a pointer, by several fingers or from the computer's keyboard.
 import ./keyboard { keys, pitch_at, pitch_of_code }
 import ./performance
-import ./singer { Pitch }
+import ./singer { Finger, Pitch }
 
 pub fn key_down(event: KeyEvent) {
   if hides_releases(event) { performance.release_all(:keyboard) }
@@ -28,10 +28,12 @@ fn touch(event: PointerEvent) {
   performance.press(:pointer(event.id), pitch)
 }
 
+// The person has reached another key, so this is a press, and stops a tune that's waiting.
+// `performance.slide` would leave it waiting.
 fn slide(event: PointerEvent) {
-  held = performance.singer.touches.first_where(it => it.finger == :pointer(event.id)) else return
+  finger = Finger.pointer(event.id)
   pitch = pitch_under(event) else return
-  if pitch != held.pitch { performance.press(:pointer(event.id), pitch) }
+  if performance.singer.can_slide(finger, pitch) { performance.press(finger, pitch) }
 }
 
 pub view Piano() {

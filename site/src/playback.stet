@@ -55,10 +55,10 @@ fn play_line() {
   }
 }
 
+// One finger presses each tone in turn, which carries the vowel through them all.
 fn play(take sung: Sung) {
-  for at, tone in sung.tones {
-    performance.press(:tune(at), tone.pitch)
-    performance.release_tune_note(at - 1)
+  for tone in sung.tones {
+    performance.press(:tune, tone.pitch)
     await sleep(Duration.from_ms(tone.length))
   }
 

@@ -13,7 +13,7 @@ test "Listen sings the words to the tune, in time, and stops when they end" {
   wait(1500ms)
   expect heard() == "guu0d nigh0t moo7" and keys_down(tab) == ["G"]
   wait(4s)
-  expect heard() == "guu0d nigh0t moo7~7~7~9~9~9~9~7~7n " and tab.is_visible("Listen")
+  expect heard() == "guu0d nigh0t moo7~7~9~9~7n " and tab.is_visible("Listen")
 }
 
 test "a slur in the tune stays on one syllable" {
@@ -22,7 +22,7 @@ test "a slur in the tune stays on one syllable" {
   click_syllable(tab, "dight,")
   tab.click("Listen")
   wait(1800ms)
-  expect heard() == "digh9~7~7t wi2"
+  expect heard() == "digh9~7t wi2"
 }
 
 test "whatever interrupts the tune closes its word, and ends it" {

@@ -25,9 +25,9 @@ test "a parent types a song, records its tune, and hears it the next night" {
   tab.reload()
   tab.click("Listen")
   wait(1800ms)
-  expect heard() == played + "guu7d nigh4~0~0"
+  expect heard() == played + "guu7d nigh4~0"
   wait(1s)
-  expect heard() == played + played
+  expect heard() == played + "guu7d nigh4~0t "
 }
 
 test "a recording of nothing keeps the old tune" {

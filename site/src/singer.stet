@@ -9,19 +9,19 @@ pub const key_count = 18
 pub type Pitch = Int where 0 <= it < key_count
 
 // Whatever is holding a note down. Two fingers may hold the same note.
-pub type Finger = key(code: Text) | pointer(id: Int) | moon(pointer: Int) | tune(note: Int)
+pub type Finger = key(code: Text) | pointer(id: Int) | moon(pointer: Int) | tune
 
 // Fingers that can be lifted together. A person has the computer's keyboard, and the pointers too.
 pub type Group = keyboard | person | tune
 
 pub fn Finger.is_in(self, group: Group) -> Bool {
   claim if group == :keyboard { result == (self is :key(_)) }
-  claim if group != :keyboard { result == ((group == :tune) == (self is :tune(_))) }
+  claim if group != :keyboard { result == ((group == :tune) == (self is :tune)) }
 
   match self {
     :key(_) => group is :keyboard | :person
     :pointer(_) | :moon(_) => group == :person
-    :tune(_) => group == :tune
+    :tune => group == :tune
   }
 }
 
@@ -61,6 +61,7 @@ pub fn Singer.next(self, syllable_count: Size) -> Size {
   @place
 }
 
+// A finger carries its vowel to another note by pressing again, and still needs only one release.
 pub fn Singer.press(edit self, finger: Finger, pitch: Pitch, lyric: [Parts]) -> Cue {
   spec was_singing = old @touches.size > 0
   spec due = old @next(lyric.size)
@@ -92,6 +93,11 @@ pub fn Singer.press(edit self, finger: Finger, pitch: Pitch, lyric: [Parts]) -> 
   :begin(parts.opening, parts.held, pitch)
 }
 
+// Whether this finger is down, and on another note.
+pub fn Singer.can_slide(self, finger: Finger, pitch: Pitch) -> Bool {
+  @touches.any(it => it.finger == finger and it.pitch != pitch)
+}
+
 // Unlike a press, this can't begin a syllable, so it's safe to call after the finger may have gone.
 pub fn Singer.slide(edit self, finger: Finger, pitch: Pitch) -> Cue? {
   spec moves = old @touches.any(it => it.finger == finger and it.pitch != pitch)
@@ -103,7 +109,7 @@ pub fn Singer.slide(edit self, finger: Finger, pitch: Pitch) -> Cue? {
 
   claim @place == old @place and @closing == old @closing
 
-  if not @touches.any(it => it.finger == finger and it.pitch != pitch) { return none }
+  if not @can_slide(finger, pitch) { return none }
   @press(finger, pitch, [])
 }
 

@@ -53,7 +53,7 @@ test "letting go of one player's keys leaves the other's down" {
   var singer = Singer()
   _ = singer.press(thumb, 0, sleep_tight)
   expect singer.release_all(:tune) is none
-  _ = singer.press(:tune(0), 7, sleep_tight)
+  _ = singer.press(:tune, 7, sleep_tight)
   expect singer.release_all(:tune) == :glide(0)
   expect singer.release_all(:person) == :finish([:p])
 }

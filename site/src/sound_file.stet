@@ -35,9 +35,9 @@ fn timed_cues(lyric: [Parts], song: [Sung]) -> List<(Cue, Int)> {
   for at in 0..lyric.size {
     sung = song.get(at) else break
 
-    // One finger slides through the tones, since a short line's vowel may carry any number of them.
+    // One finger presses each tone in turn, as it does for Listen.
     for tone in sung.tones {
-      cues.push((singer.press(:tune(0), tone.pitch, lyric), tone.length))
+      cues.push((singer.press(:tune, tone.pitch, lyric), tone.length))
     }
 
     if singer.release_all(:tune) is some(cue) { cues.push((cue, sung.breath)) }

@@ -37,12 +37,8 @@ test "the stars show the notes that a short line's last syllable carries" {
 }
 
 test "following the star, and then Listen from there, plays the tune, however many words it has" {
-  (words, pitches) = each(
-    ("", "0 0 7 7 9 "),
-    ("m", "0 0 0 0~0~0"),
-    ("m m", "0 0 0 0~7~7"),
-    ("m m m m", "0 0 7 7~9~9"),
-  )
+  (words, pitches) =
+    each(("", "0 0 7 7 9 "), ("m", "0 0 0 0~0"), ("m m", "0 0 0 0~7"), ("m m m m", "0 0 7 7~9"))
   tab = open_with_twinkles_tune(words)
   for _ in 0..3 { tab.press(starred(tab)[0].lower_ascii()) }
 

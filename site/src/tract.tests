@@ -58,3 +58,13 @@ test "every closing consonant that has a shape of its own is made after the fini
   _ = shapes_after(edit tract, :begin([], :ah, 0))
   expect shapes_after(edit tract, :finish([consonant])) == [shape_of(consonant, vowel: :ah), :rest]
 }
+
+test "a second glide to the same note changes nothing" (pitch: Pitch, milliseconds: u8) {
+  var tract = Tract()
+  tract.follow(:begin([:s, :l], :ee, 0))
+  tract.advance(F64(milliseconds) / 1000.0)
+  tract.follow(:glide(pitch))
+  once = copy tract
+  tract.follow(:glide(pitch))
+  expect tract == once
+}
