@@ -28,7 +28,7 @@ action save_sound() {
 
 fn record_line() {
   (line, _) = locate(songbook.lines, performance.upcoming) else panic("the song has words")
-  recorder.start(line: line)
+  recorder.start(:line(line))
 
   // The button is about to be disabled, and can't keep the focus.
   stage.take_focus()
@@ -70,7 +70,7 @@ view RecordButton() {
   <button
     class.recording={recorder.is_recording}
     disabled={songbook.syllables.is_empty() and not recorder.is_recording}
-    on.click={if recorder.is_recording { recorder.finish() } else { recorder.start() }}
+    on.click={if recorder.is_recording { recorder.finish() } else { recorder.start(:whole_tune) }}
   >
     if recorder.is_recording {
       <Icon name={icons.square}/>"Done"

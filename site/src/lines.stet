@@ -46,11 +46,12 @@ pub fn locate(sizes: [LineSize], syllable: Size) -> (Size, Size)? {
 }
 
 // A run of syllables.
-pub data Span { start: Size, size: Size }
+pub data Span { start: Size, size: LineSize }
 
 pub fn Span.has(self, syllable: Size) -> Bool { @start <= syllable < @start + @size }
 
-// A line that the words don't have is an empty span at their end.
-pub fn span_of(sizes: [LineSize], line: Size) -> Span {
-  Span { start: sizes.first_items(line).sum(it => Int(it)), size: sizes.get(line) else 0 }
+// Gives none for a line that the words don't have.
+pub fn span_of(sizes: [LineSize], line: Size) -> Span? {
+  size = try sizes.get(line)
+  Span { start: sizes[..line].sum(it => Int(it)), size }
 }

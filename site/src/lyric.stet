@@ -54,7 +54,7 @@ view SyllableTile(at: Size, syllable: Syllable) {
     class.ends-word={syllable.has_space_after()}
     class.sounding={performance.sounding == at}
     class.upcoming={performance.upcoming == at}
-    class.in-recorded-line={recorder.line is not none and recorder.span.has(at)}
+    class.in-recorded-line={recorder.line_span is some(span) and span.has(at)}
     tabindex="-1"
     on.click={
       if at < performance.singer.place {

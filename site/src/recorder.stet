@@ -1,16 +1,15 @@
-// Records a new tune for a song, or a new melody for one of its lines.
-import ./lines { LineSize, Span, span_of }
+// The recording that's under way, of a whole tune or of one line.
+import ./lines { LineSize, Span }
 import ./performance
 import ./recording { Recording }
-import ./revisions { Revision }
+import ./recording_scope { Scope, Target }
 import ./singer { Cue }
 import ./songbook
 import ./songs { Title }
-import ./tune { cut_into_lines }
 
 data Session {
   title: Title,
-  line: Size?,  // This is none for a whole tune.
+  target: Target,
   recording: Recording = Recording(),
   played_lines: List<LineSize> = [],  // The words may have changed by the time that it ends.
 }
@@ -18,46 +17,40 @@ data Session {
 var session: Session? = none
 
 pub live is_recording = @session is not none
-pub live line = @session?.line
 
-// The syllables of the line that's being recorded, or else of the whole song.
-pub live span = if @line is some(line) {
-  span_of(songbook.lines, line)
-} else {
-  Span { start: 0, size: songbook.syllables.size }
-}
+// The session changes with every note, and this keeps the scope from being worked out each time.
+live target = @session?.target
 
-live recorded_count = @session?.recording.phrases.size
+pub live scope: Scope? = @target?.scope(songbook.lines)
+pub live line_span: Span? = if @scope is some(:line(_, span)) { span } else { none }
 
-// A recording can't have holes, so the singer can't skip past the syllables that it has. Nor can
-// the singer leave a line that's being recorded.
+live recorded_count = @session?.recording.phrases.size else 0
+
 pub fn nearest_place(place: Size) -> Size {
-  count = @recorded_count else return place
-  furthest = if @line is none { count } else { min(count, max(@span.size - 1, 0)) }
-  place.clamp(@span.start, @span.start + furthest)
+  @scope?.nearest_place(place, @recorded_count) else place
 }
 
 // A syllable that's being held goes on, and the recording begins with the next press.
-pub fn start(line: Size? = none) {
-  performance.move_to(span_of(songbook.lines, line else 0).start)
-  @session = Session { title: songbook.title, line }
+pub fn start(target: Target) {
+  performance.move_to(target.scope(songbook.lines).start())
+  @session = Session { title: songbook.title, target }
 }
 
 pub fn hear(cue: Cue, syllable: Size) {
-  if @line is not none and not @span.has(syllable) { return }
-  offset = syllable - @span.start
+  allowed = @scope else return
+  if not allowed.has(syllable) { return }
   if edit @session is some(session) {
     if cue is :begin(_, _, _) { session.played_lines = songbook.lines }
-    session.recording.hear(cue, offset, Clock.now().ms())
+    session.recording.hear(cue, syllable - allowed.start(), Clock.now().ms())
   }
 
-  if cue is :finish(_) and @recorded_count == @span.size { finish() }
+  if cue is :finish(_) and allowed.is_complete(@recorded_count) { finish() }
 }
 
-// Going back to before the line takes back all of it.
+// Going back to before the recording's start takes back all of it.
 pub fn take_back(syllable: Size) {
-  offset = max(syllable - @span.start, 0)
-  if edit @session is some(session) { session.recording.take_back(offset) }
+  first = @scope?.start() else return
+  if edit @session is some(session) { session.recording.take_back(max(syllable - first, 0)) }
 }
 
 // A note that's being held is recorded up to now.
@@ -67,16 +60,10 @@ pub fn end_note() {
 
 pub fn finish() {
   end_note()
-  first = @span.start
+  first = @scope?.start() else return
   ended = @session.take() else return
   performance.move_to(first)
-  phrases = ended.recording.phrases
-  if phrases.is_empty() { return }
-  if ended.line is some(line) {
-    revision = Revision.record_line(line, phrases, ended.played_lines.size)
-    songbook.revise_with_undo(ended.title, revision, "Line {line + 1} is recorded.")
-  } else {
-    tune = cut_into_lines(phrases, ended.played_lines)
-    songbook.revise_with_undo(ended.title, :record(tune), "Your tune is recorded.")
-  }
+  if ended.recording.phrases.is_empty() { return }
+  (revision, notice) = ended.target.outcome(ended.recording.phrases, ended.played_lines)
+  songbook.revise_with_undo(ended.title, revision, notice)
 }

@@ -53,11 +53,13 @@ pub view Stage() {
   <Lyric/>
   <div class="hints">
     <p>
-      match recorder.line {
-        none => "{hint(recorder.is_recording, not songbook.song.tune.is_empty())}"
-        some(line)
-          if recorder.span.size == 0 => "Line {line + 1} has gone from the words. Press Done."
-        some(line) => "Recording line {line + 1}. Play a key for each of its syllables."
+      match recorder.scope {
+        none
+          | some(
+            :whole_tune(_)
+          ) => "{hint(recorder.is_recording, not songbook.song.tune.is_empty())}"
+        some(:missing_line(line, _)) => "Line {line + 1} has gone from the words. Press Done."
+        some(:line(line, _)) => "Recording line {line + 1}. Play a key for each of its syllables."
       }
     </p>
     <div>
