@@ -11,6 +11,7 @@ import ./performance
 import ./piano
 import ./recorder
 import ./recording { Recording }
+import ./rewind
 import ./singer { Cue, Singer }
 import ./speaker { BrowserSpeaker, Speaker }
 import ./stage { Stage }
@@ -34,7 +35,7 @@ claim before Singer.release_all(_, group) {
 
 // The lyric jumps only for Escape, Backspace, a click on a syllable, a recording or new words.
 claim never uses Singer.move_to except [
-  stage.run,
+  rewind.go_back,
   lyric.SyllableTile,
   recorder.start,
   recorder.finish,
@@ -42,7 +43,7 @@ claim never uses Singer.move_to except [
 ]
 
 // Notes are taken back only by Escape, Backspace or a click on a syllable, and never by new words.
-claim never uses Recording.take_back except [stage.run, lyric.SyllableTile]
+claim never uses Recording.take_back except [rewind.go_back, lyric.SyllableTile]
 
 // `Window.focus` scrolls the page to its target, which would move a button from under a finger.
 claim never uses Window.focus except [shortcuts.KeyCaps, tabs.Tabs, toasts.ToastList]
@@ -65,15 +66,8 @@ spec fn is_from_singer(cue: Cue) -> Bool {
 with Speaker = BrowserSpeaker {}
 
 view Page() {
-  var listener = shortcuts.Listener()
-
   fn key_down(event: KeyEvent) {
-    match @listener.press(event, stage.commands) {
-      // In the words, Escape only leaves them. If it's held, its repeats come from outside.
-      some(:start_over) if event.in_text_field or event.repeat => stage.take_focus()
-      some(shortcut) => stage.run(shortcut)
-      none => piano.key_down(event)
-    }
+    if not rewind.handle_key(event) { piano.key_down(event) }
   }
 
   <main class="dark" on.keydown={key_down(event)} on.keyup={piano.key_up(event)}>

@@ -1,16 +1,16 @@
-// The row of buttons under the piano.
+// The buttons that play, record, fit and save the tune.
 import browser
 import icons { Icon }
 import worker
 import widgets/toasts
 import ./arrangement { sing_song }
+import ./focus
 import ./lines { locate }
 import ./performance
 import ./playback { Playing }
 import ./recorder
 import ./songbook
 import ./sound_file { sing_to_wav }
-import ./stage
 
 action save_sound() {
   skip if running
@@ -31,24 +31,37 @@ fn record_line() {
   recorder.start(:line(line))
 
   // The button is about to be disabled, and can't keep the focus.
-  stage.take_focus()
+  focus.move_to_stage()
 }
 
+fn fit_note_for_note() {
+  songbook.revise_with_undo(songbook.title, :fit_note_for_note, "The tune is fitted to the words.")
+}
+
+pub view FitButton() {
+  if not songbook.mismatches.is_empty() {
+    <button class="small" disabled={recorder.is_recording} on.click={fit_note_for_note()}>
+      "Fit note for note"
+    </button>
+  }
+}
+
+// The row under the piano.
 pub view Controls() {
-  can_play = playback.can_play
+  can_use_tune = performance.can_use_tune
 
   <div class="controls">
-    <PlayButton how={:once} label="Listen" class="primary" disabled={not can_play}/>
+    <PlayButton how={:once} label="Listen" class="primary" disabled={not can_use_tune}/>
     <PlayButton
       how={:through_generations}
       label="Hand it down"
-      disabled={not can_play or songbook.syllables.is_empty()}
+      disabled={not can_use_tune or songbook.syllables.is_empty()}
     />
     <RecordButton/>
-    <button disabled={not can_play or songbook.syllables.is_empty()} on.click={record_line()}>
+    <button disabled={not can_use_tune or songbook.syllables.is_empty()} on.click={record_line()}>
       <Icon name={icons.list_music}/>"Record this line"
     </button>
-    <button disabled={not can_play} aria-busy={save_sound.running} on.click={save_sound()}>
+    <button disabled={not can_use_tune} aria-busy={save_sound.running} on.click={save_sound()}>
       <Icon name={icons.download}/>"Save the sound"
     </button>
   </div>

@@ -15,7 +15,7 @@ const stars = [
 live touches = performance.singer.touches.filter(it => it.finger is :moon(_))
 
 fn touch(pointer: Int) {
-  if not playback.can_play { return }
+  if not performance.can_use_tune { return }
 
   // A tune lets go first, so that the ★ moves on from its syllable to the underlined one.
   playback.stop()
@@ -42,7 +42,7 @@ action carry_vowel(tones: List<Tone>) {
 fn pointer_up(pointer: Int) { performance.release(:moon(pointer)) }
 
 pub view Moon() {
-  <div class="moon" class.pressable={playback.can_play}>
+  <div class="moon" class.pressable={performance.can_use_tune}>
     <svg viewBox="-120 -125 240 250" role="img" aria-label="The moon, whose mouth forms each sound">
       <radialGradient id="glow">
         <stop offset="0.5" stop-color="#f6d58a" stop-opacity="0.55"/>
@@ -63,7 +63,7 @@ pub view Moon() {
       }
       <Face/>
     </svg>
-    if playback.can_play { <p>"Touch the moon to sing"</p> }
+    if performance.can_use_tune { <p>"Touch the moon to sing"</p> }
   </div>
 }
 

@@ -37,6 +37,9 @@ pub live lines = if songbook.lines.is_empty() {
   songbook.lines
 }
 
+// Listen, Hand it down, the moon, Record this line and Save the sound all need this.
+pub live can_use_tune = songbook.has_tune and not recorder.is_recording
+
 // The notes that the tune gives to a syllable of the lyric.
 pub fn notes_for(syllable: Size) -> Sung? { sing_syllable(songbook.song.tune, @lines, syllable) }
 

@@ -2,13 +2,11 @@
 import ./arrangement { Sung }
 import ./generations { last_generation }
 import ./performance
-import ./recorder
 import ./songbook
 
 pub type Playing = once | through_generations
 
 pub var playing: Playing? = none
-pub live can_play = not songbook.song.tune.is_empty() and not recorder.is_recording
 
 pub action start(how: Playing) {
   restart if running

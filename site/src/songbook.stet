@@ -19,6 +19,7 @@ live saved = storage.slot("songbook", Saved {})
 pub var title = @saved.value.last_opened
 pub live song = find(@title)
 pub live words = @song.words
+pub live has_tune = not @song.tune.is_empty()
 pub live syllables: List<Syllable> = if @words.is_blank() { [] } else { split_syllables(@words) }
 pub live lines = line_sizes(@syllables)
 pub live mismatches = find_mismatches(@song.tune, @lines)

@@ -6,11 +6,6 @@
   min-height: 13rem;
 }
 
-.voices { display: grid; place-content: center; gap: 0.3rem; text-align: center }
-.voices h2 { margin: 0; font-size: 1.1rem }
-.voices button { border-radius: 1rem; color: var(--dim-ink) }
-.voices [aria-pressed="true"] { color: var(--moonlight); background: var(--edge) }
-
 .hints { display: flex; flex-wrap: wrap; align-items: center; justify-content: center; gap: 0.2rem }
 .hints div { display: flex; flex-wrap: wrap; justify-content: center }
 .hints p { flex: 1 1 20rem; margin: 0; color: var(--dim-ink); font-size: 0.9rem }
