@@ -52,7 +52,7 @@ claim never uses Window.focus except [shortcuts.KeyCaps, tabs.Tabs, toasts.Toast
 claim before performance.press(finger, pitch) {
   finger is not :moon(_)
     or performance.singer.is_singing()
-    or (performance.notes_for(performance.current) is some(sung) and pitch == sung.tones[0].pitch)
+    or (performance.notes_for(performance.current) is some(notes) and pitch == notes.tones[0].pitch)
 }
 
 spec fn is_from_singer(cue: Cue) -> Bool {

@@ -10,13 +10,13 @@ const shortest_share = 250
 pub data Tone { pitch: Pitch, length: Int }
 
 // The tones that carry one syllable, and the breath that follows them.
-pub data Sung { tones: List<Tone>, breath: Int }
+pub data SyllableNotes { tones: List<Tone>, breath: Int }
 
 spec fn written_pitches(phrases: [Phrase]) -> [Pitch] {
   phrases.flat_map(phrase => phrase.notes.map(it => it.pitch))
 }
 
-spec fn sung_pitches(syllables: [Sung]) -> [Pitch] {
+spec fn sung_pitches(syllables: [SyllableNotes]) -> [Pitch] {
   syllables.flat_map(sung => sung.tones.map(it => it.pitch))
 }
 
@@ -24,12 +24,12 @@ spec fn written_time(phrase: Phrase) -> Int {
   phrase.notes.sum(it => Int(it.length)) + phrase.breath
 }
 
-spec fn sung_time(sung: Sung) -> Int { sung.tones.sum(it => it.length) + sung.breath }
+spec fn sung_time(sung: SyllableNotes) -> Int { sung.tones.sum(it => it.length) + sung.breath }
 
 spec fn final_note(phrase: Phrase) -> Note { phrase.notes[phrase.notes.size - 1] }
 
 // Shares are even to a millisecond, and none is too short to be heard.
-spec fn is_even_share(sung: Sung, time: Int) -> Bool {
+spec fn is_even_share(sung: SyllableNotes, time: Int) -> Bool {
   sung.tones.last() is some(tone)
     and time <= tone.length + sung.breath <= time + 1
     and tone.length >= 125
@@ -46,7 +46,7 @@ pub proof fn lines_are_sung_apart(tune: [Melody], sizes: [LineSize], line: Size,
   }
 }
 
-pub fn sing_syllable(tune: [Melody], sizes: [LineSize], syllable: Size) -> Sung? {
+pub fn sing_syllable(tune: [Melody], sizes: [LineSize], syllable: Size) -> SyllableNotes? {
   // With a tune, no syllable is left without a note to begin on.
   claim (result is none) == (tune.is_empty() or syllable >= total(sizes))
   claim if result is some(sung) { sung.tones.size > 0 }
@@ -55,8 +55,8 @@ pub fn sing_syllable(tune: [Melody], sizes: [LineSize], syllable: Size) -> Sung?
   sing_line(try melody_for(tune, line), sizes[line])[offset]
 }
 
-pub fn sing_song(tune: [Melody], sizes: [LineSize]) -> List<Sung> {
-  var song = List<Sung>()
+pub fn sing_song(tune: [Melody], sizes: [LineSize]) -> List<SyllableNotes> {
+  var song = List<SyllableNotes>()
   for line, size in sizes { song += sing_line(melody_for(tune, line) else break, size) }
 
   song
@@ -80,7 +80,7 @@ pub fn find_mismatches(tune: [Melody], sizes: [LineSize]) -> Map<Int, Mismatch> 
 }
 
 // The two match up to the last syllable or the last phrase, whichever comes first.
-fn sing_line(melody: Melody, size: LineSize) -> List<Sung> {
+fn sing_line(melody: Melody, size: LineSize) -> List<SyllableNotes> {
   spec extra = max(size - melody.size, 0)
   spec last = melody[melody.size - 1]
   spec shared_time = final_note(last).length + last.breath
@@ -88,7 +88,7 @@ fn sing_line(melody: Melody, size: LineSize) -> List<Sung> {
   // Each syllable is sung once, and every note in order. Extra syllables repeat the final pitch.
   claim result.size == size and every sung in result { sung.tones.size > 0 }
   claim sung_pitches(result) == written_pitches(melody) + [final_note(last).pitch].repeat(extra)
-  claim every at in 0..min(size, melody.size) - 1 { result[at] == as_written(melody[at]) }
+  claim every at in 0..min(size, melody.size) - 1 { result[at] == sing_phrase(melody[at]) }
 
   // The line takes as long as its melody, unless that would leave a share under 250 ms.
   claim result.sum(sung_time)
@@ -102,7 +102,7 @@ fn sing_line(melody: Melody, size: LineSize) -> List<Sung> {
     [carry(melody[matched..])]
   }
 
-  opening = melody[..matched].map(as_written)
+  opening = melody[..matched].map(sing_phrase)
   proof flat_map_same(
     opening,
     sung => sung.tones.map(it => it.pitch),
@@ -114,26 +114,26 @@ fn sing_line(melody: Melody, size: LineSize) -> List<Sung> {
   opening + ending
 }
 
-fn as_written(phrase: Phrase) -> Sung {
+fn sing_phrase(phrase: Phrase) -> SyllableNotes {
   claim result.tones.map(it => it.pitch) == phrase.notes.map(it => it.pitch)
   claim sung_time(result) == written_time(phrase)
 
   tones = phrase.notes.map(it => Tone { pitch: it.pitch, length: it.length })
-  Sung { tones, breath: phrase.breath }
+  SyllableNotes { tones, breath: phrase.breath }
 }
 
 // One syllable takes all these phrases, and holds its vowel through the breaths between them.
-fn carry(phrases: [Phrase]) -> Sung {
+fn carry(phrases: [Phrase]) -> SyllableNotes {
   proved require phrases.size > 0 and have_notes(phrases)
   claim result.tones.size > 0 and result.tones.map(it => it.pitch) == written_pitches(phrases)
   claim sung_time(result) == phrases.sum(written_time)
 
-  var sung = as_written(phrases[0])
+  var sung = sing_phrase(phrases[0])
   for at in 1..phrases.size {
     invariant sung.tones.map(it => it.pitch) == written_pitches(phrases[..at])
     invariant sung_time(sung) == phrases[..at].sum(written_time)
 
-    next = as_written(phrases[at])
+    next = sing_phrase(phrases[at])
     sung.tones[sung.tones.size - 1].length += sung.breath
     sung.tones += next.tones
     sung.breath = next.breath
@@ -143,7 +143,7 @@ fn carry(phrases: [Phrase]) -> Sung {
 }
 
 // These syllables divide the time of the phrase's final pitch, which includes the breath after it.
-fn share(phrase: Phrase, count: LineSize) -> List<Sung> {
+fn share(phrase: Phrase, count: LineSize) -> List<SyllableNotes> {
   proved require phrase.notes.size > 0
 
   spec pitch_time = final_note(phrase).length + phrase.breath
@@ -156,7 +156,7 @@ fn share(phrase: Phrase, count: LineSize) -> List<Sung> {
 
   claim every sung in result { is_even_share(sung, whole / count) }
 
-  var tones = as_written(phrase).tones, syllables = List<Sung>()
+  var tones = sing_phrase(phrase).tones, syllables = List<SyllableNotes>()
   final = tones.pop() else panic("a melody's phrases have notes")
   var time_left = max(final.length + phrase.breath, count * shortest_share)
   for done in 0..count {
@@ -174,7 +174,7 @@ fn share(phrase: Phrase, count: LineSize) -> List<Sung> {
     // At least half of each share is sung.
     breath = min(if left == 1 { phrase.breath } else { written_breath }, time / 2)
     tones.push(Tone { pitch: final.pitch, length: time - breath })
-    syllables.push(Sung { tones: replace(edit tones, []), breath })
+    syllables.push(SyllableNotes { tones: replace(edit tones, []), breath })
   }
 
   syllables

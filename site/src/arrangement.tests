@@ -1,7 +1,7 @@
 import ./tune { Note, Tune, cut_into_lines, read_tune }
 
 // "7:500~9:370 +130" is a syllable of two tones, and then a breath.
-fn written(song: [Sung]) -> List<Text> {
+fn written(song: [SyllableNotes]) -> List<Text> {
   song.map(it => "{it.tones.map(tone => "{tone.pitch}:{tone.length}").join("~")} +{it.breath}")
 }
 

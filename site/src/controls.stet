@@ -15,10 +15,10 @@ import ./sound_file { sing_to_wav }
 action save_sound() {
   skip if running
 
-  (lyric, lines) = (performance.lyric, performance.lines)
+  (lyric, sizes) = (performance.lyric, performance.typed_or_hummed_line_sizes)
   (tune, timbre) = (songbook.song.tune, performance.timbre)
   name = "{songbook.title.label}.wav"
-  match await worker.run(() => sing_to_wav(lyric, sing_song(tune, lines), timbre)) {
+  match await worker.run(() => sing_to_wav(lyric, sing_song(tune, sizes), timbre)) {
     some(some(wav)) => Files.download(File([Uint8Array(wav)], name, type: "audio/wav"))
     some(none) =>
       toasts.show("This song is over ten minutes, which is too long to save.", kind: :warning)
@@ -27,7 +27,8 @@ action save_sound() {
 }
 
 fn record_line() {
-  (line, _) = locate(songbook.lines, performance.upcoming) else panic("the song has words")
+  (line, _) =
+    locate(songbook.typed_line_sizes, performance.upcoming) else panic("the song has words")
   recorder.start(:line(line))
 
   // The button is about to be disabled, and can't keep the focus.

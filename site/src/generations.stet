@@ -56,7 +56,7 @@ spec fn inherited_sounds(spellings: [Spelling], generation: Generation) -> [Soun
   sounds_in(spellings).map(it => inherit(it, generation))
 }
 
-pub fn as_sung(syllable: Syllable, generation: Generation) -> Parts {
+pub fn inherited_parts(syllable: Syllable, generation: Generation) -> Parts {
   claim is_divided(inherited_sounds(syllable.spellings, generation), result)
 
   // No consonant that's typed after the vowel is sung before the release.
@@ -87,7 +87,7 @@ proof fn closing_has_the_rest(
   }
 }
 
-pub fn as_written(spelling: Spelling, generation: Generation) -> Text {
+pub fn inherited_letters(spelling: Spelling, generation: Generation) -> Text {
   claim if generation == 0 { result == spelling.text }
 
   // The letters that are shown spell the sound that's sung.

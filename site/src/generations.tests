@@ -2,7 +2,7 @@ import ./spelling { read_spellings }
 import ./syllables { split_syllables }
 
 fn handed_down(text: Str, generation: Generation) -> Text {
-  read_spellings(text).map(it => as_written(it, generation)).join("")
+  read_spellings(text).map(it => inherited_letters(it, generation)).join("")
 }
 
 test "a line drifts a little at a time, and keeps its capitals and flags" {
@@ -19,7 +19,7 @@ test "each generation changes just two sounds" {
 
 test "the opening, the vowel and the closing all change" {
   sleep = split_syllables("sleep")[0]
-  expect as_sung(sleep, 8) == Parts { opening: [:sh, :l], held: :ay, closing: [:f] }
+  expect inherited_parts(sleep, 8) == Parts { opening: [:sh, :l], held: :ay, closing: [:f] }
 }
 
 expect descendant(2) == "Your grandchild"

@@ -22,7 +22,7 @@ pub fn line_sizes(syllables: [Syllable]) -> List<LineSize> {
   sizes
 }
 
-pub fn lines_of(words: Str) -> List<LineSize> {
+pub fn line_sizes_of(words: Str) -> List<LineSize> {
   claim total(result) <= Size.max_items()
 
   if words.is_blank() { [] } else { line_sizes(split_syllables(words)) }

@@ -1,9 +1,9 @@
 test "a line is a typed line that has a syllable" {
-  expect lines_of("") == [] and lines_of(" \n") == []
-  expect lines_of("guud night\nmigh moon\n\nhush now dhen\nsleep") == [2, 2, 3, 1]
-  expect lines_of("\n \n…\nbaybee,\n(\n- moon\n\n") == [2, 1]
-  expect lines_of("bay-\nbee\r\nshh\n123") == [1, 1, 1]
-  expect lines_of("*\n1. baybee /\n* *\n2. moon\n*") == [2, 1] and lines_of("*\n*") == [1]
+  expect line_sizes_of("") == [] and line_sizes_of(" \n") == []
+  expect line_sizes_of("guud night\nmigh moon\n\nhush now dhen\nsleep") == [2, 2, 3, 1]
+  expect line_sizes_of("\n \n…\nbaybee,\n(\n- moon\n\n") == [2, 1]
+  expect line_sizes_of("bay-\nbee\r\nshh\n123") == [1, 1, 1]
+  expect line_sizes_of("*\n1. baybee /\n* *\n2. moon\n*") == [2, 1] and line_sizes_of("*\n*") == [1]
 }
 
 const pieces = ["moon", "bay", "st", "y", "é", " ", "-", ",", "(", "”", "\n", "\n"]
@@ -13,7 +13,7 @@ type Piece = Int where 0 <= it < pieces.size
 test "a line has the syllables that it would have alone" (drawn: List<Piece>) {
   words = "lah" + drawn.map(it => Text(pieces[it])).join("")
   lines = words.lines().filter(line => ["lah", "moon", "bay", "st"].any(it => line.contains(it)))
-  expect lines_of(words) == lines.map(it => split_syllables(it).size)
+  expect line_sizes_of(words) == lines.map(it => split_syllables(it).size)
 }
 
 test "each syllable is found in its line" {

@@ -1,7 +1,7 @@
 // The words, a syllable at a time.
 import page
 import ./flags
-import ./generations { as_written }
+import ./generations { inherited_letters }
 import ./performance
 import ./recorder
 import ./songbook
@@ -64,17 +64,17 @@ view SyllableTile(at: Size, syllable: Syllable) {
       }
     }
   >
-    <SungLetters syllable={syllable}/>
+    <Letters syllable={syllable}/>
     if performance.generation > 0 { <small class="typed">{syllable.text()}</small> }
   </button>
 }
 
-view SungLetters(syllable: Syllable) {
+view Letters(syllable: Syllable) {
   vowel_at = syllable.spellings.find_where(it => it.is_vowel()) else syllable.spellings.size
 
   <span class="sung">
     for i, spelling in syllable.spellings key i {
-      letters = as_written(spelling, performance.generation)
+      letters = inherited_letters(spelling, performance.generation)
       <span
         class.unknown={spelling.meaning == :unknown}
         class.invisible={spelling.meaning == :unknown and flags.invisible_name(letters) is not none}

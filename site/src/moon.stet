@@ -22,9 +22,9 @@ fn touch(pointer: Int) {
   if @touches.last() is some(held) {
     // A second finger joins the first, wherever that has got to.
     performance.press(:moon(pointer), held.pitch)
-  } else if performance.notes_for(performance.current) is some(sung) {
-    performance.press(:moon(pointer), sung.tones[0].pitch)
-    carry_vowel(sung.tones)
+  } else if performance.notes_for(performance.current) is some(notes) {
+    performance.press(:moon(pointer), notes.tones[0].pitch)
+    carry_vowel(notes.tones)
   }
 }
 

@@ -1,6 +1,6 @@
 // The singer on the page: which keys are down, and how far the song has got.
-import ./arrangement { Sung, sing_syllable }
-import ./generations { Generation, as_sung, last_generation }
+import ./arrangement { SyllableNotes, sing_syllable }
+import ./generations { Generation, inherited_parts, last_generation }
 import ./mouth
 import ./playback
 import ./recorder
@@ -28,20 +28,23 @@ tested claim @singer.is_singing() or @current == @upcoming
 pub live lyric = if songbook.syllables.is_empty() {
   List.filled(songbook.song.tune.sum(it => it.size), hum)
 } else {
-  songbook.syllables.map(it => as_sung(it, @generation))
+  songbook.syllables.map(it => inherited_parts(it, @generation))
 }
 
-pub live lines = if songbook.lines.is_empty() {
+// With no words, the hummed lines are the tune's own.
+pub live typed_or_hummed_line_sizes = if songbook.typed_line_sizes.is_empty() {
   melody_sizes(songbook.song.tune)
 } else {
-  songbook.lines
+  songbook.typed_line_sizes
 }
 
 // Listen, Hand it down, the moon, Record this line and Save the sound all need this.
 pub live can_use_tune = songbook.has_tune and not recorder.is_recording
 
 // The notes that the tune gives to a syllable of the lyric.
-pub fn notes_for(syllable: Size) -> Sung? { sing_syllable(songbook.song.tune, @lines, syllable) }
+pub fn notes_for(syllable: Size) -> SyllableNotes? {
+  sing_syllable(songbook.song.tune, @typed_or_hummed_line_sizes, syllable)
+}
 
 pub fn set_generation(generation: Int) { @generation = generation.clamp(0, last_generation) }
 

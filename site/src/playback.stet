@@ -1,5 +1,5 @@
 // Plays a song's tune by pressing the same keys that a person would.
-import ./arrangement { Sung }
+import ./arrangement { SyllableNotes }
 import ./generations { last_generation }
 import ./performance
 import ./songbook
@@ -49,17 +49,17 @@ fn play_through_generations() {
 fn play_line() {
   for at in performance.upcoming..songbook.syllables.size {
     await play(performance.notes_for(at) else return)
-    if songbook.syllables.get(at) is some(sung) and sung.ends_line() { return }
+    if songbook.syllables.get(at) is some(syllable) and syllable.ends_line() { return }
   }
 }
 
 // One finger presses each tone in turn, which carries the vowel through them all.
-fn play(take sung: Sung) {
-  for tone in sung.tones {
+fn play(take notes: SyllableNotes) {
+  for tone in notes.tones {
     performance.press(:tune, tone.pitch)
     await sleep(Duration.from_ms(tone.length))
   }
 
   performance.release_all(:tune)
-  await sleep(Duration.from_ms(sung.breath))
+  await sleep(Duration.from_ms(notes.breath))
 }

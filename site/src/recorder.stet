@@ -11,7 +11,7 @@ data Session {
   title: Title,
   target: Target,
   recording: Recording = Recording(),
-  played_lines: List<LineSize> = [],  // The words may have changed by the time that it ends.
+  played_line_sizes: List<LineSize> = [],  // The words may have changed by the time that it ends.
 }
 
 var session: Session? = none
@@ -21,7 +21,7 @@ pub live is_recording = @session is not none
 // The session changes with every note, and this keeps the scope from being worked out each time.
 live target = @session?.target
 
-pub live scope: Scope? = @target?.scope(songbook.lines)
+pub live scope: Scope? = @target?.scope(songbook.typed_line_sizes)
 pub live line_span: Span? = if @scope is some(:line(_, span)) { span } else { none }
 
 live recorded_count = @session?.recording.phrases.size else 0
@@ -32,7 +32,7 @@ pub fn nearest_place(place: Size) -> Size {
 
 // A syllable that's being held goes on, and the recording begins with the next press.
 pub fn start(target: Target) {
-  performance.move_to(target.scope(songbook.lines).start())
+  performance.move_to(target.scope(songbook.typed_line_sizes).start())
   @session = Session { title: songbook.title, target }
 }
 
@@ -40,7 +40,7 @@ pub fn hear(cue: Cue, syllable: Size) {
   allowed = @scope else return
   if not allowed.has(syllable) { return }
   if edit @session is some(session) {
-    if cue is :begin(_, _, _) { session.played_lines = songbook.lines }
+    if cue is :begin(_, _, _) { session.played_line_sizes = songbook.typed_line_sizes }
     session.recording.hear(cue, syllable - allowed.start(), Clock.now().ms())
   }
 
@@ -64,6 +64,6 @@ pub fn finish() {
   ended = @session.take() else return
   performance.move_to(first)
   if ended.recording.phrases.is_empty() { return }
-  (revision, notice) = ended.target.outcome(ended.recording.phrases, ended.played_lines)
+  (revision, notice) = ended.target.outcome(ended.recording.phrases, ended.played_line_sizes)
   songbook.revise_with_undo(ended.title, revision, notice)
 }

@@ -1,5 +1,5 @@
 // Each way to change a song, and what the song keeps of whatever it replaces.
-import ./lines { lines_of }
+import ./lines { line_sizes_of }
 import ./songs { Song }
 import ./tune { Melody, Tune, all_phrases, fit_note_for_note, melody_for, with_melody }
 
@@ -68,7 +68,7 @@ pub fn revised(song: Song, revision: Revision) -> Song {
     :record(tune) => with_tune(song, tune)
     :record_line(line, melody, line_count) => {
       // Typing may have ended the recording, and so added lines or removed some for a while.
-      count = max(line_count, lines_of(song.words).size)
+      count = max(line_count, line_sizes_of(song.words).size)
       with_tune(song, with_melody(song.tune, line, melody, count))
     }
     :fit_note_for_note => with_tune(song, fitted_tune(song))
@@ -105,7 +105,7 @@ pub proof fn recording_a_line_leaves_the_others(
 
   spec after = revised(song, :record_line(line, melody, count))
 
-  claim every other in 0..max(count, lines_of(song.words).size) {
+  claim every other in 0..max(count, line_sizes_of(song.words).size) {
     other == line or melody_for(after.tune, other) == melody_for(song.tune, other)
   }
 }
@@ -118,7 +118,7 @@ pub proof fn undo_leaves_no_trace(song: Song, revision: Revision) {
 }
 
 fn fitted_tune(song: Song) -> Tune {
-  fit_note_for_note(all_phrases(song.tune), lines_of(song.words))
+  fit_note_for_note(all_phrases(song.tune), line_sizes_of(song.words))
 }
 
 fn with_words(song: Song, words: Str) -> Song {

@@ -2,7 +2,7 @@
 // beside it, so that a tab that's still running the page from before tunes had lines can read it
 // too.
 import json { Json }
-import ./lines { LineSize, lines_of }
+import ./lines { LineSize, line_sizes_of }
 import ./songs { Song, Title, original }
 import ./tune { Phrase, Tune, all_phrases, cut_into_lines, fit_note_for_note, melody_sizes }
 
@@ -46,5 +46,5 @@ fn with_lines(saved: [Phrase], sizes: [LineSize], words: Str) -> Tune {
     if all_phrases(original(title).tune) == phrases { return original(title).tune }
   }
 
-  fit_note_for_note(phrases, lines_of(words))
+  fit_note_for_note(phrases, line_sizes_of(words))
 }

@@ -21,8 +21,8 @@ pub live song = find(@title)
 pub live words = @song.words
 pub live has_tune = not @song.tune.is_empty()
 pub live syllables: List<Syllable> = if @words.is_blank() { [] } else { split_syllables(@words) }
-pub live lines = line_sizes(@syllables)
-pub live mismatches = find_mismatches(@song.tune, @lines)
+pub live typed_line_sizes = line_sizes(@syllables)
+pub live mismatches = find_mismatches(@song.tune, @typed_line_sizes)
 
 fn Saved.find(self, title: Title) -> Song { @changed.get(title.name)?.song() else original(title) }
 

@@ -1,6 +1,6 @@
 // The traditional lullabies that the page comes with.
 import json { Json }
-import ./lines { lines_of }
+import ./lines { line_sizes_of }
 import ./tune { Phrase, Tune, cut_into_lines, read_tune }
 
 pub table Title | label: Str {
@@ -25,7 +25,7 @@ pub fn original(title: Title) -> Song {
 }
 
 fn included(words: Str, phrases: [Phrase]) -> Song {
-  Song { words, tune: cut_into_lines(phrases, lines_of(words)) }
+  Song { words, tune: cut_into_lines(phrases, line_sizes_of(words)) }
 }
 
 const twinkle = included(

@@ -5,7 +5,7 @@ import ./tune { Note, melody_sizes }
 test "each song is spelled by the chart, and has a phrase for every syllable of every line" {
   song = original(each(Title.all))
   expect unknown_spellings(split_syllables(song.words)) == []
-  expect lines_of(song.words) == melody_sizes(song.tune)
+  expect line_sizes_of(song.words) == melody_sizes(song.tune)
 }
 
 test "a written melody keeps time" {

@@ -1,5 +1,5 @@
 // Sings a whole song into a WAV file.
-import ./arrangement { Sung }
+import ./arrangement { SyllableNotes }
 import ./filters { sample_rate }
 import ./singer { Cue, Singer }
 import ./syllables { Parts }
@@ -12,7 +12,7 @@ const tail = 1000
 const bytes_per_sample = 2
 
 // Gives none if the song would last too long.
-pub fn sing_to_wav(lyric: [Parts], song: [Sung], timbre: Timbre) -> List<u8>? {
+pub fn sing_to_wav(lyric: [Parts], song: [SyllableNotes], timbre: Timbre) -> List<u8>? {
   claim (result is none) == (timed_cues(lyric, song).sum(((_, wait)) => wait) + tail > 600_000)
 
   cues = timed_cues(lyric, song)
@@ -30,17 +30,17 @@ pub fn sing_to_wav(lyric: [Parts], song: [Sung], timbre: Timbre) -> List<u8>? {
 }
 
 // Each cue, and the time until the next.
-fn timed_cues(lyric: [Parts], song: [Sung]) -> List<(Cue, Int)> {
+fn timed_cues(lyric: [Parts], song: [SyllableNotes]) -> List<(Cue, Int)> {
   var singer = Singer(), cues = List<(Cue, Int)>()
   for at in 0..lyric.size {
-    sung = song.get(at) else break
+    notes = song.get(at) else break
 
     // One finger presses each tone in turn, as it does for Listen.
-    for tone in sung.tones {
+    for tone in notes.tones {
       cues.push((singer.press(:tune, tone.pitch, lyric), tone.length))
     }
 
-    if singer.release_all(:tune) is some(cue) { cues.push((cue, sung.breath)) }
+    if singer.release_all(:tune) is some(cue) { cues.push((cue, notes.breath)) }
   }
 
   cues

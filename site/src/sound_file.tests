@@ -5,7 +5,7 @@ import ./speaker { Speaker }
 import ./steps { SilentSpeaker, open_own_song, open_with_twinkles_tune, words_field }
 import ./tune { read_tune }
 
-fn song_of(score: Str, beat: Int, sizes: [LineSize]) -> List<Sung> {
+fn song_of(score: Str, beat: Int, sizes: [LineSize]) -> List<SyllableNotes> {
   sing_song([read_tune(score, beat)], sizes)
 }
 

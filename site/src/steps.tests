@@ -2,7 +2,7 @@
 import json
 import test_tabs { BrowserTab, css, open_tab, wait }
 import ./keyboard
-import ./lines { lines_of }
+import ./lines { line_sizes_of }
 import ./singer { Cue }
 import ./songbook { Saved }
 import ./songs { Song, Title, original }
@@ -136,7 +136,7 @@ pub fn listen(tab: BrowserTab) -> Text { listen_by_syllable(tab).join("") }
 pub fn listen_by_line(tab: BrowserTab) -> Text {
   tab.click("Start over")
   var sung = listen_by_syllable(tab), lines = List<Text>()
-  for size in lines_of(tab.value(words_field)) {
+  for size in line_sizes_of(tab.value(words_field)) {
     lines.push(sung[..size].join(" "))
     sung.remove_range(0, size)
   }
