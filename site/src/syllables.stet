@@ -16,7 +16,7 @@ spec fn vowels(spellings: [Spelling]) -> Int {
   spellings.count(it => it.meaning is :sound(sound) and sound.manner == :vowel)
 }
 
-spec fn is_sung(spelling: Spelling) -> Bool { spelling.meaning is :sound(_) }
+spec fn spells_a_sound(spelling: Spelling) -> Bool { spelling.meaning is :sound(_) }
 
 spec fn ends_with_gap(spellings: [Spelling]) -> Bool { spellings.last()?.meaning == :gap }
 
@@ -27,13 +27,13 @@ spec fn may_break(left: [Spelling], right: [Spelling]) -> Bool {
 // Whether there's a sound, and somewhere after it a gap.
 spec fn has_word_ending(spellings: [Spelling]) -> Bool {
   any at in 0..spellings.size {
-    spellings[at].meaning == :gap and any it in spellings[..at] { is_sung(it) }
+    spellings[at].meaning == :gap and any it in spellings[..at] { spells_a_sound(it) }
   }
 }
 
 spec fn is_within_one_word(spellings: [Spelling]) -> Bool {
   every at in 0..spellings.size {
-    if is_sung(spellings[at]) { not has_word_ending(spellings[..at]) }
+    if spells_a_sound(spellings[at]) { not has_word_ending(spellings[..at]) }
   }
 }
 
@@ -58,7 +58,7 @@ pub fn split_syllables(text: Str) -> List<Syllable> {
   claim every syllable in result { syllable.spellings.size > 0 }
   claim if result.size > 1 {
     every syllable in result {
-      any it in syllable.spellings { is_sung(it) }
+      any it in syllable.spellings { spells_a_sound(it) }
     }
   }
 
@@ -81,19 +81,19 @@ pub fn split_syllables(text: Str) -> List<Syllable> {
     }
 
     invariant every syllable in syllables {
-      any it in syllable.spellings { is_sung(it) }
+      any it in syllable.spellings { spells_a_sound(it) }
     }
 
     // After any break a sound is on its way, so the last syllable gets one too.
     invariant syllables.is_empty()
-      or (any it in current.spellings { is_sung(it) })
-      or any it in spellings[at..] { is_sung(it) }
+      or (any it in current.spellings { spells_a_sound(it) })
+      or any it in spellings[at..] { spells_a_sound(it) }
     invariant every syllable in syllables { is_within_one_word(syllable.spellings) }
     invariant is_within_one_word(current.spellings)
 
     // Once a word has ended, the next one can only begin just after a gap, where there's a break.
     invariant if has_word_ending(current.spellings) {
-      ends_with_gap(current.spellings) or not is_word_sung(spellings[at..])
+      ends_with_gap(current.spellings) or not word_has_sound(spellings[at..])
     }
 
     if current.ends_before(spellings[at..]) {
@@ -136,28 +136,46 @@ pub fn Syllable.sounds(self) -> List<Sound> {
   @spellings.filter_map(it => it.sound())
 }
 
+fn Syllable.has_sound(self) -> Bool { @spellings.any(it => it.is_sound()) }
+
 fn Syllable.vowel_count(self) -> Int { @spellings.count(it => it.is_vowel()) }
 
-// Silent words can make a syllable very long, so it's searched only once the rest allows a break.
+// Silent words can make a syllable very long, so each of these checks searches it only once the
+// rest allows a break.
 fn Syllable.ends_before(self, rest: [Spelling]) -> Bool {
-  if can_begin_syllable(rest) and @vowel_count() > 0 { return true }
-  if @spellings.last()?.meaning != :gap or not begins_word(rest) { return false }
+  if @breaks_for_next_vowel(rest) { return true }
+  @is_between_words(rest) and (@breaks_for_next_word(rest) or @breaks_for_next_line(rest))
+}
 
-  // A silent word stays with the syllable before it, unless it begins a line that has its own.
-  leads_to_sound = is_word_sung(rest) or (@has_fresh_line_break() and is_line_sung(rest))
-  leads_to_sound and @spellings.any(it => it.is_sound())
+// Two vowels never share a syllable.
+fn Syllable.breaks_for_next_vowel(self, rest: [Spelling]) -> Bool {
+  can_begin_syllable(rest) and @vowel_count() > 0
+}
+
+// Nor do the sounds of two words.
+fn Syllable.breaks_for_next_word(self, rest: [Spelling]) -> Bool {
+  word_has_sound(rest) and @has_sound()
+}
+
+// A silent word stays with the syllable before it, unless it begins a line that has its own.
+fn Syllable.breaks_for_next_line(self, rest: [Spelling]) -> Bool {
+  @is_between_lines() and line_has_sound(rest) and @has_sound()
+}
+
+fn Syllable.is_between_words(self, rest: [Spelling]) -> Bool {
+  @spellings.last()?.meaning == :gap and begins_word(rest)
 }
 
 // Whether it has a line break that no word has followed yet, not even a silent one.
-fn Syllable.has_fresh_line_break(self) -> Bool {
+fn Syllable.is_between_lines(self) -> Bool {
   @spellings.last_where(it => it.text == "\n" or not it.is_punctuation())?.text == "\n"
 }
 
-fn is_word_sung(rest: [Spelling]) -> Bool {
+fn word_has_sound(rest: [Spelling]) -> Bool {
   rest.first_where(it => it.is_sound() or it.meaning == :gap) is some(first) and first.is_sound()
 }
 
-fn is_line_sung(rest: [Spelling]) -> Bool {
+fn line_has_sound(rest: [Spelling]) -> Bool {
   rest.first_where(it => it.is_sound() or it.text == "\n") is some(first) and first.is_sound()
 }
 
