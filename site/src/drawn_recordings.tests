@@ -3,7 +3,8 @@ import random
 import test_tabs { BrowserTab, css }
 import ./speaker { Speaker }
 import ./steps {
-  SilentSpeaker, carried, listen, listen_by_line, open_own_song, open_page, words_field, write,
+  SilentSpeaker, carried, click_syllable, listen, listen_by_line, open_own_song, open_page,
+  words_field, write,
 }
 
 with test_tabs, Speaker = SilentSpeaker {}

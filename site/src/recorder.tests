@@ -1,11 +1,21 @@
 import test_tabs { css, wait }
 import ./speaker { Speaker }
 import ./steps {
-  SilentSpeaker, click_syllable, heard, listen, listen_by_line, open_own_song, open_page,
-  open_with_twinkles_tune, play_keys, record, starred, stored_keys, upcoming, words_field, write,
+  SilentSpeaker, click_syllable, heard, heard_during, listen, listen_by_line, listen_to_the_end,
+  open_own_song, open_page, open_with_twinkles_tune, play_keys, record, starred, stored_keys,
+  upcoming, words_field, write, write_own_words,
 }
 
 with test_tabs, Speaker = SilentSpeaker {}
+
+test "README.md's example runs as shown" {
+  tab = open_page()
+  write_own_words(tab, "guud night\nmigh moon")
+  expect tab.is_visible("4 syllables, all on the chart.")
+  record(tab, "gdsa")
+  expect tab.is_visible("Your tune is recorded.")
+  expect heard_during(() => listen_to_the_end(tab)) == "guu7d nigh4t migh2 moo0n "
+}
 
 test "a parent types a song, records its tune, and hears it the next night" {
   tab = open_page()
